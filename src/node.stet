@@ -1,0 +1,160 @@
+// The rules that each machine follows. A Node knows only its own machine and what it has been told.
+// It has no clock and no network: its caller gives it the time, and carries its messages.
+//
+// Times are seconds on a clock that all the machines share. "Dark" is when the battery runs out.
+
+// How long a machine waits before it repeats itself, or reads a draining battery again.
+pub const repeat_time = 5
+
+// The time that a deadline allows for a confirmation to arrive.
+pub const handover_time = 2
+
+pub type Id = Size
+
+// What a machine is told when it's installed. It learns who depends on it from their messages.
+pub data Machine {
+  id: Id,
+  stop_time: Size,
+  margin: Size,  // how much earlier than strictly needed a shutdown begins
+  needs: List<Id>,
+  is_reader: Bool,  // whether it can read the battery
+}
+
+// An outage is known by when it began. `dark` is an estimate, which may be revised.
+pub data Outage { began: Int, dark: Int }
+
+// The state of the power at one time. With no outage, the mains was on.
+pub data News { at: Int, outage: Outage? }
+
+// When a dependent should begin to stop, and when it must be off. Both count back from dark, so
+// that a new estimate revises them at once, by whichever neighbor it comes.
+pub data Window { opens: Int, closes: Int }
+
+pub type Timing =
+  | duration(Int)     // to a dependency: how long the sender and all that depends on it take
+  | deadline(Window)  // to a dependent
+
+// Each message says all that its sender has to say, so a later one makes up for any that was lost.
+pub data Message { from: Id, to: Id, sent: Int, news: News, timing: Timing, wants_answer: Bool }
+
+// A neighbor, which is a machine that this one needs or that needs this one.
+data Link { is_dependency: Bool, latest: Message? = none, is_owed_message: Bool = false }
+
+pub type Node {
+  pub readonly machine: Machine,
+  pub readonly news: News,
+  pub readonly room: Int = 0,  // how long before dark it must be off, for the sake of what it needs
+  dependents_time: Int = 0,    // how long its slowest chain of dependents takes to stop
+  called_lead: Int = 0,        // how long before dark its dependencies want it to begin
+  links: Map<Id, Link>,
+  has_changed: Bool = true,  // whether it has something new to tell every neighbor
+  repeat_at: Int,
+}
+
+// A machine can only be switched on while there's mains power, so that is its first news.
+pub fn Node.new(take machine: Machine, now: Int) -> Node {
+  links = Map.of(machine.needs, id => (id, Link { is_dependency: true }))
+  Node { machine, news: News { at: now, outage: none }, links, repeat_at: now }
+}
+
+// When this machine must be off, if it knows of an outage.
+pub fn Node.deadline(self) -> Int? { (try @news.outage).dark - @room }
+
+// The latest that it can begin to stop and still meet its deadline.
+pub fn Node.last_safe_moment(self) -> Int? { (try @deadline()) - @machine.stop_time }
+
+// How long it takes to stop this machine's dependents, and then the machine.
+fn Node.duration(self) -> Int { @dependents_time + @machine.stop_time }
+
+// How long before dark the slowest chain through this machine should begin to stop.
+fn Node.own_lead(self) -> Int { @room + @duration() + @machine.margin }
+
+pub fn Node.window_for_dependents(self) -> Window {
+  Window {
+    opens: max(@own_lead(), @called_lead),
+    closes: @room + @machine.stop_time + handover_time,
+  }
+}
+
+// Gives the reader the battery's state. It makes news of a change, and of a continuing outage.
+pub fn Node.read_battery(edit self, now: Int, outage: Outage?) {
+  require @machine.is_reader
+
+  is_time_to_repeat = outage is not none and now >= @news.at + repeat_time
+  if outage != @news.outage or is_time_to_repeat { @learn(News { at: now, outage }) }
+}
+
+fn Node.learn(edit self, news: News) {
+  if news.at <= @news.at { return }
+  @news = news
+  @has_changed = true
+}
+
+// Takes in a message, which may be late, repeated or out of order.
+pub fn Node.hear(edit self, message: Message) {
+  @learn(message.news)
+  @learn_timing(message.timing)
+
+  is_dependency = message.timing is :deadline(_)
+  edit link = @links.get_or_insert(message.from, Link { is_dependency })
+  if message.wants_answer { link.is_owed_message = true }
+  if link.latest is some(latest) and latest.sent > message.sent { return }
+  link.latest = message
+}
+
+// A neighbor's figures only grow, as it learns of more machines, so the largest is the right one.
+fn Node.learn_timing(edit self, timing: Timing) {
+  before = (@room, @dependents_time, @called_lead)
+  match timing {
+    :duration(duration) => @dependents_time = max(@dependents_time, duration + handover_time)
+    :deadline(window) => {
+      @room = max(@room, window.closes)
+      @called_lead = max(@called_lead, window.opens)
+    }
+  }
+
+  if (@room, @dependents_time, @called_lead) != before { @has_changed = true }
+}
+
+// A machine repeats itself to a neighbor until that neighbor shows that it has the same news.
+fn Node.wants_answer(self, link: Link) -> Bool {
+  latest = link.latest else return true
+  latest.news.at < @news.at
+}
+
+// Returns the messages to send now.
+pub fn Node.send(edit self, now: Int) -> List<Message> {
+  is_time_to_repeat = now >= @repeat_at
+  var messages = List<Message>()
+  for id, link in @links {
+    is_repeat = is_time_to_repeat and @wants_answer(link)
+    if @has_changed or link.is_owed_message or is_repeat {
+      messages.push(@message_to(id, link, now))
+    }
+  }
+
+  for _, edit link in @links { link.is_owed_message = false }
+  if not messages.is_empty() and (@has_changed or is_time_to_repeat) {
+    @repeat_at = now + repeat_time
+  }
+
+  @has_changed = false
+  messages
+}
+
+fn Node.message_to(self, to: Id, link: Link, now: Int) -> Message {
+  timing: Timing = if link.is_dependency {
+    :duration(@duration())
+  } else {
+    :deadline(@window_for_dependents())
+  }
+
+  Message {
+    from: @machine.id,
+    to,
+    sent: now,
+    news: @news,
+    timing,
+    wants_answer: @wants_answer(link),
+  }
+}

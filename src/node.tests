@@ -1,0 +1,74 @@
+const switch_id = 0
+const nas_id = 1
+const web_id = 2
+
+// The switch reads the battery, the NAS needs the switch, and the web server needs the NAS.
+fn chain() -> List<Node> {
+  var nodes: List<Node> = [
+    Node(Machine { id: switch_id, stop_time: 10, margin: 30, needs: [], is_reader: true }, 0),
+    Node(
+      Machine { id: nas_id, stop_time: 60, margin: 30, needs: [switch_id], is_reader: false },
+      0,
+    ),
+    Node(Machine { id: web_id, stop_time: 90, margin: 30, needs: [nas_id], is_reader: false }, 0),
+  ]
+
+  talk(edit nodes, 0, 20)
+  nodes
+}
+
+// Runs the nodes for some seconds, and loses nothing.
+fn talk(edit nodes: List<Node>, from: Int, until: Int) {
+  for now in from..until {
+    var messages = List<Message>()
+    for edit node in nodes { messages.append(node.send(now)) }
+    for message in messages { nodes[message.to].hear(message) }
+  }
+}
+
+// Has the switch read the battery, and spreads the news.
+fn spread(edit nodes: List<Node>, now: Int, outage: Outage?) {
+  nodes[switch_id].read_battery(now, outage)
+  talk(edit nodes, now, now + 4)
+}
+
+fn deadlines(nodes: [Node]) -> List<Int> { nodes.filter_map(node => node.deadline()) }
+
+test "durations pass to dependencies, and deadlines to dependents" {
+  nodes = chain()
+  expect nodes.map(node => node.duration()) == [164, 152, 90]
+  expect nodes.map(node => node.room) == [0, 12, 74]
+  expect nodes[web_id].called_lead == 194
+}
+
+test "deadlines follow the estimate, and are lifted when power returns" {
+  var nodes = chain()
+  expect deadlines(nodes) == []
+  spread(edit nodes, 100, Outage { began: 100, dark: 1000 })
+  expect deadlines(nodes) == [1000, 988, 926]
+  expect nodes[web_id].last_safe_moment() == 836
+  spread(edit nodes, 110, Outage { began: 100, dark: 500 })
+  expect deadlines(nodes) == [500, 488, 426]
+  spread(edit nodes, 120, none)
+  expect deadlines(nodes) == []
+}
+
+test "lost news is repeated until it's answered" {
+  var nodes = chain()
+  expect nodes[switch_id].send(99) == []
+  nodes[switch_id].read_battery(100, Outage { began: 100, dark: 1000 })
+  expect nodes[switch_id].send(100).size == 1
+  expect nodes[switch_id].send(104) == []
+  talk(edit nodes, 105, 110)
+  expect deadlines(nodes) == [1000, 988, 926]
+  for edit node in nodes { expect node.send(200) == [] }
+}
+
+test "late news doesn't replace newer news" {
+  var nodes = chain()
+  nodes[switch_id].read_battery(100, Outage { began: 100, dark: 1000 })
+  late = nodes[switch_id].send(100)[0]
+  spread(edit nodes, 110, none)
+  nodes[nas_id].hear(late)
+  expect nodes[nas_id].deadline() is none
+}
