@@ -34,14 +34,32 @@ pub type Timing =
   | duration(Int)     // to a dependency: how long the sender and all that depends on it take
   | deadline(Window)  // to a dependent
 
+pub type Phase =
+  | waiting  // switched on and talking, but with no work started that would need stopping
+  | running
+  | stopping(until: Int)
+  | off
+
+pub type StopReason = confirmed | last_safe_moment
+pub type Change = started | began_stopping(StopReason) | stopped
+
 // Each message says all that its sender has to say, so a later one makes up for any that was lost.
-pub data Message { from: Id, to: Id, sent: Int, news: News, timing: Timing, wants_answer: Bool }
+pub data Message {
+  from: Id,
+  to: Id,
+  sent: Int,
+  news: News,
+  phase: Phase,
+  timing: Timing,
+  wants_answer: Bool,
+}
 
 // A neighbor, which is a machine that this one needs or that needs this one.
 data Link { is_dependency: Bool, latest: Message? = none, is_owed_message: Bool = false }
 
 pub type Node {
   pub readonly machine: Machine,
+  pub readonly phase: Phase = :waiting,
   pub readonly news: News,
   pub readonly room: Int = 0,  // how long before dark it must be off, for the sake of what it needs
   dependents_time: Int = 0,    // how long its slowest chain of dependents takes to stop
@@ -80,6 +98,7 @@ pub fn Node.window_for_dependents(self) -> Window {
 pub fn Node.read_battery(edit self, now: Int, outage: Outage?) {
   require @machine.is_reader
 
+  if @phase is :off { return }
   is_time_to_repeat = outage is not none and now >= @news.at + repeat_time
   if outage != @news.outage or is_time_to_repeat { @learn(News { at: now, outage }) }
 }
@@ -92,6 +111,7 @@ fn Node.learn(edit self, news: News) {
 
 // Takes in a message, which may be late, repeated or out of order.
 pub fn Node.hear(edit self, message: Message) {
+  if @phase is :off { return }
   @learn(message.news)
   @learn_timing(message.timing)
 
@@ -116,13 +136,68 @@ fn Node.learn_timing(edit self, timing: Timing) {
   if (@room, @dependents_time, @called_lead) != before { @has_changed = true }
 }
 
-// A machine repeats itself to a neighbor until that neighbor shows that it has the same news.
-fn Node.wants_answer(self, link: Link) -> Bool {
-  latest = link.latest else return true
-  latest.news.at < @news.at
+// Whether a dependency has said that it's running, while knowing all that this machine knows.
+fn Link.is_ready(self, news: News) -> Bool {
+  @latest is some(message) and message.phase is :running and message.news.at >= news.at
 }
 
-// Returns the messages to send now.
+// Whether a dependent has said that it's down for this outage. It can't start again behind this
+// machine's back, since it would first need this machine to agree that the power has returned.
+fn Link.has_confirmed(self, outage: Outage) -> Bool {
+  @latest is some(message)
+    and message.phase is :off | :waiting
+    and message.news.outage is some(theirs)
+    and theirs.began == outage.began
+}
+
+fn Node.may_start(self) -> Bool {
+  @news.outage is none and @links.all((_, link) => not link.is_dependency or link.is_ready(@news))
+}
+
+// How long before dark this machine stops, once its dependents have. The reader holds on for as
+// long as its own chain allows, since nobody can revise the estimate after it.
+fn Node.lead(self) -> Int {
+  if @machine.is_reader { @own_lead() } else { max(@own_lead(), @called_lead) }
+}
+
+fn Node.reason_to_stop(self, now: Int) -> StopReason? {
+  outage = try @news.outage
+  is_confirmed = @links.all((_, link) => link.is_dependency or link.has_confirmed(outage))
+  if is_confirmed and now >= outage.dark - @lead() { return :confirmed }
+  if now >= (try @last_safe_moment()) { :last_safe_moment } else { none }
+}
+
+// Moves to the next phase if it's time to. A machine that needs no time to stop moves twice in one
+// second, so call this until it returns none.
+pub fn Node.advance(edit self, now: Int) -> Change? {
+  change: Change = match @phase {
+    :waiting if @may_start() => :started
+    :running => :began_stopping(try @reason_to_stop(now))
+    :stopping(until) if now >= until => :stopped
+    :waiting | :stopping(_) | :off => return none
+  }
+
+  @phase = match change {
+    :started => :running
+    :began_stopping(_) => :stopping(now + @machine.stop_time)
+    :stopped => :off
+  }
+
+  @has_changed = true
+  change
+}
+
+// A machine repeats itself to a neighbor until that neighbor shows that it has the same news, and
+// to a dependency for as long as it's waiting for that one to start.
+fn Node.wants_answer(self, link: Link) -> Bool {
+  if @phase is :off { return false }
+  latest = link.latest else return true
+  is_trying_to_start = @phase is :waiting and @news.outage is none
+  latest.news.at < @news.at
+    or (is_trying_to_start and link.is_dependency and not link.is_ready(@news))
+}
+
+// Returns the messages to send now. A machine's last act is to say that it's off, just once.
 pub fn Node.send(edit self, now: Int) -> List<Message> {
   is_time_to_repeat = now >= @repeat_at
   var messages = List<Message>()
@@ -154,6 +229,7 @@ fn Node.message_to(self, to: Id, link: Link, now: Int) -> Message {
     to,
     sent: now,
     news: @news,
+    phase: @phase,
     timing,
     wants_answer: @wants_answer(link),
   }

@@ -17,13 +17,26 @@ fn chain() -> List<Node> {
   nodes
 }
 
-// Runs the nodes for some seconds, and loses nothing.
-fn talk(edit nodes: List<Node>, from: Int, until: Int) {
+// Runs the nodes for some seconds, and returns what they did. All that `muted` sends is lost.
+fn talk(edit nodes: List<Node>, from: Int, until: Int, muted: Id? = none) -> ignorable List<(
+  Int,
+  Id,
+  Change,
+)> {
+  var changes = List<(Int, Id, Change)>()
   for now in from..until {
     var messages = List<Message>()
-    for edit node in nodes { messages.append(node.send(now)) }
-    for message in messages { nodes[message.to].hear(message) }
+    for edit node in nodes {
+      while node.advance(now) is some(change) { changes.push((now, node.machine.id, change)) }
+      messages.append(node.send(now))
+    }
+
+    for message in messages {
+      if message.from != muted { nodes[message.to].hear(message) }
+    }
   }
+
+  changes
 }
 
 // Has the switch read the battery, and spreads the news.
@@ -71,4 +84,45 @@ test "late news doesn't replace newer news" {
   spread(edit nodes, 110, none)
   nodes[nas_id].hear(late)
   expect nodes[nas_id].deadline() is none
+}
+
+test "a shutdown begins when the battery has just what the chain needs, and goes in order" {
+  var nodes = chain()
+  expect nodes.all(node => node.phase == :running)
+  spread(edit nodes, 100, Outage { began: 100, dark: 1000 })
+  expect talk(edit nodes, 104, 1000) == [
+    (806, web_id, :began_stopping(:confirmed)),
+    (896, web_id, :stopped),
+    (897, nas_id, :began_stopping(:confirmed)),
+    (957, nas_id, :stopped),
+    (958, switch_id, :began_stopping(:confirmed)),
+    (968, switch_id, :stopped),
+  ]
+}
+
+test "without a confirmation, a machine waits for its last safe moment" {
+  var nodes = chain()
+  spread(edit nodes, 100, Outage { began: 100, dark: 1000 })
+  expect talk(edit nodes, 104, 1000, muted: web_id)[2..] == [
+    (928, nas_id, :began_stopping(:last_safe_moment)),
+    (988, nas_id, :stopped),
+    (989, switch_id, :began_stopping(:confirmed)),
+    (999, switch_id, :stopped),
+  ]
+}
+
+test "a better estimate puts off the rest of a shutdown" {
+  var nodes = chain()
+  spread(edit nodes, 100, Outage { began: 100, dark: 1000 })
+  talk(edit nodes, 104, 850)
+  spread(edit nodes, 850, Outage { began: 100, dark: 2000 })
+  expect talk(edit nodes, 854, 1807)
+    == [(896, web_id, :stopped), (1806, nas_id, :began_stopping(:confirmed))]
+}
+
+test "a machine doesn't start until what it needs says that it's running" {
+  var nodes = chain()
+  nodes[web_id] = Node(nodes[web_id].machine, 50)
+  expect talk(edit nodes, 50, 100, muted: nas_id) == []
+  expect talk(edit nodes, 100, 110) == [(102, web_id, :started)]
 }
