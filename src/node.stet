@@ -60,6 +60,7 @@ data Link { is_dependency: Bool, latest: Message? = none, is_owed_message: Bool 
 pub type Node {
   pub readonly machine: Machine,
   pub readonly phase: Phase = :waiting,
+  pub readonly up_since: Int,  // when it last started, or if it's still waiting, was switched on
   pub readonly news: News,
   pub readonly room: Int = 0,  // how long before dark it must be off, for the sake of what it needs
   dependents_time: Int = 0,    // how long its slowest chain of dependents takes to stop
@@ -72,7 +73,26 @@ pub type Node {
 // A machine can only be switched on while there's mains power, so that is its first news.
 pub fn Node.new(take machine: Machine, now: Int) -> Node {
   links = Map.of(machine.needs, id => (id, Link { is_dependency: true }))
-  Node { machine, news: News { at: now, outage: none }, links, repeat_at: now }
+  Node { machine, up_since: now, news: News { at: now, outage: none }, links, repeat_at: now }
+}
+
+// Switches a machine on again. Its disk has kept its neighbors and their figures, but it has
+// forgotten all that they said about the power.
+pub fn Node.switch_on(edit self, now: Int) {
+  require @phase is :off
+
+  @phase = :waiting
+  @up_since = now
+  @news = News { at: now, outage: none }
+  for _, edit link in @links { link.latest = none }
+  @has_changed = true
+}
+
+// The battery has run out, which leaves no time for a last message.
+pub fn Node.lose_power(edit self) {
+  @phase = :off
+  @has_changed = false
+  for _, edit link in @links { link.is_owed_message = false }
 }
 
 // When this machine must be off, if it knows of an outage.
@@ -109,9 +129,13 @@ fn Node.learn(edit self, news: News) {
   @has_changed = true
 }
 
+// Whether this is word of an outage from before the machine last came up. That outage may be over,
+// and if it isn't, the reader will soon say so again.
+pub fn Node.is_stale(self, news: News) -> Bool { news.outage is not none and news.at < @up_since }
+
 // Takes in a message, which may be late, repeated or out of order.
 pub fn Node.hear(edit self, message: Message) {
-  if @phase is :off { return }
+  if @phase is :off or @is_stale(message.news) { return }
   @learn(message.news)
   @learn_timing(message.timing)
 
@@ -183,6 +207,7 @@ pub fn Node.advance(edit self, now: Int) -> Change? {
     :stopped => :off
   }
 
+  if change is :started { @up_since = now }
   @has_changed = true
   change
 }

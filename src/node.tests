@@ -126,3 +126,63 @@ test "a machine doesn't start until what it needs says that it's running" {
   expect talk(edit nodes, 50, 100, muted: nas_id) == []
   expect talk(edit nodes, 100, 110) == [(102, web_id, :started)]
 }
+
+// Cuts the power at 100, and returns a message that the NAS sends the web server during the outage.
+fn cut_power(edit nodes: List<Node>) -> Message {
+  spread(edit nodes, 100, Outage { began: 100, dark: 400 })
+  nodes[nas_id].message_to(web_id, nodes[nas_id].links[web_id], 104)
+}
+
+fn restart_all(edit nodes: List<Node>, now: Int) -> ignorable List<(Int, Id, Change)> {
+  for edit node in nodes { node.switch_on(now) }
+  talk(edit nodes, now, now + 10)
+}
+
+test "a message from an earlier outage doesn't stop a restarted machine" {
+  var nodes = chain()
+  late = cut_power(edit nodes)
+  talk(edit nodes, 104, 400)
+  expect restart_all(edit nodes, 500)
+    == [(500, switch_id, :started), (501, nas_id, :started), (502, web_id, :started)]
+
+  nodes[web_id].hear(late)
+  expect talk(edit nodes, 510, 1000) == []
+}
+
+test "nor does one from an outage that came and went while the machine was waiting to start" {
+  var nodes = chain()
+  nodes[web_id].lose_power()
+  nodes[web_id].switch_on(50)
+  for message in nodes[web_id].send(50) { nodes[message.to].hear(message) }
+  ready =
+    nodes[nas_id].send(51).first_where(message => message.to == web_id) else panic("no answer")
+  var others = copy nodes
+  late = cut_power(edit others)
+
+  nodes[web_id].hear(ready)
+  expect nodes[web_id].advance(500) == :started
+  nodes[web_id].hear(late)
+  expect nodes[web_id].advance(501) is none
+}
+
+test "a confirmation from an earlier outage doesn't count in this one" {
+  var nodes = chain()
+  _ = cut_power(edit nodes)
+  talk(edit nodes, 104, 400)
+  late = nodes[nas_id].links[web_id].latest else panic("no confirmation")
+  expect late.phase == :off
+  restart_all(edit nodes, 500)
+
+  spread(edit nodes, 600, Outage { began: 600, dark: 1000 })
+  nodes[nas_id].hear(late)
+  expect nodes[nas_id].advance(927) is none
+  expect nodes[nas_id].advance(928) == :began_stopping(:last_safe_moment)
+}
+
+test "a machine that's still waiting to start confirms at once" {
+  var nodes = chain()
+  nodes[web_id].lose_power()
+  nodes[web_id].switch_on(99)
+  nodes[switch_id].read_battery(100, Outage { began: 100, dark: 400 })
+  expect talk(edit nodes, 100, 207) == [(206, nas_id, :began_stopping(:confirmed))]
+}
