@@ -1,0 +1,183 @@
+// Reads a scenario: the machines, and what happens to their power. README.md gives the format.
+import graph
+import ./node { Id, Machine, News, Outage }
+import ./times { Seconds }
+
+const default_margin = 30
+
+pub data Scenario {
+  names: List<Text>,        // by id
+  machines: List<Machine>,  // by id
+  power: List<News>,        // each change, in order of time
+}
+
+// A mistake in a scenario. It has no line if it's about the whole.
+pub data Mistake { line: Int?, message: Text }
+
+// The words of one line, which are taken from the front.
+type Line { number: Int, words: Deque<Text> }
+
+fn Line.mistake(self, take message: Text) -> Mistake { Mistake { line: @number, message } }
+
+fn Line.expected(self, what: Str) -> Mistake {
+  word = @words.first() else return @mistake("expected {what} at the end of the line")
+  @mistake("expected {what}, but found \"{word}\"")
+}
+
+// Takes the next word if it's this one.
+fn Line.accept(edit self, word: Str) -> Bool {
+  if @words.first() != word { return false }
+  _ = @words.pop_front()
+  true
+}
+
+fn Line.keyword(edit self, word: Str) {
+  if not @accept(word) { fail @expected("\"{word}\"") }
+}
+
+// Takes the next word, which `parse` has to understand.
+fn Line.value<T: Owned>(edit self, what: Str, parse: fn(Str) -> T?) -> T {
+  word = @words.first() else fail @expected(what)
+  value = parse(word) else fail @expected(what)
+  _ = @words.pop_front()
+  value
+}
+
+fn Line.time(edit self) -> Seconds {
+  @value("a time such as 45s or 1h30m (under 136 years)", word => times.parse(word))
+}
+
+fn Line.time_after(edit self, word: Str) -> Seconds {
+  @keyword(word)
+  @time()
+}
+
+fn Line.machine(edit self, ids: Map<Text, Id>) -> Id {
+  @value("the name of a machine in this scenario", word => ids.get(word))
+}
+
+fn Line.finish(self) {
+  if not @words.is_empty() { fail @expected("the end of the line") }
+}
+
+fn split_lines(text: Str) -> List<Line> {
+  var lines = List<Line>()
+  for index, line in text.trim_prefix("\u{feff}").lines() {
+    var words = Deque<Text>()
+    for word in line.cut('#').0.words() { words.push_back(word) }
+    if not words.is_empty() { lines.push(Line { number: index + 1, words }) }
+  }
+
+  lines
+}
+
+// Numbers the machines first, so that a line can name one that's declared further down.
+fn number_machines(lines: [Line]) -> Map<Text, Id> {
+  var ids = Map<Text, Id>()
+  for line in lines {
+    if line.words[0] != "machine" { continue }
+    name = line.words.get(1) else fail line.mistake("a machine needs a name")
+    if name.chars.any(c => c.is_unsafe_to_print()) {
+      fail line.mistake("this name can't be printed")
+    }
+
+    if ids.has(name) { fail line.mistake("there's already a machine named {name}") }
+    ids[name] = ids.size
+  }
+
+  ids
+}
+
+// What has been read so far.
+data Draft {
+  ids: Map<Text, Id>,
+  machines: List<Machine> = [],
+  power: List<News> = [],
+  reader: Id? = none,
+  margin: Seconds? = none,
+}
+
+fn Draft.read_line(edit self, edit line: Line) {
+  match line.words.pop_front() else panic("blank lines were dropped") {
+    "machine" => @read_machine(edit line)
+    "reader" => set_once(edit @reader, line.machine(@ids), line, "reader")
+    "margin" => set_once(edit @margin, line.time(), line, "margin")
+    "cut" => @read_power(edit line, :cut)
+    "estimate" => @read_power(edit line, :estimate)
+    "restore" => @read_power(edit line, :restore)
+    other => fail line.mistake("a line can't begin with \"{other}\"")
+  }
+
+  line.finish()
+}
+
+fn set_once<T>(edit setting: T?, take value: T, line: Line, name: Str) {
+  if setting is not none { fail line.mistake("there can only be one {name}") }
+  setting = value
+}
+
+fn Draft.read_machine(edit self, edit line: Line) {
+  id = line.machine(@ids)
+  line.keyword("stops")
+  stop_time = line.time_after("in")
+  var needs = Set<Id>()
+  if line.accept("needs") {
+    needs.add(line.machine(@ids))
+    while not line.words.is_empty() { needs.add(line.machine(@ids)) }
+  }
+
+  // The margin and the reader may be given further down, so `finish` fills them in.
+  @machines.push(Machine { id, stop_time, needs: needs.keys(), margin: 0, is_reader: false })
+}
+
+type PowerLine = cut | estimate | restore
+
+fn Draft.read_power(edit self, edit line: Line, kind: PowerLine) {
+  at = line.time_after("at")
+  if @power.last() is some(last) and at <= last.at {
+    fail line.mistake("this has to be later than the last change, at {times.clock(last.at)}")
+  }
+
+  current = @power.last()?.outage
+  outage: Outage? = match (kind, current) {
+    (:cut, none) => Outage { began: at, dark: at + line.time_after("battery") }
+    (:cut, some(_)) => fail line.mistake("the power is already off")
+    (:estimate | :restore, none) => fail line.mistake("the power hasn't been cut")
+    (:estimate, some(Outage { dark, .. })) if at > dark => {
+      fail line.mistake("the battery has already run out, at {times.clock(dark)}")
+    }
+    (:estimate, some(Outage { began, .. })) => Outage {
+      began,
+      dark: at + line.time_after("battery"),
+    }
+    (:restore, some(_)) => none
+  }
+
+  @power.push(News { at, outage })
+}
+
+fn Draft.finish(take self) -> Scenario {
+  names = @ids.keys()
+  reader = @reader else fail Mistake {
+    line: none,
+    message: "no machine reads the battery: add a line such as \"reader nas\"",
+  }
+
+  needs = graph.Graph.of(@machines, (edges, machine) => edges.add_all(machine.needs))
+  _ = needs.reverse_toposort() catch cycle {
+    circle = (cycle.nodes + cycle.nodes[..1]).map(id => names[id]).join(" needs ")
+    fail Mistake { line: none, message: "no order can work, since {circle}" }
+  }
+
+  margin = @margin else default_margin
+  machines =
+    @machines.map(machine => Machine { ..machine, margin, is_reader: machine.id == reader })
+  Scenario { names, machines, power: @power }
+}
+
+pub fn parse(text: Str) -> Scenario {
+  var lines = split_lines(text)
+  var draft = Draft { ids: number_machines(lines) }
+  for edit line in lines { draft.read_line(edit line) }
+  draft.finish()
+}

@@ -1,0 +1,69 @@
+const basement = """
+  machine web stops in 1m30s needs nas switch nas  # These are declared below.
+  machine nas stops in 1m needs switch
+
+  machine switch stops in 0s
+  reader nas
+  """
+
+// The mistake that these lines make after the basement's five.
+fn mistake_in(lines: Str) -> Text {
+  _ = parse("{basement}\n{lines}") catch mistake {
+    return if mistake.line is some(line) { "{line}: {mistake.message}" } else { mistake.message }
+  }
+
+  "none"
+}
+
+test "machines are numbered in the order that they're declared" {
+  scenario = parse(basement)
+  expect scenario.names == ["web", "nas", "switch"]
+  expect scenario.machines == [
+    Machine { id: 0, stop_time: 90, margin: 30, needs: [1, 2], is_reader: false },
+    Machine { id: 1, stop_time: 60, margin: 30, needs: [2], is_reader: true },
+    Machine { id: 2, stop_time: 0, margin: 30, needs: [], is_reader: false },
+  ]
+
+  expect parse("\u{feff}margin 2m\r\n{basement}").machines.all(machine => machine.margin == 120)
+}
+
+test "a battery's time counts from the line that gives it" {
+  power = "cut at 1m battery 10m\nestimate at 2m battery 1m\nrestore at 1h\ncut at 2h battery 0s"
+  expect parse("{basement}\n{power}").power == [
+    News { at: 60, outage: Outage { began: 60, dark: 660 } },
+    News { at: 120, outage: Outage { began: 60, dark: 180 } },
+    News { at: 3600, outage: none },
+    News { at: 7200, outage: Outage { began: 7200, dark: 7200 } },
+  ]
+}
+
+test "mistakes in the setup" {
+  expect mistake_in("mashine tv") == `6: a line can't begin with "mashine"`
+  expect mistake_in("machine") == "6: a machine needs a name"
+  expect mistake_in("machine t\u{1b}v stops in 1s") == "6: this name can't be printed"
+  expect mistake_in("machine nas stops in 1s") == "6: there's already a machine named nas"
+  expect mistake_in("machine tv") == `6: expected "stops" at the end of the line`
+  expect mistake_in("machine tv stops in 5")
+    == `6: expected a time such as 45s or 1h30m (under 136 years), but found "5"`
+  expect mistake_in("machine tv stops in 5s needs dns")
+    == `6: expected the name of a machine in this scenario, but found "dns"`
+  expect mistake_in("machine tv stops in 5s nas")
+    == `6: expected the end of the line, but found "nas"`
+  expect mistake_in("reader web") == "6: there can only be one reader"
+  expect mistake_in("machine tv stops in 1s needs tv") == "no order can work, since tv needs tv"
+  expect mistake_in("machine a stops in 1s needs b\nmachine b stops in 1s needs a")
+    == "no order can work, since a needs b needs a"
+  expect parse("") fails Mistake { line: none, .. }
+}
+
+test "mistakes in the outages" {
+  cut = "cut at 1m battery 1m"
+  expect mistake_in(each("restore at 1m", "estimate at 1m battery 1m"))
+    == "6: the power hasn't been cut"
+  expect mistake_in("{cut}\ncut at 2m battery 1m") == "7: the power is already off"
+  expect mistake_in("{cut}\nrestore at 1m")
+    == "7: this has to be later than the last change, at 0:01:00"
+  expect mistake_in("{cut}\nestimate at 2m battery 1m") == "none"
+  expect mistake_in("{cut}\nestimate at 2m1s battery 1m")
+    == "7: the battery has already run out, at 0:02:00"
+}
