@@ -1,5 +1,6 @@
-// Reads a scenario: the machines, and what happens to their power. README.md gives the format.
+// Reads a scenario: the machines, their outages and the network's faults. README.md has the format.
 import graph
+import ./network { Effect, Fault, Percent }
 import ./node { Id, Machine, News, Outage }
 import ./times { Seconds }
 
@@ -9,6 +10,8 @@ pub data Scenario {
   names: List<Text>,        // by id
   machines: List<Machine>,  // by id
   power: List<News>,        // each change, in order of time
+  faults: List<Fault>,
+  seed: Int,
 }
 
 // A mistake in a scenario. It has no line if it's about the whole.
@@ -93,6 +96,8 @@ data Draft {
   ids: Map<Text, Id>,
   machines: List<Machine> = [],
   power: List<News> = [],
+  faults: List<(Int, Fault)> = [],  // each with its line's number
+  seed: Int? = none,
   reader: Id? = none,
   margin: Seconds? = none,
 }
@@ -105,6 +110,10 @@ fn Draft.read_line(edit self, edit line: Line) {
     "cut" => @read_power(edit line, :cut)
     "estimate" => @read_power(edit line, :estimate)
     "restore" => @read_power(edit line, :restore)
+    "lose" => @read_fault(edit line, :lose)
+    "delay" => @read_fault(edit line, :delay(line.time()))
+    "seed" =>
+      set_once(edit @seed, line.value("a whole number", word => word.to_int()), line, "seed")
     other => fail line.mistake("a line can't begin with \"{other}\"")
   }
 
@@ -156,6 +165,40 @@ fn Draft.read_power(edit self, edit line: Line, kind: PowerLine) {
   @power.push(News { at, outage })
 }
 
+fn parse_percent(word: Str) -> Percent? {
+  Percent.of(try (try word.strip_suffix("%")).parse_digits(10))
+}
+
+fn Draft.read_fault(edit self, edit line: Line, effect: Effect) {
+  var fault = Fault { effect }
+  if line.words.first() is some(word) and word.ends_with("%") {
+    fault.share = line.value("a share from 0% to 100%", parse_percent)
+  }
+
+  if line.accept("from") { fault.from = line.machine(@ids) }
+  if line.accept("to") { fault.to = line.machine(@ids) }
+  if line.accept("at") { fault.at = line.time() }
+  if line.accept("until") {
+    until = line.time()
+    if until <= fault.at { fail line.mistake("this has to end after it begins") }
+    fault.until = until
+  }
+
+  @faults.push((line.number, fault))
+}
+
+// A fault between machines that never talk would do nothing, and make a setup look safer than it
+// is.
+fn Draft.check_fault_links(self, names: [Text]) {
+  for (line, fault) in @faults {
+    (some(from), some(to)) = (fault.from, fault.to) else continue
+    if not @machines[from].needs.has(to) and not @machines[to].needs.has(from) {
+      message = "{names[from]} sends nothing to {names[to]}, since neither needs the other"
+      fail Mistake { line, message }
+    }
+  }
+}
+
 fn Draft.finish(take self) -> Scenario {
   names = @ids.keys()
   reader = @reader else fail Mistake {
@@ -169,10 +212,17 @@ fn Draft.finish(take self) -> Scenario {
     fail Mistake { line: none, message: "no order can work, since {circle}" }
   }
 
+  @check_fault_links(names)
   margin = @margin else default_margin
   machines =
     @machines.map(machine => Machine { ..machine, margin, is_reader: machine.id == reader })
-  Scenario { names, machines, power: @power }
+  Scenario {
+    names,
+    machines,
+    power: @power,
+    faults: @faults.map(((_, fault)) => fault),
+    seed: @seed else 0,
+  }
 }
 
 pub fn parse(text: Str) -> Scenario {

@@ -67,3 +67,21 @@ test "mistakes in the outages" {
   expect mistake_in("{cut}\nestimate at 2m1s battery 1m")
     == "7: the battery has already run out, at 0:02:00"
 }
+
+test "each part of a fault may be left out" {
+  faults = "lose\nlose 20% from web to nas at 1m until 2m\ndelay 5m 50% to switch\nseed 7"
+  scenario = parse("{basement}\n{faults}")
+  expect scenario.seed == 7
+  expect scenario.faults == [
+    Fault { effect: :lose },
+    Fault { effect: :lose, share: 20, from: 0, to: 1, at: 60, until: 120 },
+    Fault { effect: :delay(300), share: 50, to: 2 },
+  ]
+}
+
+test "mistakes in the faults" {
+  expect mistake_in("lose 101%") == `6: expected a share from 0% to 100%, but found "101%"`
+  expect mistake_in("lose at 1m until 1m") == "6: this has to end after it begins"
+  expect mistake_in("lose from tv to nas\nmachine tv stops in 1s")
+    == "6: tv sends nothing to nas, since neither needs the other"
+}
