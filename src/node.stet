@@ -259,3 +259,19 @@ fn Node.message_to(self, to: Id, link: Link, now: Int) -> Message {
     wants_answer: @wants_answer(link),
   }
 }
+
+// The next second after `now` in which this machine may act, even if it hears nothing.
+pub fn Node.next_wake(self, now: Int) -> Int? {
+  if @phase is :off { return none }
+  var wakes = List<Int>()
+  if @has_changed { wakes.push(now + 1) }
+  if @links.any((_, link) => @wants_answer(link)) { wakes.push(max(@repeat_at, now + 1)) }
+  if @phase is :stopping(until) { wakes.push(until) }
+  if @news.outage is some(outage) {
+    if @machine.is_reader { wakes.push(@news.at + repeat_time) }
+    wakes.push(outage.dark - @lead())
+  }
+
+  if @last_safe_moment() is some(moment) { wakes.push(moment) }
+  wakes.filter(wake => wake > now).min()
+}

@@ -1,0 +1,185 @@
+// Plays the hardware around the nodes: the clock, the battery, its outlets and the network.
+import ./network { Network }
+import ./node { Id, Node, Outage, StopReason }
+import ./scenario { Scenario }
+
+// The machines are first switched on this long before the scenario, which is before any fault.
+const long_ago = -(1 << 40)
+
+// How long to go on if endless faults keep the machines from settling.
+const patience = 3600
+
+pub type Happening =
+  | cut(dark: Int)
+  | revised(dark: Int)
+  | restored
+  | battery_empty
+  | deadline_set(Id, deadline: Int)
+  | deadline_lifted(Id)
+  | ignored(Id, from: Id, Outage)  // the first stale message that a machine gets about an outage
+  | began_stopping(Id, StopReason, deadline: Int)
+  | stopped(Id)
+  | switched_on(Id)
+  | started(Id)
+
+pub data Event { at: Int, what: Happening }
+
+pub data Run {
+  events: List<Event>,
+  still_waiting: List<Id>,  // the machines that had power at the end, but hadn't started
+}
+
+type World {
+  nodes: List<Node>,
+  wakes: List<Int?>,  // when each node next needs a turn
+  network: Network,
+  outage: Outage? = none,  // the truth, which the nodes may not know
+  power_changes_done: Size = 0,
+  ignored: Set<(Id, Int)> = Set(),  // each machine, with when the outage that it ignored began
+  events: List<Event> = [],
+  last_progress: Int = 0,
+}
+
+fn World.new(scenario: Scenario) -> World {
+  World {
+    nodes: scenario.machines.map(machine => Node(machine, long_ago)),
+    wakes: List.filled(scenario.machines.size, some(long_ago)),
+    network: Network(scenario.faults, scenario.seed),
+  }
+}
+
+fn World.record(edit self, now: Int, what: Happening) {
+  if now < 0 { return }
+  @events.push(Event { at: now, what })
+  @last_progress = now
+}
+
+// One second. The battery lasts to the end of it, so a stop that ends just at dark is clean.
+fn World.tick(edit self, scenario: Scenario, now: Int) {
+  @change_power(scenario, now)
+  for id, machine in scenario.machines {
+    if machine.is_reader {
+      @inform(id, now, (edit reader, outage) => reader.read_battery(now, outage))
+    }
+  }
+
+  @deliver_messages(now)
+  for id in 0..@nodes.size {
+    if @wakes[id] is some(wake) and wake <= now { @take_turn(id, now) }
+  }
+
+  if @outage?.dark == now { @black_out(now) }
+}
+
+fn World.change_power(edit self, scenario: Scenario, now: Int) {
+  change = scenario.power.get(@power_changes_done) else return
+  if change.at != now { return }
+  @power_changes_done += 1
+  @outage = change.outage
+  @record(now, match change.outage {
+    some(Outage { began, dark }) => if began == now { :cut(dark) } else { :revised(dark) }
+    none => :restored
+  })
+
+  for id in 0..@nodes.size { @switch_on_if_off(id, now) }
+}
+
+// While there's mains power, the outlets switch on any machine that's off.
+fn World.switch_on_if_off(edit self, id: Id, now: Int) {
+  if @outage is not none or @nodes[id].phase is not :off { return }
+  @nodes[id].switch_on(now)
+  @wakes[id] = now
+  @record(now, :switched_on(id))
+}
+
+// Tells a node something, records what that did to its deadline, and gives it a turn.
+fn World.inform(edit self, id: Id, now: Int, tell: fn(edit Node, Outage?)) {
+  before = @nodes[id].deadline()
+  tell(edit @nodes[id], @outage)
+  @wakes[id] = now
+  match @nodes[id].deadline() {
+    after if after == before => {}
+    some(deadline) => @record(now, :deadline_set(id, deadline))
+    none => @record(now, :deadline_lifted(id))
+  }
+}
+
+fn World.deliver_messages(edit self, now: Int) {
+  while @network.receive(now) is some(message) {
+    id = message.to
+    if @nodes[id].phase is :off { continue }
+    if @nodes[id].is_stale(message.news) and message.news.outage is some(outage) {
+      if @ignored.add((id, outage.began)) { @record(now, :ignored(id, message.from, outage)) }
+    }
+
+    @inform(id, now, (edit receiver, _) => receiver.hear(message))
+  }
+}
+
+fn World.take_turn(edit self, id: Id, now: Int) {
+  while @nodes[id].advance(now) is some(change) {
+    @record(now, match change {
+      :started => :started(id)
+      :began_stopping(reason) => {
+        :began_stopping(id, reason, @nodes[id].deadline() else panic("a stop needs an outage"))
+      }
+      :stopped => :stopped(id)
+    })
+  }
+
+  for message in @nodes[id].send(now) { @network.send(message) }
+
+  // It comes back in the same second, or a reader could miss an outage that began in the next.
+  @switch_on_if_off(id, now)
+  @wakes[id] = @nodes[id].next_wake(now)
+}
+
+fn World.black_out(edit self, now: Int) {
+  @record(now, :battery_empty)
+  for edit node in @nodes { node.lose_power() }
+  @wakes = List.filled(@nodes.size, none)
+}
+
+// The next second in which anything can happen.
+fn World.next_moment(self, scenario: Scenario, now: Int) -> Int? {
+  var next: Int? = none
+  for wake in @wakes { next = sooner(next, wake) }
+  if @outage is some(outage) and outage.dark > now { next = sooner(next, outage.dark) }
+  next = sooner(next, scenario.power.get(@power_changes_done)?.at)
+  sooner(next, @network.next_arrival())
+}
+
+fn sooner(a: Int?, b: Int?) -> Int? {
+  if a is some(first) and b is some(second) { min(first, second) } else { a else b }
+}
+
+// The last moment that a scenario speaks of.
+fn last_moment(scenario: Scenario) -> Int {
+  power = scenario.power.map(change => change.outage?.dark else change.at)
+  faults = scenario.faults.map(fault => Int(fault.until else fault.at))
+  (power + faults).max() else 0
+}
+
+// The longest that machines which are getting somewhere can go without showing it.
+fn longest_lull(scenario: Scenario) -> Int {
+  slowest_stop = scenario.machines.map(machine => machine.stop_time).max() else 0
+  delays = scenario.faults.sum(fault => if fault.effect is :delay(delay) { Int(delay) } else { 0 })
+  slowest_stop + 2 * delays + patience
+}
+
+fn World.finish(take self) -> Run {
+  waiting = @nodes.filter(node => node.phase is :waiting)
+  Run { still_waiting: waiting.map(node => node.machine.id), events: @events }
+}
+
+pub fn run(scenario: Scenario) -> Run {
+  script_end = last_moment(scenario)
+  lull = longest_lull(scenario)
+  var world = World(scenario), now = long_ago
+  while now <= max(script_end, world.last_progress) + lull {
+    world.tick(scenario, now)
+    now = world.next_moment(scenario, now) else break
+  }
+
+  world.finish()
+}

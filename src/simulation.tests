@@ -1,0 +1,95 @@
+import ./scenario
+
+const switch = 0
+const nas = 1
+const web = 2
+const pi = 3
+
+const basement = """
+  machine switch stops in 10s
+  machine nas stops in 60s needs switch
+  machine web stops in 90s needs nas
+  machine pi stops in 20s needs switch
+  reader pi
+  """
+
+fn run_basement(lines: Str) -> Run { run(scenario.parse("{basement}\n{lines}")) }
+
+fn Run.stops(self) -> List<(Int, Id, StopReason)> {
+  @events.filter_map(event => {
+    if event.what is :began_stopping(id, reason, _) { (event.at, id, reason) } else { none }
+  })
+}
+
+fn Run.starts(self) -> List<(Int, Id)> {
+  @events.filter_map(event => if event.what is :started(id) { (event.at, id) } else { none })
+}
+
+test "nothing happens without an outage" { expect run_basement("").events == [] }
+
+test "a short cut is ridden out" {
+  expect run_basement("cut at 0s battery 1000s\nrestore at 100s").events == [
+    Event { at: 0, what: :cut(1000) },
+    Event { at: 0, what: :deadline_set(pi, 988) },
+    Event { at: 1, what: :deadline_set(switch, 1000) },
+    Event { at: 2, what: :deadline_set(nas, 988) },
+    Event { at: 3, what: :deadline_set(web, 926) },
+    Event { at: 100, what: :restored },
+    Event { at: 100, what: :deadline_lifted(pi) },
+    Event { at: 101, what: :deadline_lifted(switch) },
+    Event { at: 102, what: :deadline_lifted(nas) },
+    Event { at: 103, what: :deadline_lifted(web) },
+  ]
+}
+
+test "a long cut stops everything in order, with the reader as late as it can be" {
+  outcome = run_basement("cut at 0s battery 1000s\nrestore at 2000s")
+  expect outcome.stops() == [
+    (806, web, :confirmed),
+    (897, nas, :confirmed),
+    (938, pi, :confirmed),
+    (959, switch, :confirmed),
+  ]
+
+  expect outcome.starts() == [(2000, switch), (2001, nas), (2001, pi), (2002, web)]
+}
+
+test "a worse estimate brings the shutdown forward" {
+  outcome = run_basement("cut at 0s battery 1000s\nestimate at 100s battery 300s")
+  expect outcome.stops()[0] == (206, web, :confirmed)
+}
+
+test "if power returns during a stop, that machine finishes and comes back, and the rest stay up" {
+  outcome = run_basement("cut at 0s battery 1000s\nrestore at 850s")
+  expect outcome.stops() == [(806, web, :confirmed)]
+  expect outcome.starts() == [(899, web)]
+}
+
+test "a machine that misses the power's return stops needlessly, and comes back" {
+  outcome = run_basement("cut at 0s battery 1000s\nrestore at 100s\nlose to web at 50s until 850s")
+  expect outcome.stops() == [(806, web, :confirmed)]
+  expect outcome.starts() == [(899, web)]
+}
+
+test "messages that arrive after the restart are ignored" {
+  delay = "delay 2000s from nas to web at 100s until 200s"
+  outcome = run_basement("cut at 0s battery 1000s\nrestore at 2000s\n{delay}")
+  expect outcome.stops().size == 4
+  expect outcome.events.last()?.what == :ignored(web, nas, Outage { began: 0, dark: 1000 })
+}
+
+test "machines that start just after a second cut still stop for it" {
+  outcome = run_basement("cut at 0s battery 300s\nrestore at 400s\ncut at 401s battery 599s")
+  expect outcome.starts().has((402, web))
+  expect outcome.stops().has((806, web, :confirmed))
+}
+
+test "a run ends even if a machine can never hear that it may start" {
+  outcome = run_basement("cut at 0s battery 1000s\nrestore at 2000s\nlose to web at 1000s")
+  expect outcome.still_waiting == [web]
+}
+
+test "a century between outages takes no time" {
+  outcome = run_basement("cut at 0s battery 5m\nrestore at 1h\ncut at 876000h battery 5m")
+  expect outcome.stops().size == 8
+}
