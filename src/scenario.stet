@@ -9,6 +9,7 @@ const default_margin = 30
 pub data Scenario {
   names: List<Text>,        // by id
   machines: List<Machine>,  // by id
+  start_order: List<Id>,    // each machine after all that it needs
   power: List<News>,        // each change, in order of time
   faults: List<Fault>,
   seed: Int,
@@ -207,7 +208,7 @@ fn Draft.finish(take self) -> Scenario {
   }
 
   needs = graph.Graph.of(@machines, (edges, machine) => edges.add_all(machine.needs))
-  _ = needs.reverse_toposort() catch cycle {
+  order = needs.reverse_toposort() catch cycle {
     circle = (cycle.nodes + cycle.nodes[..1]).map(id => names[id]).join(" needs ")
     fail Mistake { line: none, message: "no order can work, since {circle}" }
   }
@@ -219,6 +220,7 @@ fn Draft.finish(take self) -> Scenario {
   Scenario {
     names,
     machines,
+    start_order: order.map(id => Id(id)),
     power: @power,
     faults: @faults.map(((_, fault)) => fault),
     seed: @seed else 0,

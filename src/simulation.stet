@@ -9,6 +9,12 @@ const long_ago = -(1 << 40)
 // How long to go on if endless faults keep the machines from settling.
 const patience = 3600
 
+// What a machine had taken from it before it was off.
+pub type Loss = power | dependency(Id)
+
+// What it was doing then. An unaware machine was running, and hadn't heard of the outage.
+pub type Activity = unaware | running | stopping
+
 pub type Happening =
   | cut(dark: Int)
   | revised(dark: Int)
@@ -21,6 +27,7 @@ pub type Happening =
   | stopped(Id)
   | switched_on(Id)
   | started(Id)
+  | unclean(Id, Loss, Activity)
 
 pub data Event { at: Int, what: Happening }
 
@@ -31,7 +38,8 @@ pub data Run {
 
 type World {
   nodes: List<Node>,
-  wakes: List<Int?>,  // when each node next needs a turn
+  wakes: List<Int?>,        // when each node next needs a turn
+  is_stranded: List<Bool>,  // whether each machine is at work without something that it needs
   network: Network,
   outage: Outage? = none,  // the truth, which the nodes may not know
   power_changes_done: Size = 0,
@@ -44,6 +52,7 @@ fn World.new(scenario: Scenario) -> World {
   World {
     nodes: scenario.machines.map(machine => Node(machine, long_ago)),
     wakes: List.filled(scenario.machines.size, some(long_ago)),
+    is_stranded: List.filled(scenario.machines.size, false),
     network: Network(scenario.faults, scenario.seed),
   }
 }
@@ -64,10 +73,12 @@ fn World.tick(edit self, scenario: Scenario, now: Int) {
   }
 
   @deliver_messages(now)
+  events_before_turns = @events.size
   for id in 0..@nodes.size {
     if @wakes[id] is some(wake) and wake <= now { @take_turn(id, now) }
   }
 
+  if @events.size > events_before_turns { @find_stranded(scenario, now) }
   if @outage?.dark == now { @black_out(now) }
 }
 
@@ -134,10 +145,42 @@ fn World.take_turn(edit self, id: Id, now: Int) {
   @wakes[id] = @nodes[id].next_wake(now)
 }
 
+// What a machine is doing, if it has work that needs a clean stop.
+fn World.activity(self, id: Id) -> Activity? {
+  match @nodes[id].phase {
+    :running if @outage is some(outage) and @nodes[id].news.outage?.began != outage.began =>
+      :unaware
+    :running => :running
+    :stopping(_) => :stopping
+    :waiting | :off => none
+  }
+}
+
+// Records each machine that has just lost something that it needs, directly or through others. A
+// dependency is lost as soon as it begins to stop.
+fn World.find_stranded(edit self, scenario: Scenario, now: Int) {
+  var missing: List<Id?> = List.filled(@nodes.size, none)
+  for id in scenario.start_order {
+    for need in scenario.machines[id].needs {
+      lost = if @nodes[need].phase is :running { missing[need] } else { need }
+      missing[id] = missing[id] else lost
+    }
+
+    was_stranded = replace(edit @is_stranded[id], false)
+    (some(activity), some(lost)) = (@activity(id), missing[id]) else continue
+    @is_stranded[id] = true
+    if not was_stranded { @record(now, :unclean(id, :dependency(lost), activity)) }
+  }
+}
+
 fn World.black_out(edit self, now: Int) {
   @record(now, :battery_empty)
-  for edit node in @nodes { node.lose_power() }
-  @wakes = List.filled(@nodes.size, none)
+  for id in 0..@nodes.size {
+    if @activity(id) is some(activity) { @record(now, :unclean(id, :power, activity)) }
+    @nodes[id].lose_power()
+    @wakes[id] = none
+    @is_stranded[id] = false
+  }
 }
 
 // The next second in which anything can happen.

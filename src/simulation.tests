@@ -93,3 +93,51 @@ test "a century between outages takes no time" {
   outcome = run_basement("cut at 0s battery 5m\nrestore at 1h\ncut at 876000h battery 5m")
   expect outcome.stops().size == 8
 }
+
+fn Run.unclean(self) -> List<(Int, Id, Loss, Activity)> {
+  @events.filter_map(event => {
+    if event.what is :unclean(id, loss, activity) { (event.at, id, loss, activity) } else { none }
+  })
+}
+
+test "with no margin and every confirmation lost, the deadlines alone keep each stop clean" {
+  outcome = run_basement("margin 0s\ncut at 0s battery 1000s\nlose at 10s")
+  expect outcome.stops().map(stop => (stop.0, stop.1))
+    == [(836, web), (928, nas), (968, pi), (990, switch)]
+  expect outcome.unclean() == []
+}
+
+test "a battery that's too short costs the top of the chain, and spares the storage" {
+  expect run_basement("cut at 0s battery 100s").unclean()
+    == [(28, web, :dependency(nas), :stopping)]
+}
+
+test "a machine that never hears loses its dependency, and then its power" {
+  expect run_basement("cut at 0s battery 1000s\nlose to web").unclean()
+    == [(928, web, :dependency(nas), :unaware), (1000, web, :power, :unaware)]
+}
+
+test "a dependency's dependency counts too" {
+  outcome = run_basement("cut at 0s battery 1000s\nlose to nas\nrestore at 995s")
+  expect outcome.unclean()
+    == [(990, nas, :dependency(switch), :unaware), (990, web, :dependency(switch), :unaware)]
+}
+
+test "a battery that dies at once takes everything with it" {
+  expect run_basement("cut at 0s battery 1000s\nestimate at 50s battery 0s").unclean() == [
+    (50, switch, :power, :running),
+    (50, nas, :power, :running),
+    (50, web, :power, :running),
+    (50, pi, :power, :stopping),
+  ]
+}
+
+test "nobody learns of an estimate that falls after the reader is off" {
+  outcome = run_basement("cut at 0s battery 1000s\nestimate at 960s battery 5s")
+  expect outcome.unclean() == [(965, switch, :power, :stopping)]
+}
+
+test "a machine with no link to the reader never hears" {
+  outcome = run_basement("machine tv stops in 1s\ncut at 0s battery 1000s")
+  expect outcome.unclean() == [(1000, 4, :power, :unaware)]
+}
