@@ -36,6 +36,12 @@ pub data Run {
   still_waiting: List<Id>,  // the machines that had power at the end, but hadn't started
 }
 
+// The machines that had an unclean stop, in the order of their first.
+pub fn Run.harmed(self) -> List<Id> {
+  ids = @events.filter_map(event => if event.what is :unclean(id, _, _) { id } else { none })
+  Set.of(ids).keys()
+}
+
 type World {
   nodes: List<Node>,
   wakes: List<Int?>,        // when each node next needs a turn

@@ -1,0 +1,109 @@
+// Puts a run into words.
+import unicode
+import ./node { Id, StopReason }
+import ./scenario { Scenario }
+import ./simulation { Activity, Loss, Run }
+import ./times { clock }
+
+// A stop has no `ended` if the battery ran out first.
+data Stop { id: Id, began: Int, ended: Int? = none, deadline: Int, reason: StopReason }
+
+// All that began between one power cut and the next.
+data Section {
+  power: List<Text>,
+  stops: List<Stop> = [],
+  starts: List<List<Text>> = [],
+  unclean: List<List<Text>> = [],
+}
+
+fn sections(scenario: Scenario, run: Run) -> List<Section> {
+  var found = List<Section>()
+
+  // Where each machine's latest stop is. It may end after the next cut.
+  var latest_stop = Map<Id, (Int, Int)>()
+  for event in run.events {
+    time = clock(event.at)
+    if event.what is :cut(_) { found.push(Section { power: ["cut at {time}"] }) }
+
+    // Nothing happens before the first cut but messages.
+    if found.is_empty() { continue }
+    current = found.size - 1
+    match event.what {
+      :battery_empty => found[current].power.push("battery empty at {time}")
+      :restored => found[current].power.push("power back at {time}")
+      :began_stopping(id, reason, deadline) => {
+        latest_stop[id] = (current, found[current].stops.size)
+        found[current].stops.push(Stop { id, began: event.at, deadline, reason })
+      }
+      :stopped(id) => {
+        (section, index) = latest_stop[id]
+        found[section].stops[index].ended = event.at
+      }
+      :started(id) => found[current].starts.push([scenario.names[id], time])
+      :unclean(id, loss, activity) => {
+        found[current].unclean.push([scenario.names[id], time, harm_text(scenario, loss, activity)])
+      }
+      :cut(_) | :revised(_) | :deadline_set(_, _) | :deadline_lifted(_) => {}
+      :ignored(_, _, _) | :switched_on(_) => {}
+    }
+  }
+
+  found
+}
+
+fn reason_text(scenario: Scenario, id: Id, reason: StopReason) -> Str {
+  match reason {
+    :last_safe_moment => "last safe moment"
+    :confirmed if scenario.machines.any(other => other.needs.has(id)) => "dependents confirmed"
+    :confirmed => "nothing depends on it"
+  }
+}
+
+fn harm_text(scenario: Scenario, loss: Loss, activity: Activity) -> Text {
+  lost = if loss is :dependency(id) { scenario.names[id][..] } else { "power" }
+  doing = match activity {
+    :unaware => "running, with no word of the outage"
+    :running => "running"
+    :stopping => "still stopping"
+  }
+
+  "lost {lost} while {doing}"
+}
+
+fn stop_rows(scenario: Scenario, stops: [Stop]) -> List<List<Text>> {
+  stops.map(stop => [
+    scenario.names[stop.id],
+    "{clock(stop.began)} to {stop.ended.map(clock) else "dark"}",
+    "deadline {clock(stop.deadline)}",
+    reason_text(scenario, stop.id, stop.reason),
+  ])
+}
+
+fn titled_table(title: Str, rows: [List<Text>]) -> Text {
+  if rows.is_empty() { return "  {title}: none\n" }
+  var text = "  {title}:\n"
+  for line in unicode.format_table(rows, []).lines() { text.add("    {line}\n") }
+  text
+}
+
+fn name_list(scenario: Scenario, ids: [Id]) -> Text { ids.map(id => scenario.names[id]).join(", ") }
+
+// The shutdown order, restart order and unclean stops of each outage, and then the verdict.
+pub fn summary(scenario: Scenario, run: Run) -> Text {
+  var text = ""
+  for index, section in sections(scenario, run) {
+    text.add("Outage {index + 1}: {section.power.join(", ")}\n")
+    text.add(titled_table("Shutdown order", stop_rows(scenario, section.stops)))
+    text.add(titled_table("Restart order", section.starts))
+    text.add(titled_table("Unclean stops", section.unclean))
+    text.add("\n")
+  }
+
+  if not run.still_waiting.is_empty() {
+    text.add("Still waiting to restart: {name_list(scenario, run.still_waiting)}\n")
+  }
+
+  harmed = run.harmed()
+  if harmed.is_empty() { return text + "No unclean stops.\n" }
+  text + "Stopped uncleanly: {name_list(scenario, harmed)}\n"
+}
