@@ -1,4 +1,4 @@
-// before-dark [SCENARIO]
+// before-dark [--timeline] [--messages] [SCENARIO]
 //
 // Exits with 0 if every stop was clean, 1 if any wasn't, 2 if the scenario can't be read, and 3 if
 // output was lost.
@@ -11,7 +11,11 @@ import ./simulation
 
 // Simulates home servers that share a backup battery through power cuts, and prints the order in
 // which they stop and restart. Reads standard input if no scenario is named.
-data Options { file: cli.File? }
+data Options {
+  file: cli.File?,
+  timeline: Bool,  // first print each event, as it happens
+  messages: Bool,  // print the timeline, with every message in it
+}
 
 Options is cli.Cli { file as "SCENARIO" }
 
@@ -32,8 +36,11 @@ fn main() -> u8 {
     return report_error(2, place + mistake.message)
   }
 
-  run = simulation.run(setup)
-  io.with_stdout(add => add(report.summary(setup, run))) catch e {
+  run = simulation.run(setup, records_messages: options.messages)
+  io.with_stdout(add => {
+    if options.timeline or options.messages { add(report.timeline(setup, run) + "\n") }
+    add(report.summary(setup, run))
+  }) catch e {
     return report_error(3, "the output is incomplete: {e.text()}")
   }
 

@@ -72,3 +72,43 @@ test "a damaged scenario is run or refused" (position: u16, new_byte: u8?) {
   setup = scenario.parse(input.utf8_lossy()) catch _ { return }
   expect report.summary(setup, simulation.run(setup)).ends_with("\n")
 }
+
+test "--timeline prints each event before the summary" with scenarios {
+  expected = """
+    0:00:00       POWER CUT: the battery should last until 0:10:00
+    0:00:00  nas  sets its deadline to 0:10:00
+    0:00:01  web  sets its deadline to 0:08:58
+    0:01:00       NEW ESTIMATE: the battery should last until 0:03:00
+    0:01:00  nas  sets its deadline to 0:03:00
+    0:01:01  web  sets its deadline to 0:01:58
+    0:01:01  web  begins to stop: nothing depends on it
+    0:01:10       POWER BACK
+    0:01:10  nas  learns that the power is back
+    0:01:11  web  learns that the power is back
+    0:01:31  web  is off
+    0:01:31  web  is switched on
+    0:01:34  web  is running
+
+    """
+  input = pair + "cut at 0s battery 10m\nestimate at 1m battery 2m\nrestore at 70s"
+  with_tool(() => {
+    summary = run_command("", input: input).stdout
+    expect run_command("--timeline", input: input).stdout == "{expected}\n{summary}"
+  })
+}
+
+test "--messages shows durations going one way and deadlines the other" with scenarios {
+  faults = "lose from web until 2s\ndelay 20m to web at 5s until 6s"
+  with_tool(() => {
+    input = "{pair}cut at 0s battery 10m\nrestore at 15m\n{faults}"
+    lines = run_command("--messages", input: input).stdout
+    for line in [
+      "0:00:01  web  -> nas: running, dark at 0:10:00, I take 30s with my dependents (lost)\n",
+      "0:00:05  nas  -> web: running, dark at 0:10:00, be off by 0:08:58 (delayed to 0:20:06)\n",
+      "0:15:00  nas  -> web: running, power on, be off 62s before dark\n",
+      "0:20:06  web  ignores old word from nas of the cut at 0:00:00\n",
+    ] {
+      expect lines.contains(line)
+    }
+  })
+}

@@ -1,8 +1,9 @@
 // Puts a run into words.
 import unicode
-import ./node { Id, StopReason }
+import ./network
+import ./node { Id, Message, StopReason }
 import ./scenario { Scenario }
-import ./simulation { Activity, Loss, Run }
+import ./simulation { Activity, Happening, Loss, Run }
 import ./times { clock }
 
 // A stop has no `ended` if the battery ran out first.
@@ -16,6 +17,7 @@ data Section {
   unclean: List<List<Text>> = [],
 }
 
+// Nothing happens before the first cut, so each event has a section.
 fn sections(scenario: Scenario, run: Run) -> List<Section> {
   var found = List<Section>()
 
@@ -24,9 +26,6 @@ fn sections(scenario: Scenario, run: Run) -> List<Section> {
   for event in run.events {
     time = clock(event.at)
     if event.what is :cut(_) { found.push(Section { power: ["cut at {time}"] }) }
-
-    // Nothing happens before the first cut but messages.
-    if found.is_empty() { continue }
     current = found.size - 1
     match event.what {
       :battery_empty => found[current].power.push("battery empty at {time}")
@@ -44,7 +43,7 @@ fn sections(scenario: Scenario, run: Run) -> List<Section> {
         found[current].unclean.push([scenario.names[id], time, harm_text(scenario, loss, activity)])
       }
       :cut(_) | :revised(_) | :deadline_set(_, _) | :deadline_lifted(_) => {}
-      :ignored(_, _, _) | :switched_on(_) => {}
+      :ignored(_, _, _) | :switched_on(_) | :sent(_, _) => {}
     }
   }
 
@@ -106,4 +105,66 @@ pub fn summary(scenario: Scenario, run: Run) -> Text {
   harmed = run.harmed()
   if harmed.is_empty() { return text + "No unclean stops.\n" }
   text + "Stopped uncleanly: {name_list(scenario, harmed)}\n"
+}
+
+fn message_text(scenario: Scenario, message: Message, arrives: Int?) -> Text {
+  phase = match message.phase {
+    :waiting => "waiting"
+    :running => "running"
+    :stopping(_) => "stopping"
+    :off => "off"
+  }
+
+  news = if message.news.outage is some(outage) {
+    "dark at {clock(outage.dark)}"
+  } else {
+    "power on"
+  }
+
+  timing = match (message.timing, message.news.outage) {
+    (:duration(duration), _) => "I take {duration}s with my dependents"
+    (:deadline(window), some(outage)) => "be off by {clock(outage.dark - window.closes)}"
+    (:deadline(window), none) => "be off {window.closes}s before dark"
+  }
+
+  fate = match arrives {
+    none => " (lost)"
+    some(time) if time > message.sent + network.travel_time => " (delayed to {clock(time)})"
+    some(_) => ""
+  }
+
+  "-> {scenario.names[message.to]}: {phase}, {news}, {timing}{fate}"
+}
+
+// Which machine something happened to, if any, and what.
+fn describe(scenario: Scenario, what: Happening) -> (Id?, Text) {
+  match what {
+    :cut(dark) => (none, "POWER CUT: the battery should last until {clock(dark)}")
+    :revised(dark) => (none, "NEW ESTIMATE: the battery should last until {clock(dark)}")
+    :restored => (none, "POWER BACK")
+    :battery_empty => (none, "BATTERY EMPTY")
+    :deadline_set(id, deadline) => (id, "sets its deadline to {clock(deadline)}")
+    :deadline_lifted(id) => (id, "learns that the power is back")
+    :ignored(id, from, outage) => {
+      (id, "ignores old word from {scenario.names[from]} of the cut at {clock(outage.began)}")
+    }
+    :began_stopping(id, reason, _) => (id, "begins to stop: {reason_text(scenario, id, reason)}")
+    :stopped(id) => (id, "is off")
+    :switched_on(id) => (id, "is switched on")
+    :started(id) => (id, "is running")
+    :unclean(id, loss, activity) => (id, "UNCLEAN: {harm_text(scenario, loss, activity)}")
+    :sent(message, arrives) => (message.from, message_text(scenario, message, arrives))
+  }
+}
+
+// One line for each event.
+pub fn timeline(scenario: Scenario, run: Run) -> Text {
+  rows = run.events.map(event => {
+    (who, what) = describe(scenario, event.what)
+    name: Text = if who is some(id) { scenario.names[id] } else { "" }
+    row: List<Text> = [clock(event.at), name, what]
+    row
+  })
+
+  unicode.format_table(rows, [:right])
 }

@@ -1,6 +1,6 @@
 // Plays the hardware around the nodes: the clock, the battery, its outlets and the network.
 import ./network { Network }
-import ./node { Id, Node, Outage, StopReason }
+import ./node { Id, Message, Node, Outage, StopReason }
 import ./scenario { Scenario }
 
 // The machines are first switched on this long before the scenario, which is before any fault.
@@ -28,6 +28,7 @@ pub type Happening =
   | switched_on(Id)
   | started(Id)
   | unclean(Id, Loss, Activity)
+  | sent(Message, arrives: Int?)
 
 pub data Event { at: Int, what: Happening }
 
@@ -51,22 +52,24 @@ type World {
   power_changes_done: Size = 0,
   ignored: Set<(Id, Int)> = Set(),  // each machine, with when the outage that it ignored began
   events: List<Event> = [],
+  records_messages: Bool,
   last_progress: Int = 0,
 }
 
-fn World.new(scenario: Scenario) -> World {
+fn World.new(scenario: Scenario, records_messages: Bool) -> World {
   World {
     nodes: scenario.machines.map(machine => Node(machine, long_ago)),
     wakes: List.filled(scenario.machines.size, some(long_ago)),
     is_stranded: List.filled(scenario.machines.size, false),
     network: Network(scenario.faults, scenario.seed),
+    records_messages,
   }
 }
 
 fn World.record(edit self, now: Int, what: Happening) {
   if now < 0 { return }
   @events.push(Event { at: now, what })
-  @last_progress = now
+  if what is not :sent(_, _) { @last_progress = now }
 }
 
 // One second. The battery lasts to the end of it, so a stop that ends just at dark is clean.
@@ -144,7 +147,10 @@ fn World.take_turn(edit self, id: Id, now: Int) {
     })
   }
 
-  for message in @nodes[id].send(now) { @network.send(message) }
+  for message in @nodes[id].send(now) {
+    arrives = @network.send(message)
+    if @records_messages { @record(now, :sent(message, arrives)) }
+  }
 
   // It comes back in the same second, or a reader could miss an outage that began in the next.
   @switch_on_if_off(id, now)
@@ -221,10 +227,10 @@ fn World.finish(take self) -> Run {
   Run { still_waiting: waiting.map(node => node.machine.id), events: @events }
 }
 
-pub fn run(scenario: Scenario) -> Run {
+pub fn run(scenario: Scenario, records_messages: Bool = false) -> Run {
   script_end = last_moment(scenario)
   lull = longest_lull(scenario)
-  var world = World(scenario), now = long_ago
+  var world = World(scenario, records_messages), now = long_ago
   while now <= max(script_end, world.last_progress) + lull {
     world.tick(scenario, now)
     now = world.next_moment(scenario, now) else break
