@@ -7,7 +7,7 @@ Outage 2: cut at 0:10:00, power back at 0:13:00
   Shutdown order:
     web  0:11:46 to 0:13:16  deadline 0:13:46  nothing depends on it
   Restart order:
-    web  0:13:19
+    web  0:13:21
   Unclean stops: none
 
 Outage 3: cut at 0:15:00, battery empty at 0:16:40, power back at 1:00:00

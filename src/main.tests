@@ -83,8 +83,8 @@ test "--timeline prints each event before the summary" with scenarios {
     0:01:01  web  sets its deadline to 0:01:58
     0:01:01  web  begins to stop: nothing depends on it
     0:01:10       POWER BACK
-    0:01:10  nas  learns that the power is back
-    0:01:11  web  learns that the power is back
+    0:01:10  nas  drops its deadline
+    0:01:11  web  drops its deadline
     0:01:31  web  is off
     0:01:31  web  is switched on
     0:01:34  web  is running

@@ -2,7 +2,17 @@ import ./node
 
 fn message(from: Id, to: Id, sent: Int) -> Message {
   news = node.News { at: 0, outage: none }
-  Message { from, to, sent, news, phase: :running, timing: :duration(1), wants_answer: false }
+  Message {
+    from,
+    to,
+    sent,
+    news,
+    plan: news,
+    agreed: 0,
+    phase: :running,
+    timing: :duration(1),
+    wants_answer: false,
+  }
 }
 
 test "a fault strikes only its own link, direction and time" {

@@ -27,7 +27,7 @@ pub data Outage { began: Int, dark: Int }
 pub data News { at: Int, outage: Outage? }
 
 // When a dependent should begin to stop, and when it must be off. Both count back from dark, so
-// that a new estimate revises them at once, by whichever neighbor it comes.
+// that a worse estimate moves them at once, by whichever neighbor it comes.
 pub data Window { opens: Int, closes: Int }
 
 pub type Timing =
@@ -49,6 +49,8 @@ pub data Message {
   to: Id,
   sent: Int,
   news: News,
+  plan: News,
+  agreed: Int,
   phase: Phase,
   timing: Timing,
   wants_answer: Bool,
@@ -61,7 +63,9 @@ pub type Node {
   pub readonly machine: Machine,
   pub readonly phase: Phase = :waiting,
   pub readonly up_since: Int,  // when it last started, or if it's still waiting, was switched on
-  pub readonly news: News,
+  pub readonly news: News,     // the newest reading that it has heard
+  pub readonly plan: News,     // the reading that it acts on, which may be an older and worse one
+  agreed: Int,                 // it and everything beneath it have news from this time or later
   pub readonly room: Int = 0,  // how long before dark it must be off, for the sake of what it needs
   dependents_time: Int = 0,    // how long its slowest chain of dependents takes to stop
   called_lead: Int = 0,        // how long before dark its dependencies want it to begin
@@ -73,7 +77,8 @@ pub type Node {
 // A machine can only be switched on while there's mains power, so that is its first news.
 pub fn Node.new(take machine: Machine, now: Int) -> Node {
   links = Map.of(machine.needs, id => (id, Link { is_dependency: true }))
-  Node { machine, up_since: now, news: News { at: now, outage: none }, links, repeat_at: now }
+  news = News { at: now, outage: none }
+  Node { machine, up_since: now, news, plan: news, agreed: now, links, repeat_at: now }
 }
 
 // Switches a machine on again. Its disk has kept its neighbors and their figures, but it has
@@ -84,7 +89,9 @@ pub fn Node.switch_on(edit self, now: Int) {
   @phase = :waiting
   @up_since = now
   @news = News { at: now, outage: none }
+  @plan = @news
   for _, edit link in @links { link.latest = none }
+  @revise_plan()
   @has_changed = true
 }
 
@@ -96,7 +103,7 @@ pub fn Node.lose_power(edit self) {
 }
 
 // When this machine must be off, if it knows of an outage.
-pub fn Node.deadline(self) -> Int? { (try @news.outage).dark - @room }
+pub fn Node.deadline(self) -> Int? { (try @plan.outage).dark - @room }
 
 // The latest that it can begin to stop and still meet its deadline.
 pub fn Node.last_safe_moment(self) -> Int? { (try @deadline()) - @machine.stop_time }
@@ -120,7 +127,10 @@ pub fn Node.read_battery(edit self, now: Int, outage: Outage?) {
 
   if @phase is :off { return }
   is_time_to_repeat = outage is not none and now >= @news.at + repeat_time
-  if outage != @news.outage or is_time_to_repeat { @learn(News { at: now, outage }) }
+  if outage != @news.outage or is_time_to_repeat {
+    @learn(News { at: now, outage })
+    @revise_plan()
+  }
 }
 
 fn Node.learn(edit self, news: News) {
@@ -142,8 +152,42 @@ pub fn Node.hear(edit self, message: Message) {
   is_dependency = message.timing is :deadline(_)
   edit link = @links.get_or_insert(message.from, Link { is_dependency })
   if message.wants_answer { link.is_owed_message = true }
-  if link.latest is some(latest) and latest.sent > message.sent { return }
-  link.latest = message
+  is_overtaken = link.latest is some(latest) and latest.sent > message.sent
+  if not is_overtaken { link.latest = message }
+  @revise_plan()
+}
+
+// Whether `a` leaves less time than `b`, or the same time and is newer.
+fn is_more_urgent(a: News, b: News) -> Bool {
+  match (a.outage, b.outage) {
+    (some(first), some(second)) if first.dark != second.dark => first.dark < second.dark
+    (some(_), none) => true
+    (none, some(_)) => false
+    else => a.at > b.at
+  }
+}
+
+// Bad news counts at once, but good news only when everything beneath this machine has it too. A
+// dependency that missed it will still stop at the old time, and this one has to be off by then.
+fn Node.revise_plan(edit self) {
+  var agreed = @news.at
+  for _, link in @links {
+    if link.is_dependency { agreed = min(agreed, link.latest?.agreed else @agreed) }
+  }
+
+  agreed = max(agreed, @agreed)
+  var plan = @news
+  if @plan.at >= agreed and is_more_urgent(@plan, plan) { plan = @plan }
+  for _, link in @links {
+    if link.is_dependency and link.latest?.plan is some(theirs) {
+      is_live = theirs.at >= agreed and not @is_stale(theirs)
+      if is_live and is_more_urgent(theirs, plan) { plan = theirs }
+    }
+  }
+
+  if plan != @plan or agreed != @agreed { @has_changed = true }
+  @plan = plan
+  @agreed = agreed
 }
 
 // A neighbor's figures only grow, as it learns of more machines, so the largest is the right one.
@@ -160,9 +204,9 @@ fn Node.learn_timing(edit self, timing: Timing) {
   if (@room, @dependents_time, @called_lead) != before { @has_changed = true }
 }
 
-// Whether a dependency has said that it's running, while knowing all that this machine knows.
+// Whether a dependency has said that it's running, and that everything beneath it has this news.
 fn Link.is_ready(self, news: News) -> Bool {
-  @latest is some(message) and message.phase is :running and message.news.at >= news.at
+  @latest is some(message) and message.phase is :running and message.agreed >= news.at
 }
 
 // Whether a dependent has said that it's down for this outage. It can't start again behind this
@@ -170,12 +214,14 @@ fn Link.is_ready(self, news: News) -> Bool {
 fn Link.has_confirmed(self, outage: Outage) -> Bool {
   @latest is some(message)
     and message.phase is :off | :waiting
-    and message.news.outage is some(theirs)
+    and message.plan.outage is some(theirs)
     and theirs.began == outage.began
 }
 
 fn Node.may_start(self) -> Bool {
-  @news.outage is none and @links.all((_, link) => not link.is_dependency or link.is_ready(@news))
+  @news.outage is none
+    and @plan.outage is none
+    and @links.all((_, link) => not link.is_dependency or link.is_ready(@news))
 }
 
 // How long before dark this machine stops, once its dependents have. The reader holds on for as
@@ -185,7 +231,7 @@ fn Node.lead(self) -> Int {
 }
 
 fn Node.reason_to_stop(self, now: Int) -> StopReason? {
-  outage = try @news.outage
+  outage = try @plan.outage
   is_confirmed = @links.all((_, link) => link.is_dependency or link.has_confirmed(outage))
   if is_confirmed and now >= outage.dark - @lead() { return :confirmed }
   if now >= (try @last_safe_moment()) { :last_safe_moment } else { none }
@@ -213,13 +259,13 @@ pub fn Node.advance(edit self, now: Int) -> Change? {
 }
 
 // A machine repeats itself to a neighbor until that neighbor shows that it has the same news, and
-// to a dependency for as long as it's waiting for that one to start.
+// to a dependency until everything beneath has it too, or while it's waiting for that one to start.
 fn Node.wants_answer(self, link: Link) -> Bool {
   if @phase is :off { return false }
   latest = link.latest else return true
+  if not link.is_dependency { return latest.news.at < @news.at }
   is_trying_to_start = @phase is :waiting and @news.outage is none
-  latest.news.at < @news.at
-    or (is_trying_to_start and link.is_dependency and not link.is_ready(@news))
+  latest.agreed < @news.at or (is_trying_to_start and not link.is_ready(@news))
 }
 
 // Returns the messages to send now. A machine's last act is to say that it's off, just once.
@@ -254,6 +300,8 @@ fn Node.message_to(self, to: Id, link: Link, now: Int) -> Message {
     to,
     sent: now,
     news: @news,
+    plan: @plan,
+    agreed: @agreed,
     phase: @phase,
     timing,
     wants_answer: @wants_answer(link),
@@ -267,11 +315,8 @@ pub fn Node.next_wake(self, now: Int) -> Int? {
   if @has_changed { wakes.push(now + 1) }
   if @links.any((_, link) => @wants_answer(link)) { wakes.push(max(@repeat_at, now + 1)) }
   if @phase is :stopping(until) { wakes.push(until) }
-  if @news.outage is some(outage) {
-    if @machine.is_reader { wakes.push(@news.at + repeat_time) }
-    wakes.push(outage.dark - @lead())
-  }
-
+  if @machine.is_reader and @news.outage is not none { wakes.push(@news.at + repeat_time) }
+  if @plan.outage is some(outage) { wakes.push(outage.dark - @lead()) }
   if @last_safe_moment() is some(moment) { wakes.push(moment) }
   wakes.filter(wake => wake > now).min()
 }

@@ -124,7 +124,9 @@ test "a machine doesn't start until what it needs says that it's running" {
   var nodes = chain()
   nodes[web_id] = Node(nodes[web_id].machine, 50)
   expect talk(edit nodes, 50, 100, muted: nas_id) == []
-  expect talk(edit nodes, 100, 110) == [(102, web_id, :started)]
+
+  // Its news goes down to the switch, and the agreement comes back up.
+  expect talk(edit nodes, 100, 110) == [(104, web_id, :started)]
 }
 
 // Cuts the power at 100, and returns a message that the NAS sends the web server during the outage.
@@ -153,9 +155,9 @@ test "nor does one from an outage that came and went while the machine was waiti
   var nodes = chain()
   nodes[web_id].lose_power()
   nodes[web_id].switch_on(50)
-  for message in nodes[web_id].send(50) { nodes[message.to].hear(message) }
-  ready =
-    nodes[nas_id].send(51).first_where(message => message.to == web_id) else panic("no answer")
+  talk(edit nodes, 50, 53)
+  expect nodes[web_id].phase == :waiting
+  ready = nodes[nas_id].message_to(web_id, nodes[nas_id].links[web_id], 53)
   var others = copy nodes
   late = cut_power(edit others)
 

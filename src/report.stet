@@ -121,7 +121,7 @@ fn message_text(scenario: Scenario, message: Message, arrives: Int?) -> Text {
     "power on"
   }
 
-  timing = match (message.timing, message.news.outage) {
+  timing = match (message.timing, message.plan.outage) {
     (:duration(duration), _) => "I take {duration}s with my dependents"
     (:deadline(window), some(outage)) => "be off by {clock(outage.dark - window.closes)}"
     (:deadline(window), none) => "be off {window.closes}s before dark"
@@ -144,7 +144,7 @@ fn describe(scenario: Scenario, what: Happening) -> (Id?, Text) {
     :restored => (none, "POWER BACK")
     :battery_empty => (none, "BATTERY EMPTY")
     :deadline_set(id, deadline) => (id, "sets its deadline to {clock(deadline)}")
-    :deadline_lifted(id) => (id, "learns that the power is back")
+    :deadline_lifted(id) => (id, "drops its deadline")
     :ignored(id, from, outage) => {
       (id, "ignores old word from {scenario.names[from]} of the cut at {clock(outage.began)}")
     }

@@ -1,3 +1,4 @@
+import ./basements
 import ./scenario
 
 const switch = 0
@@ -35,9 +36,9 @@ test "a short cut is ridden out" {
     Event { at: 2, what: :deadline_set(nas, 988) },
     Event { at: 3, what: :deadline_set(web, 926) },
     Event { at: 100, what: :restored },
-    Event { at: 100, what: :deadline_lifted(pi) },
     Event { at: 101, what: :deadline_lifted(switch) },
     Event { at: 102, what: :deadline_lifted(nas) },
+    Event { at: 102, what: :deadline_lifted(pi) },
     Event { at: 103, what: :deadline_lifted(web) },
   ]
 }
@@ -62,13 +63,13 @@ test "a worse estimate brings the shutdown forward" {
 test "if power returns during a stop, that machine finishes and comes back, and the rest stay up" {
   outcome = run_basement("cut at 0s battery 1000s\nrestore at 850s")
   expect outcome.stops() == [(806, web, :confirmed)]
-  expect outcome.starts() == [(899, web)]
+  expect outcome.starts() == [(901, web)]
 }
 
 test "a machine that misses the power's return stops needlessly, and comes back" {
   outcome = run_basement("cut at 0s battery 1000s\nrestore at 100s\nlose to web at 50s until 850s")
   expect outcome.stops() == [(806, web, :confirmed)]
-  expect outcome.starts() == [(899, web)]
+  expect outcome.starts() == [(901, web)]
 }
 
 test "messages that arrive after the restart are ignored" {
@@ -140,4 +141,28 @@ test "nobody learns of an estimate that falls after the reader is off" {
 test "a machine with no link to the reader never hears" {
   outcome = run_basement("machine tv stops in 1s\ncut at 0s battery 1000s")
   expect outcome.unclean() == [(1000, 4, :power, :unaware)]
+}
+
+test "skipping the quiet seconds changes nothing" (seed: u32) {
+  setup = scenario.parse(basements.any_scenario(seed))
+  events = run(setup, records_messages: true).events
+  var world = World(setup, true)
+  for (from, to) in [(long_ago, long_ago), (0, events.last()?.at else 0)] {
+    for now in from..to + 100 {
+      for edit wake in world.wakes { wake = now }
+      world.tick(setup, now)
+    }
+  }
+
+  expect world.events == events
+}
+
+test "a machine keeps its deadline while a dependency may have missed the good news" {
+  pair = "machine nas stops in 60s\nmachine pi stops in 20s needs nas\nreader pi"
+  good_news = each("restore at 100s", "estimate at 100s battery 1h")
+  unanswered = each("", "lose to pi until 2000s")
+  faults = "lose from pi at 50s until 2000s\n{unanswered}"
+  outcome = run(scenario.parse("{pair}\ncut at 0s battery 1000s\n{good_news}\n{faults}"))
+  expect outcome.stops() == [(888, 1, :confirmed), (940, 0, :last_safe_moment)]
+  expect outcome.unclean() == []
 }
