@@ -73,6 +73,30 @@ pub type Node {
   has_changed: Bool = true,  // whether it has something new to tell every neighbor
   repeat_at: Int,
 }
+  // Rule 3: a machine never acts on word of an outage from before it last came up.
+  claim @plan.outage is none or @plan.at >= @up_since
+  claim @news.outage is none or @news.at >= @up_since
+
+  // It never counts on more battery than the newest reading that it has gives it.
+  claim if @news.outage is some(newest) {
+    @plan.outage is some(planned) and planned.dark <= newest.dark
+  }
+
+  claim @room >= 0
+  claim every id in @machine.needs { @links.get(id) is some(link) and link.is_dependency }
+
+  // It forgets no neighbor, no room that one asked for, and none of its own setup.
+  claim every method {
+    @room >= old @room
+      and @machine == old @machine
+      and every id, link in old @links { @links.get(id)?.is_dependency == link.is_dependency }
+  }
+
+  // Only these start or stop a machine, or change when it came up.
+  claim every method except [advance, switch_on] { @up_since == old @up_since }
+  claim every method except [advance, lose_power] {
+    (@phase is :running) == (old @phase is :running)
+  }
 
 // A machine can only be switched on while there's mains power, so that is its first news.
 pub fn Node.new(take machine: Machine, now: Int) -> Node {
@@ -85,13 +109,14 @@ pub fn Node.new(take machine: Machine, now: Int) -> Node {
 // forgotten all that they said about the power.
 pub fn Node.switch_on(edit self, now: Int) {
   require @phase is :off
+  claim @phase is :waiting and @up_since == now
 
   @phase = :waiting
   @up_since = now
   @news = News { at: now, outage: none }
   @plan = @news
   for _, edit link in @links { link.latest = none }
-  @revise_plan()
+  @learn(@news)
   @has_changed = true
 }
 
@@ -123,20 +148,11 @@ pub fn Node.window_for_dependents(self) -> Window {
 
 // Gives the reader the battery's state. It makes news of a change, and of a continuing outage.
 pub fn Node.read_battery(edit self, now: Int, outage: Outage?) {
-  require @machine.is_reader
+  require @machine.is_reader, now >= @up_since
 
   if @phase is :off { return }
   is_time_to_repeat = outage is not none and now >= @news.at + repeat_time
-  if outage != @news.outage or is_time_to_repeat {
-    @learn(News { at: now, outage })
-    @revise_plan()
-  }
-}
-
-fn Node.learn(edit self, news: News) {
-  if news.at <= @news.at { return }
-  @news = news
-  @has_changed = true
+  if outage != @news.outage or is_time_to_repeat { @learn(News { at: now, outage }) }
 }
 
 // Whether this is word of an outage from before the machine last came up. That outage may be over,
@@ -145,8 +161,22 @@ pub fn Node.is_stale(self, news: News) -> Bool { news.outage is not none and new
 
 // Takes in a message, which may be late, repeated or out of order.
 pub fn Node.hear(edit self, message: Message) {
+  // Rule 3: a message about an outage from before the machine came up changes nothing at all.
+  spec is_old = message.news.outage is not none and message.news.at < old @up_since
+  claim if is_old { identical(self, old self) }
+
+  // Rule 2: any other is heeded.
+  claim if not is_old and old @phase is not :off {
+    @news == (if message.news.at > old @news.at { message.news } else { old @news })
+      and (if message.timing is :deadline(window) { @room >= window.closes })
+  }
+
+  // What it holds from a neighbor is what that neighbor sent.
+  claim every id, link in @links {
+    link.latest == (old @links).get(id)?.latest or (id == message.from and link.latest == message)
+  }
+
   if @phase is :off or @is_stale(message.news) { return }
-  @learn(message.news)
   @learn_timing(message.timing)
 
   is_dependency = message.timing is :deadline(_)
@@ -154,7 +184,29 @@ pub fn Node.hear(edit self, message: Message) {
   if message.wants_answer { link.is_owed_message = true }
   is_overtaken = link.latest is some(latest) and latest.sent > message.sent
   if not is_overtaken { link.latest = message }
-  @revise_plan()
+  @learn(message.news)
+}
+
+// Takes in a reading, and revises the plan in the light of it and of what the neighbors have said.
+fn Node.learn(edit self, reading: News) {
+  proved require not @is_stale(reading)
+
+  news = if reading.at > @news.at { reading } else { @news }
+  agreed = max(@agreed, @agreed_by_dependencies(news))
+  plan = @choose_plan(news, agreed)
+  if (news, plan, agreed) != (@news, @plan, @agreed) { @has_changed = true }
+  @news = news
+  @plan = plan
+  @agreed = agreed
+}
+
+fn Node.agreed_by_dependencies(self, news: News) -> Int {
+  var agreed = news.at
+  for _, link in @links {
+    if link.is_dependency { agreed = min(agreed, link.latest?.agreed else @agreed) }
+  }
+
+  agreed
 }
 
 // Whether `a` leaves less time than `b`, or the same time and is newer.
@@ -169,14 +221,13 @@ fn is_more_urgent(a: News, b: News) -> Bool {
 
 // Bad news counts at once, but good news only when everything beneath this machine has it too. A
 // dependency that missed it will still stop at the old time, and this one has to be off by then.
-fn Node.revise_plan(edit self) {
-  var agreed = @news.at
-  for _, link in @links {
-    if link.is_dependency { agreed = min(agreed, link.latest?.agreed else @agreed) }
+fn Node.choose_plan(self, news: News, agreed: Int) -> News {
+  claim result == news or not @is_stale(result)
+  claim if news.outage is some(newest) {
+    result.outage is some(planned) and planned.dark <= newest.dark
   }
 
-  agreed = max(agreed, @agreed)
-  var plan = @news
+  var plan = news
   if @plan.at >= agreed and is_more_urgent(@plan, plan) { plan = @plan }
   for _, link in @links {
     if link.is_dependency and link.latest?.plan is some(theirs) {
@@ -185,9 +236,7 @@ fn Node.revise_plan(edit self) {
     }
   }
 
-  if plan != @plan or agreed != @agreed { @has_changed = true }
-  @plan = plan
-  @agreed = agreed
+  plan
 }
 
 // A neighbor's figures only grow, as it learns of more machines, so the largest is the right one.
@@ -237,9 +286,43 @@ fn Node.reason_to_stop(self, now: Int) -> StopReason? {
   if now >= (try @last_safe_moment()) { :last_safe_moment } else { none }
 }
 
+spec fn says_down_for(latest: Message?, began: Int) -> Bool {
+  latest is some(message)
+    and message.phase is :waiting | :off
+    and message.plan.outage?.began == began
+}
+
 // Moves to the next phase if it's time to. A machine that needs no time to stop moves twice in one
 // second, so call this until it returns none.
 pub fn Node.advance(edit self, now: Int) -> Change? {
+  claim @plan == old @plan and @news == old @news and identical(@links, old @links)
+
+  // Rules 1 and 3: it stops only for an outage that it has word of from since it started, and only
+  // if each dependent has said that it's down for that outage, or no time is left to wait.
+  claim if old @phase is :running and @phase is not :running {
+    @plan.outage is some(outage)
+      and @plan.at >= old @up_since
+      and (now + @machine.stop_time + @room >= outage.dark or every _, link in @links {
+        link.is_dependency or says_down_for(link.latest, outage.began)
+      })
+  }
+
+  // Rule 4: it doesn't wait past its last safe moment.
+  claim if old @phase is :running and @plan.outage is some(outage) {
+    if now + @machine.stop_time + @room >= outage.dark {
+      @phase is :stopping(until) and until == now + @machine.stop_time
+    }
+  }
+
+  // Rule 5: it starts only if it knows of no outage, and all that it needs said they're running.
+  claim if old @phase is not :running and @phase is :running {
+    @up_since == now and @news.outage is none and every id in @machine.needs {
+      @links.get(id)?.latest is some(message)
+        and message.phase is :running
+        and message.agreed >= @news.at
+    }
+  }
+
   change: Change = match @phase {
     :waiting if @may_start() => :started
     :running => :began_stopping(try @reason_to_stop(now))
@@ -270,6 +353,15 @@ fn Node.wants_answer(self, link: Link) -> Bool {
 
 // Returns the messages to send now. A machine's last act is to say that it's off, just once.
 pub fn Node.send(edit self, now: Int) -> List<Message> {
+  // Rule 2: each deadline that it gives leaves time for its own stop, and for the room that it
+  // keeps.
+  claim every message in result {
+    if message.timing is :deadline(window) { window.closes >= @room + @machine.stop_time }
+  }
+
+  // It never says that it's down when it isn't.
+  claim every message in result { message.from == @machine.id and message.phase == @phase }
+
   is_time_to_repeat = now >= @repeat_at
   var messages = List<Message>()
   for id, link in @links {
@@ -319,4 +411,31 @@ pub fn Node.next_wake(self, now: Int) -> Int? {
   if @plan.outage is some(outage) { wakes.push(outage.dark - @lead()) }
   if @last_safe_moment() is some(moment) { wakes.push(moment) }
   wakes.filter(wake => wake > now).min()
+}
+
+// Rule 2, along a chain in which each machine needs the next and has heard that one's deadline:
+// after the first one's deadline, all the others can stop, one after another, before dark.
+pub proof fn deadline_leaves_room(chain: [Node]) {
+  require chain.size > 0
+  require every i in 1..chain.size {
+    chain[i - 1].room >= chain[i].room + chain[i].machine.stop_time
+  }
+
+  claim if chain[0].plan.outage is some(outage) {
+    chain[0].deadline() is some(deadline)
+      and deadline + chain[1..].sum(node => node.machine.stop_time) <= outage.dark
+  }
+
+  room_covers_chain(chain)
+}
+
+proof fn room_covers_chain(chain: [Node]) {
+  require chain.size > 0
+  require every i in 1..chain.size {
+    chain[i - 1].room >= chain[i].room + chain[i].machine.stop_time
+  }
+
+  claim chain[0].room >= chain[1..].sum(node => node.machine.stop_time)
+
+  if chain.size > 1 { room_covers_chain(chain[1..]) }
 }
