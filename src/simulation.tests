@@ -166,3 +166,17 @@ test "a machine keeps its deadline while a dependency may have missed the good n
   expect outcome.stops() == [(888, 1, :confirmed), (940, 0, :last_safe_moment)]
   expect outcome.unclean() == []
 }
+
+// NOTES.md has this as an open question. Nothing is lost, but no path is left for the news.
+test "a machine is reported if its only relay goes off just as a second cut begins" {
+  chain = """
+    machine switch stops in 0s
+    machine nas stops in 20s needs switch
+    machine pi stops in 0s needs nas
+    reader pi
+    cut at 0s battery 100s
+    restore at 55s
+    cut at 67s battery 100s
+    """
+  expect run(scenario.parse(chain)).unclean() == [(167, switch, :power, :unaware)]
+}

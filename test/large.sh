@@ -1,0 +1,26 @@
+#!/bin/sh
+# Runs the built program, $PROGRAM, on far more than a basement holds.
+set -eu
+
+# A thousand machines in a tree, on a network that starts losing messages once all have heard.
+awk 'BEGIN {
+  print "machine m1 stops in 10s"
+  for (i = 2; i <= 1000; i++) print "machine m" i " stops in 30s needs m" int(i / 2)
+  print "reader m1000"
+  print "cut at 0s battery 1h"
+  print "restore at 2h"
+  print "lose 20% at 1m until 3h"
+}' > tree
+"$PROGRAM" tree > out
+test "$(grep -c ' deadline ' out)" = 1000
+test "$(grep -cE '^ +m[0-9]+ +2:[0-9:]+$' out)" = 1000
+test "$(tail -n 1 out)" = 'No unclean stops.'
+
+# The latest time that a scenario can name.
+cat > late <<END
+machine nas stops in 1m
+reader nas
+cut at 4294967295s battery 10m
+END
+"$PROGRAM" late > out
+grep -qF 'nas  1193046:36:45 to 1193046:37:45' out
