@@ -5,6 +5,7 @@
 - **What switches a stopped machine on?** Here the battery's outlets switch on whatever is off as soon as there's mains power, even if the battery never ran out.
 - **Should machines stop at once, or ride out a short cut?** Here they ride it out until the battery has only what the shutdown needs, plus a margin.
 - **What if the battery is too short for everyone?** Here each machine keeps its own last safe moment, so the storage is saved and what runs on it stops uncleanly.
+- **May news leave the dependency links?** Here it doesn't, so it can't pass a machine that's off. If a machine's only relay finishes stopping in the second or two that a new cut's news is on its way, that machine never hears, and is reported as unclean. A broadcast from the reader would close that gap.
 
 ## Rules that must always hold
 1. A machine stops only after its dependents confirm, or its own last safe moment arrives.
@@ -13,3 +14,18 @@
 4. A machine that has heard of the outage never waits past its last safe moment, whatever else is lost.
 5. A machine restarts only after all that it needs have said that they're running, and everything comes back once power and messages do.
 6. Every unclean stop is reported, and no clean one is called unclean.
+
+## Other rules
+- Every machine is running when a scenario begins, and has already exchanged durations and deadlines.
+- A message takes 1 s, and an unanswered one is repeated every 5 s. The reader also reads a draining battery every 5 s. Delays that strike the same message add up.
+- A deadline is 2 s before a dependency's last safe moment, to leave time for the confirmation. That is sent only once, as the machine goes off.
+- The switch is a dependency like any other. Only a message's sender and receiver have to be on.
+- The battery runs out just when the scenario's latest estimate says, whether or not the reader was on to see it. A stop that ends in that second is clean.
+- A stop is unclean if the machine is running or stopping when the battery runs out, or while something that it needs, even indirectly, isn't running. A dependency is lost as soon as it begins to stop.
+- When a shutdown begins, the reader holds on until its own chain has to stop, so that the estimate stays fresh.
+- A stop can't be called off. If the power returns meanwhile, the machine finishes and then restarts.
+- A machine that's switched on takes that as news that the power is back, and passes it on. Starting takes no time. Until it starts, it has nothing to lose, and counts as down.
+- A machine's disk keeps its neighbors and their durations through a restart, but nothing about the power.
+- A circle of dependencies is refused, and so is a fault between two machines that never talk. A machine with no link to the reader is allowed, and never hears of a cut.
+- A time has to be under 136 years, and two changes to the power can't share a second.
+- If an endless fault keeps machines from restarting, the run ends after at least an hour with no progress, and lists them as still waiting. That alone doesn't change the exit code.
