@@ -58,7 +58,7 @@ These are proved of one machine, for any messages in any order:
 - Unless it loses power, it stops only when each dependent that it knows of has said that it's down for this outage, or its own last safe moment has come. Given a turn at or after that moment, it does begin to stop.
 - It never stops on a battery reading from before it last started, and a message that brings such a reading as its news changes nothing.
 - It never counts on more battery than the newest reading that it has accepted.
-- It keeps all the room that a dependency has asked for, and asks its dependents for that plus its own stopping time. So along a chain in which each has heard the next one's final figure, a deadline leaves time for all the rest to stop before the estimate runs out.
+- It keeps all the room that a dependency has asked for in any message that it accepted, and each deadline that it sends allows for that plus its own stopping time. So along a chain in which each has heard the next one's final figure, a deadline leaves time for all the rest to stop before the estimate runs out.
 - It starts only when it knows of no outage, and each of its dependencies has said that it's running.
 
 What the machines do together is only tested, on generated basements with outages, losses and delays, against a separate model. That covers that each learns of all its dependents and of the final figures, that a confirmation is still true when it's used, that everything restarts, and that exactly the unclean stops are reported. It's also tested that once all have heard of a cut in time, no loss or delay makes a stop unclean, unless the estimate falls. Reading scenarios and printing reports are only tested.
