@@ -1,5 +1,6 @@
 // Makes up scenarios. Their times are short and close together, so that events collide.
 import random { Rng }
+import ./scenario
 
 // Up to six machines, each linked to an earlier one. They're declared in any order.
 pub fn machines(edit dice: Rng) -> Text {
@@ -50,13 +51,27 @@ pub fn outages(edit dice: Rng) -> Text {
   text
 }
 
-// Up to four faults, which begin no sooner than `from`. All of them end.
-pub fn faults(edit dice: Rng, from: Int) -> Text {
+// What a fault can name among these machines: a sender, a receiver, one way of one link, or none.
+fn target(edit dice: Rng, machines: Str) -> Text {
+  setup = scenario.parse(machines)
+  id = dice.below(setup.machines.size)
+  name = setup.names[id]
+  var targets: List<Text> = ["", "from {name}", "to {name}"]
+  if dice.choice(setup.machines[id].needs) is some(need) {
+    targets.push("from {name} to {setup.names[need]}")
+    targets.push("from {setup.names[need]} to {name}")
+  }
+
+  dice.choice(targets) else panic("there are choices")
+}
+
+// Up to four faults among these machines, which begin no sooner than `from`. All of them end.
+pub fn faults(edit dice: Rng, machines: Str, from: Int) -> Text {
   var text = "seed {dice.below(1000)}\n"
   for _ in 0..dice.below(5) {
     effect = if dice.below(2) == 0 { "lose" } else { "delay {dice.below(200)}s" }
     share = dice.choice([20, 60, 100]) else panic("there are choices")
-    link = dice.choice(["", "from m0", "to m0"]) else panic("there are choices")
+    link = target(edit dice, machines)
     at = from + dice.below(2) * dice.below(200)
     text.add("{effect} {share}% {link} at {at}s until {at + 1 + dice.below(300)}s\n")
   }
@@ -66,5 +81,23 @@ pub fn faults(edit dice: Rng, from: Int) -> Text {
 
 pub fn any_scenario(seed: Int) -> Text {
   var dice = random.new(seed)
-  machines(edit dice) + outages(edit dice) + faults(edit dice, 0)
+  setup = machines(edit dice)
+  setup + outages(edit dice) + faults(edit dice, setup, 0)
+}
+
+test "faults strike every machine, and single links in both directions" {
+  var senders = Set<Text>(), receivers = Set<Text>(), is_sent_down = Set<Bool>()
+  for seed in 0..300 {
+    setup = scenario.parse(any_scenario(seed))
+    for fault in setup.faults {
+      match (fault.from, fault.to) {
+        (some(from), some(to)) => is_sent_down.add(setup.machines[from].needs.has(to))
+        (some(from), none) => senders.add(setup.names[from])
+        (none, some(to)) => receivers.add(setup.names[to])
+        (none, none) => {}
+      }
+    }
+  }
+
+  expect senders.size == 7 and receivers.size == 7 and is_sent_down.size == 2
 }

@@ -154,7 +154,8 @@ test "once all have heard in time, no loss or delay makes a stop unclean" (batch
     }
 
     outage.add("restore at {now + 1 + dice.below(300)}s\n")
-    text = basements.machines(edit dice) + outage + basements.faults(edit dice, 10)
+    machines = basements.machines(edit dice)
+    text = machines + outage + basements.faults(edit dice, machines, 10)
     expect simulation.run(scenario.parse(text)).harmed() == []
   }
 }
