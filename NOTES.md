@@ -6,6 +6,7 @@
 - **Should machines stop at once, or ride out a short cut?** Here they ride it out until the battery has only what the shutdown needs, plus a margin.
 - **What if the battery is too short for everyone?** Here each machine keeps its own last safe moment, so the storage is saved and what runs on it stops uncleanly.
 - **May news leave the dependency links?** Here it doesn't, so it can't pass a machine that's off. If a machine's only relay finishes stopping in the second or two that a new cut's news is on its way, that machine never hears, and is reported as unclean. A broadcast from the reader would close that gap.
+- **May a machine trust a reading from just before it started?** Here it doesn't, since by rule 3 that outage may be over, so it waits for the next reading. If it starts in the first seconds of a new cut, and the reader or its only relay finishes stopping before that next reading, it never hears, even with no lost messages, and is reported as unclean. A broadcast wouldn't help once the reader is off. It would take a looser rule 3, or a reader that never stops.
 
 ## Rules that must always hold
 1. A machine stops only after its dependents confirm, or its own last safe moment arrives.

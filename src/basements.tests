@@ -65,15 +65,20 @@ fn target(edit dice: Rng, machines: Str) -> Text {
   dice.choice(targets) else panic("there are choices")
 }
 
+// A loss or a delay among these machines, for the messages that are sent in the given time.
+pub fn fault(edit dice: Rng, machines: Str, at: Int, until: Int) -> Text {
+  effect = if dice.below(2) == 0 { "lose" } else { "delay {dice.below(200)}s" }
+  share = dice.choice([20, 60, 100]) else panic("there are choices")
+  "{effect} {share}% {target(edit dice, machines)} at {at}s until {until}s\n"
+}
+
 // Up to four faults among these machines, which begin no sooner than `from`. All of them end.
 pub fn faults(edit dice: Rng, machines: Str, from: Int) -> Text {
   var text = "seed {dice.below(1000)}\n"
   for _ in 0..dice.below(5) {
-    effect = if dice.below(2) == 0 { "lose" } else { "delay {dice.below(200)}s" }
-    share = dice.choice([20, 60, 100]) else panic("there are choices")
-    link = target(edit dice, machines)
     at = from + dice.below(2) * dice.below(200)
-    text.add("{effect} {share}% {link} at {at}s until {at + 1 + dice.below(300)}s\n")
+    until = at + 1 + dice.below(300)
+    text.add(fault(edit dice, machines, at, until))
   }
 
   text
@@ -89,8 +94,8 @@ test "faults strike every machine, and single links in both directions" {
   var senders = Set<Text>(), receivers = Set<Text>(), is_sent_down = Set<Bool>()
   for seed in 0..300 {
     setup = scenario.parse(any_scenario(seed))
-    for fault in setup.faults {
-      match (fault.from, fault.to) {
+    for drawn in setup.faults {
+      match (drawn.from, drawn.to) {
         (some(from), some(to)) => is_sent_down.add(setup.machines[from].needs.has(to))
         (some(from), none) => senders.add(setup.names[from])
         (none, some(to)) => receivers.add(setup.names[to])

@@ -16,7 +16,7 @@ data Seen {
 }
 
 // The time that a machine's slowest chain of dependencies takes, with 2 s for each confirmation.
-fn time_after(setup: Scenario, id: Int) -> Int {
+pub fn time_after(setup: Scenario, id: Int) -> Int {
   needs = setup.machines[id].needs
   needs.map(need => 2 + setup.machines[need].stop_time + time_after(setup, need)).max() else 0
 }
@@ -117,7 +117,7 @@ fn end_second(setup: Scenario, edit seen: List<Seen>, now: Int) -> List<(Int, Bo
   harmed.sorted()
 }
 
-fn check_rules(text: Str) {
+pub fn check_rules(text: Str) {
   setup = scenario.parse(text)
   events = simulation.run(setup, records_messages: true).events
   var seen = List.filled(setup.machines.size, Seen {}), next = 0

@@ -180,3 +180,25 @@ test "a machine is reported if its only relay goes off just as a second cut begi
     """
   expect run(scenario.parse(chain)).unclean() == [(167, switch, :power, :unaware)]
 }
+
+// NOTES.md has this too. The TV starts after the reader's last reading, so rule 3 has it ignore
+// that.
+test "a machine is reported if it starts just as a second cut begins and the reader goes off" {
+  star = """
+    machine switch stops in 10s
+    machine nas stops in 60s needs switch
+    machine tv stops in 1s needs switch
+    machine pi stops in 20s needs switch
+    reader pi
+    cut at 0s battery 200s
+    restore at 155s
+    cut at 156s battery 600s
+    """
+  outcome = run(scenario.parse(star))
+  tv = 2
+  second_cut = Outage { began: 156, dark: 756 }
+  expect outcome.starts() == [(157, tv)]
+  expect outcome.events.has(Event { at: 158, what: :ignored(tv, switch, second_cut) })
+  expect outcome.unclean()
+    == [(746, tv, :dependency(switch), :unaware), (756, tv, :power, :unaware)]
+}
