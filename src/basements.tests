@@ -90,6 +90,23 @@ pub fn any_scenario(seed: Int) -> Text {
   setup + outages(edit dice) + faults(edit dice, setup, 0)
 }
 
+// Like `any_scenario`, but the power may stay off, a fault may never end, and a machine may have no
+// link to the rest.
+pub fn open_ended(seed: Int) -> Text {
+  var dice = random.new(seed)
+  setup = machines(edit dice)
+  power = outages(edit dice)
+  var text = setup + faults(edit dice, setup, 0)
+  lines = power.lines()
+  for line in lines[..lines.size - dice.below(2)] { text.add("{line}\n") }
+  if dice.below(2) == 0 {
+    text.add("lose {target(edit dice, setup)} at {dice.below(100)}s\n")
+  }
+
+  if dice.below(5) == 0 { text.add("machine tv stops in 1s\n") }
+  text
+}
+
 test "faults strike every machine, and single links in both directions" {
   var senders = Set<Text>(), receivers = Set<Text>(), is_sent_down = Set<Bool>()
   for seed in 0..300 {

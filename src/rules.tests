@@ -2,8 +2,9 @@
 // recorded events alone, and calls none of the nodes' code.
 import random
 import ./basements
+import ./node { Outage }
 import ./scenario { Scenario }
-import ./simulation { Event, Loss }
+import ./simulation { Activity, Event, Loss }
 
 type State = waiting | running | stopping | off
 
@@ -13,7 +14,13 @@ data Seen {
   since: Int = -1,  // when it entered that state
   deadline: Int? = none,
   is_stranded: Bool = false,
+  known_cut: Int? = none,  // when the outage in its latest message began
 }
+
+pub data Harm { at: Int, id: Int, loss: Loss, activity: Activity }
+
+// What the observer makes of a whole run.
+pub data Findings { harms: List<Harm>, still_waiting: List<Int>, is_all_running: Bool }
 
 // The time that a machine's slowest chain of dependencies takes, with 2 s for each confirmation.
 pub fn time_after(setup: Scenario, id: Int) -> Int {
@@ -33,11 +40,21 @@ fn was_estimate(setup: Scenario, dark: Int, from: Int, to: Int) -> Bool {
 
 fn is_at_work(machine: Seen) -> Bool { machine.state is :running | :stopping }
 
-fn lacks_something(setup: Scenario, seen: [Seen], id: Int) -> Bool {
-  setup.machines[id].needs.any(
-    need => seen[need].state != :running or lacks_something(setup, seen, need)
-  )
+// The first thing that a machine needs, directly or through others, and that isn't running.
+fn first_lacking(setup: Scenario, seen: [Seen], id: Int) -> Int? {
+  for need in setup.machines[id].needs {
+    if seen[need].state != :running { return need }
+    if first_lacking(setup, seen, need) is some(lacking) { return lacking }
+  }
+
+  none
 }
+
+fn outage_at(setup: Scenario, now: Int) -> Outage? {
+  setup.power.last_where(change => change.at <= now)?.outage
+}
+
+pub fn is_dark_at(setup: Scenario, now: Int) -> Bool { outage_at(setup, now)?.dark == now }
 
 // Whether a message of this kind, sent since `since`, had arrived by `now`.
 fn was_told(events: [Event], from: Int, to: Int, since: Int, now: Int, is_down: Bool) -> Bool {
@@ -75,7 +92,7 @@ fn observe(setup: Scenario, events: [Event], edit seen: List<Seen>, event: Event
     }
     :switched_on(id) => {
       expect seen[id].state == :off
-      expect setup.power.last_where(change => change.at <= now)?.outage is none
+      expect outage_at(setup, now) is none
       seen[id] = Seen { state: :waiting, since: now }
     }
     :started(id) => {
@@ -89,57 +106,99 @@ fn observe(setup: Scenario, events: [Event], edit seen: List<Seen>, event: Event
     }
     :deadline_set(id, deadline) => seen[id].deadline = deadline
     :deadline_lifted(id) => seen[id].deadline = none
+    :sent(message, _) => seen[message.from].known_cut = message.news.outage?.began
     else => {}
   }
 }
 
-// The machines that are harmed as this second ends, each with whether it's by losing power.
-fn end_second(setup: Scenario, edit seen: List<Seen>, now: Int) -> List<(Int, Bool)> {
-  var harmed = List<(Int, Bool)>()
-  for id, machine in setup.machines {
-    // Rule 4.
-    if seen[id].state == :running and seen[id].deadline is some(deadline) {
-      expect now + machine.stop_time < deadline
-    }
-
-    is_stranded = is_at_work(seen[id]) and lacks_something(setup, seen, id)
-    if is_stranded and not seen[id].is_stranded { harmed.push((id, false)) }
-    seen[id].is_stranded = is_stranded
+// What a machine that's at work is doing.
+fn activity(setup: Scenario, machine: Seen, id: Int, now: Int) -> Activity {
+  if machine.state == :stopping { return :stopping }
+  outage = outage_at(setup, now) else return :running
+  if setup.machines[id].is_reader or machine.known_cut == outage.began {
+    :running
+  } else {
+    :unaware
   }
-
-  if setup.power.last_where(change => change.at <= now)?.outage?.dark == now {
-    for id in 0..seen.size {
-      if is_at_work(seen[id]) { harmed.push((id, true)) }
-      seen[id] = Seen { state: :off, since: now }
-    }
-  }
-
-  harmed.sorted()
 }
 
-pub fn check_rules(text: Str) {
-  setup = scenario.parse(text)
-  events = simulation.run(setup, records_messages: true).events
-  var seen = List.filled(setup.machines.size, Seen {}), next = 0
-  for now in 0..=(events.last()?.at else 0) {
-    var reported = List<(Int, Bool)>()
+// The harm that's done as this second ends.
+fn end_second(setup: Scenario, edit seen: List<Seen>, now: Int) -> List<Harm> {
+  var losses = List<(Int, Loss)>()
+  for id in setup.start_order {
+    // Rule 4.
+    if seen[id].state == :running and seen[id].deadline is some(deadline) {
+      expect now + setup.machines[id].stop_time < deadline
+    }
+
+    lacking = if is_at_work(seen[id]) { first_lacking(setup, seen, id) } else { none }
+    if lacking is some(need) and not seen[id].is_stranded { losses.push((id, :dependency(need))) }
+    seen[id].is_stranded = lacking is not none
+  }
+
+  is_dark = is_dark_at(setup, now)
+  for id, machine in seen {
+    if is_dark and is_at_work(machine) { losses.push((id, :power)) }
+  }
+
+  harms = losses.map(((id, loss)) => {
+    Harm { at: now, id, loss, activity: activity(setup, seen[id], id, now) }
+  })
+
+  if is_dark {
+    seen = List.filled(seen.size, Seen { state: :off, since: now })
+  }
+
+  harms
+}
+
+// Watches a run second by second, and checks each rule that doesn't need its troubles to end.
+pub fn watch(setup: Scenario, events: [Event]) -> Findings {
+  var seen = List.filled(setup.machines.size, Seen {}), harms = List<Harm>(), next = 0
+  last_dark = setup.power.last()?.outage?.dark else 0
+  for now in 0..=max(events.last()?.at else 0, last_dark) {
+    var reported = List<Harm>()
     while events.get(next) is some(event) and event.at == now {
       observe(setup, events, edit seen, event)
-      if event.what is :unclean(id, loss, _) { reported.push((id, loss == Loss.power)) }
+      if event.what is :unclean(id, loss, doing) {
+        reported.push(Harm { at: now, id, loss, activity: doing })
+      }
+
       next += 1
     }
 
     // Rule 6.
-    expect reported.sorted() == end_second(setup, edit seen, now)
+    found = end_second(setup, edit seen, now)
+    expect reported == found
+    harms.append(found)
   }
 
-  // Rule 5: the outages and the faults have all ended.
   expect next == events.size
-  expect seen.all(machine => machine.state == :running and machine.deadline is none)
+  Findings {
+    harms,
+    still_waiting: setup.machines
+      .map(machine => Int(machine.id))
+      .filter(id => seen[id].state == :waiting),
+    is_all_running: seen.all(machine => machine.state == :running and machine.deadline is none),
+  }
+}
+
+// Checks a scenario whose outages and faults all end, so by rule 5 everything has to come back.
+pub fn check_rules(text: Str) {
+  setup = scenario.parse(text)
+  expect watch(setup, simulation.run(setup, records_messages: true).events).is_all_running
 }
 
 test "every run keeps the rules" (batch: u16) {
   for index in 0..10 { check_rules(basements.any_scenario(Int(batch) * 10 + index)) }
+}
+
+test "so does a run whose troubles never end" (batch: u16) {
+  for index in 0..3 {
+    setup = scenario.parse(basements.open_ended(Int(batch) * 3 + index))
+    run = simulation.run(setup, records_messages: true)
+    expect run.still_waiting == watch(setup, run.events).still_waiting
+  }
 }
 
 // The harm that the rules are there to prevent. No chain here takes over 200 s, margin included,
