@@ -1,5 +1,8 @@
 // These tests run the real main on a simulated machine.
 import server/scenarios { CommandResult, run_command }
+import ./basements
+import ./expected_report
+import ./rules
 
 const basement: [u8] = embed "../examples/basement.txt"
 const basement_report: [u8] = embed "../examples/basement.out"
@@ -47,6 +50,29 @@ test "a stop that ends after the next cut belongs to the outage that began it" w
     lines = run_command("", input: pair + outages).stdout.lines().map(line => "{line}")
     expect lines[2] == "    web  0:00:01 to 0:00:31  deadline 0:01:00  nothing depends on it"
     expect lines[6].starts_with("Outage 2")
+  })
+}
+
+// Rule 6, in what a user reads.
+fn check_report(text: Str, flag: Str) {
+  setup = scenario.parse(text)
+  events = simulation.run(setup, records_messages: true).events
+  findings = rules.watch(setup, events)
+  result = run_command(flag, input: text)
+  expect result.exit_code == (if findings.harms.is_empty() { 0 } else { 1 }) and result.stderr == ""
+
+  // A timeline ends at the first blank line.
+  lines = result.stdout.lines().map(line => line.words().list().join(" "))
+  summary_start = if flag == "" { 0 } else { (lines.find("") else panic("no timeline")) + 1 }
+  expect lines[summary_start..] == expected_report.lines(setup, events, findings)
+  expect lines[..summary_start].count(line => line.contains(" UNCLEAN: "))
+    == if flag == "" { 0 } else { findings.harms.size }
+}
+
+test "the report and the exit code show just what an observer saw" (seed: u32) with scenarios {
+  with_tool(() => {
+    for flag in ["", "--timeline"] { check_report(basements.open_ended(seed), flag) }
+    check_report(basements.any_scenario(seed), "--messages")
   })
 }
 

@@ -1,0 +1,88 @@
+// Works out what the command should print, by README.md, and calls none of the report's code. It
+// takes the starts and stops from a run, but the unclean stops from the observer in rules.tests.
+import ./rules { Findings }
+import ./scenario { Scenario }
+import ./simulation { Event }
+
+fn time(seconds: Int) -> Text {
+  if seconds < 0 { return "-{time(-seconds)}" }
+  "{seconds / 3600}:{(seconds % 3600 / 60).zero_pad(2)}:{(seconds % 60).zero_pad(2)}"
+}
+
+// The first second from `from` and before `until` at whose end the battery runs out.
+fn blackout(setup: Scenario, from: Int, until: Int) -> Int? {
+  estimates = setup.power.filter_map(change => change.outage?.dark)
+  estimates.filter(dark => from <= dark < until and rules.is_dark_at(setup, dark)).min()
+}
+
+fn stop_line(setup: Scenario, event: Event) -> Text? {
+  :began_stopping(id, reason, deadline) = event.what else return none
+  end = event.at + setup.machines[id].stop_time
+  ended: Text = if blackout(setup, event.at, end) is none { time(end) } else { "dark" }
+  is_needed = setup.machines.any(other => other.needs.has(id))
+  why = match (reason, is_needed) {
+    (:last_safe_moment, _) => "last safe moment"
+    (:confirmed, true) => "dependents confirmed"
+    (:confirmed, false) => "nothing depends on it"
+  }
+
+  "{setup.names[id]} {time(event.at)} to {ended} deadline {time(deadline)} {why}"
+}
+
+fn start_line(setup: Scenario, event: Event) -> Text? {
+  :started(id) = event.what else return none
+  "{setup.names[id]} {time(event.at)}"
+}
+
+fn harm_line(setup: Scenario, harm: rules.Harm) -> Text {
+  lost: Text = if harm.loss is :dependency(id) { setup.names[id] } else { "power" }
+  doing = match harm.activity {
+    :running => "running"
+    :unaware => "running, with no word of the outage"
+    :stopping => "still stopping"
+  }
+
+  "{setup.names[harm.id]} {time(harm.at)} lost {lost} while {doing}"
+}
+
+fn add_list(edit lines: List<Text>, title: Str, items: [Text]) {
+  lines.push(if items.is_empty() { "{title}: none" } else { "{title}:" })
+  lines.extend(items)
+}
+
+// The report's lines, with no indents, and one space between words.
+pub fn lines(setup: Scenario, events: [Event], findings: Findings) -> List<Text> {
+  var report = List<Text>()
+  cuts = setup.power.filter(change => change.outage?.began == change.at).map(change => change.at)
+  for index, cut in cuts {
+    next_cut = cuts.get(index + 1) else Int.max_value()
+    var heading = "Outage {index + 1}: cut at {time(cut)}"
+    if blackout(setup, cut, next_cut) is some(dark) {
+      heading.add(", battery empty at {time(dark)}")
+    }
+
+    if setup.power.first_where(change => change.at > cut and change.outage is none) is some(back) {
+      heading.add(", power back at {time(back.at)}")
+    }
+
+    during = events.filter(event => cut <= event.at < next_cut)
+    harms = findings.harms.filter(harm => cut <= harm.at < next_cut)
+    report.push(heading)
+    add_list(edit report, "Shutdown order", during.filter_map(event => stop_line(setup, event)))
+    add_list(edit report, "Restart order", during.filter_map(event => start_line(setup, event)))
+    add_list(edit report, "Unclean stops", harms.map(harm => harm_line(setup, harm)))
+    report.push("")
+  }
+
+  waiting = findings.still_waiting.map(id => setup.names[id])
+  if not waiting.is_empty() {
+    report.push("Still waiting to restart: {waiting.join(", ")}")
+  }
+
+  var harmed = List<Text>()
+  for harm in findings.harms { harmed.push_unique(setup.names[harm.id]) }
+  report.push(
+    if harmed.is_empty() { "No unclean stops." } else { "Stopped uncleanly: {harmed.join(", ")}" }
+  )
+  report
+}
