@@ -85,11 +85,22 @@ pub type Node {
   claim @room >= 0
   claim every id in @machine.needs { @links.get(id) is some(link) and link.is_dependency }
 
+  // Rule 1: every other neighbor counts as a dependent, and nobody speaks for another.
+  claim every id, link in @links {
+    link.is_dependency == @machine.needs.has(id)
+      and (if link.latest is some(message) { message.from == id })
+  }
+
   // It forgets no neighbor, no room that one asked for, and none of its own setup.
   claim every method {
     @room >= old @room
       and @machine == old @machine
       and every id, link in old @links { @links.get(id)?.is_dependency == link.is_dependency }
+  }
+
+  // Only a message changes what it holds from a neighbor, until it's next switched on.
+  claim every method except [hear, switch_on] {
+    every id: Id { @links.get(id)?.latest == (old @links).get(id)?.latest }
   }
 
   // Only these start or stop a machine, or change when it came up.
@@ -110,6 +121,7 @@ pub fn Node.new(take machine: Machine, now: Int) -> Node {
 pub fn Node.switch_on(edit self, now: Int) {
   require @phase is :off
   claim @phase is :waiting and @up_since == now
+  claim every _, link in @links { link.latest is none }
 
   @phase = :waiting
   @up_since = now
@@ -171,6 +183,15 @@ pub fn Node.hear(edit self, message: Message) {
       and (if message.timing is :deadline(window) { @room >= window.closes })
   }
 
+  // Rule 1: the sender becomes a neighbor, and the later of its messages is the one that counts.
+  claim if not is_old and old @phase is not :off {
+    @links.get(message.from)?.latest is some(kept)
+      and kept == match (old @links).get(message.from)?.latest {
+        some(held) if held.sent > message.sent => held
+        else => message
+      }
+  }
+
   // What it holds from a neighbor is what that neighbor sent.
   claim every id, link in @links {
     link.latest == (old @links).get(id)?.latest or (id == message.from and link.latest == message)
@@ -179,8 +200,8 @@ pub fn Node.hear(edit self, message: Message) {
   if @phase is :off or @is_stale(message.news) { return }
   @learn_timing(message.timing)
 
-  is_dependency = message.timing is :deadline(_)
-  edit link = @links.get_or_insert(message.from, Link { is_dependency })
+  // It has had a link to each dependency from the start, so a new neighbor is a dependent.
+  edit link = @links.get_or_insert(message.from, Link { is_dependency: false })
   if message.wants_answer { link.is_owed_message = true }
   is_overtaken = link.latest is some(latest) and latest.sent > message.sent
   if not is_overtaken { link.latest = message }
@@ -305,6 +326,25 @@ pub fn Node.advance(edit self, now: Int) -> Change? {
       and (now + @machine.stop_time + @room >= outage.dark or every _, link in @links {
         link.is_dependency or says_down_for(link.latest, outage.began)
       })
+  }
+
+  // Rule 1: the reason that it gives is the true one.
+  claim if result is some(:began_stopping(reason)) and @plan.outage is some(outage) {
+    match reason {
+      :last_safe_moment => now + @machine.stop_time + @room >= outage.dark
+      :confirmed => every id, link in @links {
+        @machine.needs.has(id) or says_down_for(link.latest, outage.began)
+      }
+    }
+  }
+
+  // Rule 6: it reports each move that it makes, and a stop takes its full time.
+  claim match result {
+    none => identical(self, old self)
+    some(:started) => old @phase is :waiting and @phase is :running
+    some(:began_stopping(_)) =>
+      old @phase is :running and @phase is :stopping(until) and until == now + @machine.stop_time
+    some(:stopped) => old @phase is :stopping(until) and now >= until and @phase is :off
   }
 
   // Rule 4: it doesn't wait past its last safe moment.
