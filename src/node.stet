@@ -103,6 +103,14 @@ pub type Node {
     every id: Id { @links.get(id)?.latest == (old @links).get(id)?.latest }
   }
 
+  // Whatever changes in what it has to say stays due until it's sent, or the power is lost.
+  claim every method except [send, lose_power] {
+    @has_changed
+      or (not old @has_changed
+        and (@news, @plan, @agreed, @phase) == old (@news, @plan, @agreed, @phase)
+        and (@room, @dependents_time, @called_lead) == old (@room, @dependents_time, @called_lead))
+  }
+
   // Only these start or stop a machine, or change when it came up.
   claim every method except [advance, switch_on] { @up_since == old @up_since }
   claim every method except [advance, lose_power] {
@@ -162,6 +170,16 @@ pub fn Node.window_for_dependents(self) -> Window {
 pub fn Node.read_battery(edit self, now: Int, outage: Outage?) {
   require @machine.is_reader, now >= @up_since
 
+  // Rule 3: the only news that it makes is what the battery says, with the time that it said so.
+  claim @news == old @news or @news == News { at: now, outage }
+
+  // A reader that's on takes in each change at once, and its word of an outage is under 5 s old.
+  claim if @phase is not :off and now > old @news.at {
+    @news.outage == outage and (outage is none or @news.at > now - 5)
+  }
+
+  claim if old @phase is :off { identical(self, old self) }
+
   if @phase is :off { return }
   is_time_to_repeat = outage is not none and now >= @news.at + repeat_time
   if outage != @news.outage or is_time_to_repeat { @learn(News { at: now, outage }) }
@@ -190,6 +208,11 @@ pub fn Node.hear(edit self, message: Message) {
         some(held) if held.sent > message.sent => held
         else => message
       }
+  }
+
+  // A question is owed an answer.
+  claim if not is_old and old @phase is not :off and message.wants_answer {
+    @links.get(message.from)?.is_owed_message == true
   }
 
   // What it holds from a neighbor is what that neighbor sent.
@@ -391,6 +414,12 @@ fn Node.wants_answer(self, link: Link) -> Bool {
   latest.agreed < @news.at or (is_trying_to_start and not link.is_ready(@news))
 }
 
+// Whether a neighbor has yet to show that it has this news, and for a dependency, all beneath it.
+spec fn is_behind(link: Link, news: News) -> Bool {
+  latest = link.latest else return true
+  (if link.is_dependency { latest.agreed } else { latest.news.at }) < news.at
+}
+
 // Returns the messages to send now. A machine's last act is to say that it's off, just once.
 pub fn Node.send(edit self, now: Int) -> List<Message> {
   // Rule 2: each deadline that it gives leaves time for its own stop, and for the room that it
@@ -401,6 +430,28 @@ pub fn Node.send(edit self, now: Int) -> List<Message> {
 
   // It never says that it's down when it isn't.
   claim every message in result { message.from == @machine.id and message.phase == @phase }
+
+  // Rule 3: it passes on each reading with the time that it was taken, and sending changes none.
+  claim every message in result {
+    (message.sent, message.news, message.plan, message.agreed) == (now, @news, @plan, @agreed)
+  }
+
+  claim (@news, @plan, @agreed, @phase) == old (@news, @plan, @agreed, @phase)
+
+  // It writes only to neighbors. It tells each of them any change, answers each that has asked,
+  // and asks again every 5 s of each that is behind.
+  claim every message in result { @links.has(message.to) }
+  claim every id, link in old @links {
+    if old @has_changed or link.is_owed_message { result.any(message => message.to == id) }
+  }
+
+  claim every id, link in old @links {
+    if @phase is not :off and now >= old @repeat_at and is_behind(link, @news) {
+      result.any(message => message.to == id and message.wants_answer)
+    }
+  }
+
+  claim @repeat_at <= max(old @repeat_at, now + 5)
 
   is_time_to_repeat = now >= @repeat_at
   var messages = List<Message>()
