@@ -491,8 +491,33 @@ fn Node.message_to(self, to: Id, link: Link, now: Int) -> Message {
   }
 }
 
+// Whether a wake comes in time for this moment, if that's still ahead.
+spec fn wakes_by(wake: Int?, now: Int, moment: Int) -> Bool {
+  moment <= now or (wake is some(time) and time <= moment)
+}
+
 // The next second after `now` in which this machine may act, even if it hears nothing.
 pub fn Node.next_wake(self, now: Int) -> Int? {
+  claim if result is some(wake) { wake > now }
+
+  // Rule 4: it doesn't sleep through its last safe moment, or the end of its stop.
+  claim if @phase is :running and @plan.outage is some(outage) {
+    wakes_by(result, now, outage.dark - @room - @machine.stop_time)
+  }
+
+  claim if @phase is :stopping(until) { wakes_by(result, now, until) }
+
+  // Nor through a reading or a repeat that's due.
+  claim if @phase is not :off and @machine.is_reader and @news.outage is not none {
+    wakes_by(result, now, @news.at + 5)
+  }
+
+  claim every _, link in @links {
+    if @phase is not :off and is_behind(link, @news) {
+      wakes_by(result, now, max(@repeat_at, now + 1))
+    }
+  }
+
   if @phase is :off { return none }
   var wakes = List<Int>()
   if @has_changed { wakes.push(now + 1) }
