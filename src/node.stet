@@ -2,6 +2,7 @@
 // It has no clock and no network: its caller gives it the time, and carries its messages.
 //
 // Times are seconds on a clock that all the machines share. "Dark" is when the battery runs out.
+part node_chain
 
 // How long a machine waits before it repeats itself, or reads a draining battery again.
 pub const repeat_time = 5
@@ -98,6 +99,9 @@ pub type Node {
       and every id, link in old @links { @links.get(id)?.is_dependency == link.is_dependency }
   }
 
+  // Rule 2: only a message gives it room.
+  claim every method except [hear, learn_timing] { @room == old @room }
+
   // Only a message changes what it holds from a neighbor, until it's next switched on.
   claim every method except [hear, switch_on] {
     every id: Id { @links.get(id)?.latest == (old @links).get(id)?.latest }
@@ -119,6 +123,8 @@ pub type Node {
 
 // A machine can only be switched on while there's mains power, so that is its first news.
 pub fn Node.new(take machine: Machine, now: Int) -> Node {
+  claim result.machine == machine and result.room == 0
+
   links = Map.of(machine.needs, id => (id, Link { is_dependency: true }))
   news = News { at: now, outage: none }
   Node { machine, up_since: now, news, plan: news, agreed: now, links, repeat_at: now }
@@ -148,7 +154,14 @@ pub fn Node.lose_power(edit self) {
 }
 
 // When this machine must be off, if it knows of an outage.
-pub fn Node.deadline(self) -> Int? { (try @plan.outage).dark - @room }
+pub fn Node.deadline(self) -> Int? {
+  claim match @plan.outage {
+    some(outage) => result is some(deadline) and deadline + @room == outage.dark
+    none => result is none
+  }
+
+  (try @plan.outage).dark - @room
+}
 
 // The latest that it can begin to stop and still meet its deadline.
 pub fn Node.last_safe_moment(self) -> Int? { (try @deadline()) - @machine.stop_time }
@@ -200,6 +213,9 @@ pub fn Node.hear(edit self, message: Message) {
     @news == (if message.news.at > old @news.at { message.news } else { old @news })
       and (if message.timing is :deadline(window) { @room >= window.closes })
   }
+
+  // Rule 2: it takes no more room than it's asked to.
+  claim @room == old @room or (message.timing is :deadline(window) and @room == window.closes)
 
   // Rule 1: the sender becomes a neighbor, and the later of its messages is the one that counts.
   claim if not is_old and old @phase is not :off {
@@ -422,10 +438,15 @@ spec fn is_behind(link: Link, news: News) -> Bool {
 
 // Returns the messages to send now. A machine's last act is to say that it's off, just once.
 pub fn Node.send(edit self, now: Int) -> List<Message> {
-  // Rule 2: each deadline that it gives leaves time for its own stop, and for the room that it
-  // keeps.
+  // Rule 2: each dependent gets a deadline that leaves just the room that this machine keeps, the
+  // time for its own stop, and 2 s for the confirmation. Each dependency gets a duration.
   claim every message in result {
-    if message.timing is :deadline(window) { window.closes >= @room + @machine.stop_time }
+    match message.timing {
+      :deadline(window) =>
+        not @machine.needs.has(message.to) and window.closes == @room + @machine.stop_time + 2
+      :duration(duration) =>
+        @machine.needs.has(message.to) and duration == @dependents_time + @machine.stop_time
+    }
   }
 
   // It never says that it's down when it isn't.
@@ -527,31 +548,4 @@ pub fn Node.next_wake(self, now: Int) -> Int? {
   if @plan.outage is some(outage) { wakes.push(outage.dark - @lead()) }
   if @last_safe_moment() is some(moment) { wakes.push(moment) }
   wakes.filter(wake => wake > now).min()
-}
-
-// Rule 2, along a chain in which each machine needs the next and has heard that one's deadline:
-// after the first one's deadline, all the others can stop, one after another, before dark.
-pub proof fn deadline_leaves_room(chain: [Node]) {
-  require chain.size > 0
-  require every i in 1..chain.size {
-    chain[i - 1].room >= chain[i].room + chain[i].machine.stop_time
-  }
-
-  claim if chain[0].plan.outage is some(outage) {
-    chain[0].deadline() is some(deadline)
-      and deadline + chain[1..].sum(node => node.machine.stop_time) <= outage.dark
-  }
-
-  room_covers_chain(chain)
-}
-
-proof fn room_covers_chain(chain: [Node]) {
-  require chain.size > 0
-  require every i in 1..chain.size {
-    chain[i - 1].room >= chain[i].room + chain[i].machine.stop_time
-  }
-
-  claim chain[0].room >= chain[1..].sum(node => node.machine.stop_time)
-
-  if chain.size > 1 { room_covers_chain(chain[1..]) }
 }

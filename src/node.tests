@@ -188,3 +188,14 @@ test "a machine that's still waiting to start confirms at once" {
   nodes[switch_id].read_battery(100, Outage { began: 100, dark: 400 })
   expect talk(edit nodes, 100, 207) == [(206, nas_id, :began_stopping(:confirmed))]
 }
+
+test "one round of messages takes deadlines up a whole chain" {
+  var nodes = chain().map(node => Node(node.machine, 0))
+  for id in [web_id, nas_id] {
+    for message in (copy nodes[id]).send(0) { nodes[message.to].hear(message) }
+  }
+
+  nodes.reverse()
+  expect pass_deadlines_up(edit nodes, 1)
+  expect nodes.map(node => node.room) == [74, 12, 0]
+}
