@@ -2,7 +2,7 @@
 // It has no clock and no network: its caller gives it the time, and carries its messages.
 //
 // Times are seconds on a clock that all the machines share. "Dark" is when the battery runs out.
-part node_chain
+part node_chain, node_group
 
 // How long a machine waits before it repeats itself, or reads a draining battery again.
 pub const repeat_time = 5
@@ -78,6 +78,9 @@ pub type Node {
   claim @plan.outage is none or @plan.at >= @up_since
   claim @news.outage is none or @news.at >= @up_since
 
+  // It never acts on a reading that it and everything beneath it have moved on from.
+  claim @agreed <= @plan.at and @agreed <= @news.at
+
   // It never counts on more battery than the newest reading that it has gives it.
   claim if @news.outage is some(newest) {
     @plan.outage is some(planned) and planned.dark <= newest.dark
@@ -115,6 +118,11 @@ pub type Node {
         and (@room, @dependents_time, @called_lead) == old (@room, @dependents_time, @called_lead))
   }
 
+  // Rule 3: it makes up no plan. A new one is its news, or the plan of a neighbor that it holds.
+  claim every method {
+    @plan == old @plan or @plan == @news or any _, link in @links { link.latest?.plan == @plan }
+  }
+
   // Only these start or stop a machine, or change when it came up.
   claim every method except [advance, switch_on] { @up_since == old @up_since }
   claim every method except [advance, lose_power] {
@@ -133,7 +141,7 @@ pub fn Node.new(take machine: Machine, now: Int) -> Node {
 // Switches a machine on again. Its disk has kept its neighbors and their figures, but it has
 // forgotten all that they said about the power.
 pub fn Node.switch_on(edit self, now: Int) {
-  require @phase is :off
+  require @phase is :off, now >= @news.at
   claim @phase is :waiting and @up_since == now
   claim every _, link in @links { link.latest is none }
 
@@ -283,6 +291,10 @@ fn is_more_urgent(a: News, b: News) -> Bool {
 // dependency that missed it will still stop at the old time, and this one has to be off by then.
 fn Node.choose_plan(self, news: News, agreed: Int) -> News {
   claim result == news or not @is_stale(result)
+
+  // Rule 3: a plan is a reading that it was given, and none from before the agreed time.
+  claim result == news or result == @plan or any _, link in @links { link.latest?.plan == result }
+  claim result == news or result.at >= agreed
   claim if news.outage is some(newest) {
     result.outage is some(planned) and planned.dark <= newest.dark
   }

@@ -199,3 +199,40 @@ test "one round of messages takes deadlines up a whole chain" {
   expect pass_deadlines_up(edit nodes, 1)
   expect nodes.map(node => node.room) == [74, 12, 0]
 }
+
+// Runs a group for some seconds with no message lost, and returns what its machines did.
+fn pass_time(edit group: Group, seconds: Int, dark: Int?) -> ignorable List<(Id, Change)> {
+  var changes = List<(Id, Change)>()
+  for _ in 0..seconds {
+    group.tick(dark)
+    first_new = group.sent.size
+    for id in 0..group.nodes.size {
+      group.switch_on(id)
+      group.read_battery(id)
+      while group.advance(id) is some(change) { changes.push((id, change)) }
+      group.send(id)
+    }
+
+    for index in first_new..group.sent.size { group.deliver(index) }
+  }
+
+  changes
+}
+
+test "the group that the proofs are about does stop and restart, and can hear old messages again" {
+  var group = Group(chain().map(node => node.machine))
+  starts: List<(Id, Change)> = [(switch_id, :started), (nas_id, :started), (web_id, :started)]
+  expect pass_time(edit group, 20, none) == starts
+  expect pass_time(edit group, 280, 300) == [
+    (web_id, :began_stopping(:confirmed)),
+    (web_id, :stopped),
+    (nas_id, :began_stopping(:confirmed)),
+    (nas_id, :stopped),
+    (switch_id, :began_stopping(:confirmed)),
+    (switch_id, :stopped),
+  ]
+
+  expect pass_time(edit group, 20, none) == starts
+  for index in 0..group.sent.size { group.deliver(index) }
+  expect pass_time(edit group, 300, none) == []
+}
