@@ -118,6 +118,9 @@ pub type Node {
         and (@room, @dependents_time, @called_lead) == old (@room, @dependents_time, @called_lead))
   }
 
+  // Neither its news nor what's agreed ever goes back.
+  claim every method { @news.at >= old @news.at and @agreed >= old @agreed }
+
   // Rule 3: it makes up no plan. A new one is its news, or the plan of a neighbor that it holds.
   claim every method {
     @plan == old @plan or @plan == @news or any _, link in @links { link.latest?.plan == @plan }

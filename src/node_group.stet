@@ -7,6 +7,7 @@ pub type Group {
   nodes: List<Node>,    // by id
   power: List<News>,    // the truth for each second so far, the last of which is now
   sent: List<Message>,  // every message so far
+  cleared: List<Int>,   // by id: the time of the news on which each machine last started
 }
   claim @power.size > 0 and every at, truth in @power { truth.at == at }
 
@@ -21,6 +22,48 @@ pub type Group {
       and is_true(node.plan, @power)
       and holds_only(node, @sent)
   }
+
+  // An outage has no break in it.
+  claim every at, truth in @power {
+    if truth.outage is some(outage) {
+      0 <= outage.began <= at
+        and every during in outage.began..at { @power[during].outage is not none }
+    }
+  }
+
+  // No plan is newer than the news that goes with it, and no message is ahead of its sender.
+  claim every node in @nodes { node.plan.at <= node.news.at and holds_nothing_newer(node) }
+  claim every message in @sent {
+    message.from < @nodes.size
+      and message.plan.at <= message.news.at <= @nodes[message.from].news.at
+      and message.agreed <= @nodes[message.from].agreed
+  }
+
+  // A machine that's at work started on news of mains power. All that it needs have agreed on that
+  // news, and it hasn't said that it's down since it had any that's newer.
+  claim @cleared.size == @nodes.size
+  claim every id, node in @nodes {
+    if is_at_work(node.phase) {
+      0 <= @cleared[id] < @power.size
+        and @power[@cleared[id]].outage is none
+        and every need in node.machine.needs {
+          need < @nodes.size and @nodes[need].agreed >= @cleared[id]
+        }
+    }
+  }
+  claim every message in @sent {
+    if is_at_work(@nodes[message.from].phase) and not is_at_work(message.phase) {
+      message.news.at <= @cleared[message.from]
+    }
+  }
+
+spec fn is_at_work(phase: Phase) -> Bool { phase is :running | :stopping(_) }
+
+spec fn holds_nothing_newer(node: Node) -> Bool {
+  every _, link in node.links {
+    if link.latest is some(message) { message.news.at <= node.news.at }
+  }
+}
 
 spec fn is_true(reading: News, power: [News]) -> Bool {
   0 <= reading.at < power.size and power[reading.at] == reading
@@ -40,6 +83,7 @@ pub fn Group.new(machines: [Machine]) -> Group {
     nodes: machines.map(machine => Node(machine, 0)),
     power: [News { at: 0, outage: none }],
     sent: [],
+    cleared: List.filled(machines.size, 0),
   }
 }
 
@@ -73,6 +117,18 @@ pub fn Group.send(edit self, id: Id) {
 pub fn Group.deliver(edit self, index: Size) {
   message = @sent[index]
   @nodes[message.to].hear(message)
+
+  // Its new plan is its old one, its news, or one from a message that it holds, and all are true.
+  prove holds_only(@nodes[message.to], @sent)
+  prove is_true(@nodes[message.to].news, @power)
+  prove is_true(@nodes[message.to].plan, @power)
+}
+
+// Whether `node` needs `dependency`, which has heard from it and doesn't need it in turn.
+spec fn is_known_dependent(node: Node, dependency: Node) -> Bool {
+  node.machine.needs.has(dependency.machine.id)
+    and dependency.links.has(node.machine.id)
+    and not dependency.machine.needs.has(node.machine.id)
 }
 
 pub fn Group.advance(edit self, id: Id) -> Change? {
@@ -84,6 +140,16 @@ pub fn Group.advance(edit self, id: Id) -> Change? {
       and @power[@nodes[id].plan.at].outage == outage
   }
 
+  // Rule 1: a confirmation is still true when it's used. Unless its last safe moment has come, no
+  // dependent that it has ever heard from is running or stopping.
+  claim if result is some(:began_stopping(:confirmed)) {
+    every node in @nodes {
+      if is_known_dependent(node, @nodes[id]) { not is_at_work(node.phase) }
+    }
+  }
+
   now = @now()
-  @nodes[id].advance(now)
+  change = @nodes[id].advance(now)
+  if change is some(:started) { @cleared[id] = @nodes[id].news.at }
+  change
 }
