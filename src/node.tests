@@ -220,7 +220,7 @@ fn pass_time(edit group: Group, seconds: Int, dark: Int?) -> ignorable List<(Id,
 }
 
 test "the group that the proofs are about does stop and restart, and can hear old messages again" {
-  var group = Group(chain().map(node => node.machine))
+  var group = Group(chain().map(node => node.machine), [0, 12, 74])
   starts: List<(Id, Change)> = [(switch_id, :started), (nas_id, :started), (web_id, :started)]
   expect pass_time(edit group, 20, none) == starts
   expect pass_time(edit group, 280, 300) == [

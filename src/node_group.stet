@@ -4,10 +4,11 @@
 part of node
 
 pub type Group {
-  nodes: List<Node>,    // by id
-  power: List<News>,    // the truth for each second so far, the last of which is now
-  sent: List<Message>,  // every message so far
-  cleared: List<Int>,   // by id: the time of the news on which each machine last started
+  nodes: List<Node>,       // by id
+  power: List<News>,       // the truth for each second so far, the last of which is now
+  sent: List<Message>,     // every message so far
+  cleared: List<Int>,      // by id: the time of the news on which each machine last started
+  enough_room: List<Int>,  // by id: any figures that `is_enough` accepts
 }
   claim @power.size > 0 and every at, truth in @power { truth.at == at }
 
@@ -57,6 +58,32 @@ pub type Group {
     }
   }
 
+  // Deadlines go only to dependents and durations only to dependencies, and no machine asks for or
+  // keeps more room than is enough.
+  claim is_enough(@enough_room, @nodes.map(node => node.machine))
+  claim every id, node in @nodes {
+    node.room <= @enough_room[id] and every other, link in node.links {
+      other < @nodes.size and (link.is_dependency or @nodes[other].machine.needs.has(id))
+    }
+  }
+  claim every message in @sent {
+    message.to < @nodes.size and match message.timing {
+      :deadline(window) => @nodes[message.to].machine.needs.has(message.from)
+        and window.closes <= @enough_room[message.to]
+      :duration(_) => @nodes[message.from].machine.needs.has(message.to)
+    }
+  }
+
+// Whether each machine's room has time for each of its dependencies to get a confirmation, stop,
+// and leave its own room. The least such figures are each machine's slowest chain of dependencies.
+spec fn is_enough(room: [Int], machines: [Machine]) -> Bool {
+  room.size == machines.size and every id, machine in machines {
+    room[id] >= 0 and every need in machine.needs {
+      need < machines.size and room[id] >= 2 + machines[need].stop_time + room[need]
+    }
+  }
+}
+
 spec fn is_at_work(phase: Phase) -> Bool { phase is :running | :stopping(_) }
 
 spec fn holds_nothing_newer(node: Node) -> Bool {
@@ -76,14 +103,16 @@ spec fn holds_only(node: Node, sent: [Message]) -> Bool {
   }
 }
 
-pub fn Group.new(machines: [Machine]) -> Group {
+pub fn Group.new(machines: [Machine], take enough_room: List<Int>) -> Group {
   proved require every id, machine in machines { machine.id == id }
+  proved require is_enough(enough_room, machines)
 
   Group {
     nodes: machines.map(machine => Node(machine, 0)),
     power: [News { at: 0, outage: none }],
     sent: [],
     cleared: List.filled(machines.size, 0),
+    enough_room,
   }
 }
 
@@ -124,13 +153,6 @@ pub fn Group.deliver(edit self, index: Size) {
   prove is_true(@nodes[message.to].plan, @power)
 }
 
-// Whether `node` needs `dependency`, which has heard from it and doesn't need it in turn.
-spec fn is_known_dependent(node: Node, dependency: Node) -> Bool {
-  node.machine.needs.has(dependency.machine.id)
-    and dependency.links.has(node.machine.id)
-    and not dependency.machine.needs.has(node.machine.id)
-}
-
 pub fn Group.advance(edit self, id: Id) -> Change? {
   // Rule 3: it stops only for an outage that really was under way at some time since it last
   // started, and by an estimate that the battery gave then.
@@ -140,12 +162,19 @@ pub fn Group.advance(edit self, id: Id) -> Change? {
       and @power[@nodes[id].plan.at].outage == outage
   }
 
-  // Rule 1: a confirmation is still true when it's used. Unless its last safe moment has come, no
-  // dependent that it has ever heard from is running or stopping.
+  // Rule 1: a confirmation is still true when it's used. No dependent that it has ever heard from
+  // is running or stopping.
   claim if result is some(:began_stopping(:confirmed)) {
-    every node in @nodes {
-      if is_known_dependent(node, @nodes[id]) { not is_at_work(node.phase) }
+    every other, _ in @nodes[id].links {
+      @nodes[id].machine.needs.has(other) or not is_at_work(@nodes[other].phase)
     }
+  }
+
+  // Rules 1 and 2: it gives up on its dependents only when it has to. By its plan, the battery has
+  // no more left than this stop and the slowest chain beneath it take.
+  claim if result is some(:began_stopping(:last_safe_moment)) {
+    @nodes[id].plan.outage is some(outage)
+      and outage.dark - @now() <= @nodes[id].machine.stop_time + @enough_room[id]
   }
 
   now = @now()
