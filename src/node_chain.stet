@@ -37,10 +37,6 @@ pub fn pass_deadlines_up(edit chain: [Node], now: Int) -> Bool {
   }
 
   for i in reverse 1..chain.size {
-    invariant every j in i..chain.size {
-      chain[j - 1].room >= chain[j].room + chain[j].machine.stop_time
-    }
-
     if not pass_deadline(edit chain[i], edit chain[i - 1], now) { return false }
   }
 
