@@ -126,6 +126,14 @@ pub type Node {
     @plan == old @plan or @plan == @news or any _, link in @links { link.latest?.plan == @plan }
   }
 
+  // Only sending puts off a repeat, and an answer stays owed until it's sent or the power is lost.
+  claim every method except [send] { @repeat_at == old @repeat_at }
+  claim every method except [send, lose_power] {
+    every id, link in old @links {
+      if link.is_owed_message { @links.get(id)?.is_owed_message == true }
+    }
+  }
+
   // Only these start or stop a machine, or change when it came up.
   claim every method except [advance, switch_on] { @up_since == old @up_since }
   claim every method except [advance, lose_power] {
@@ -135,6 +143,7 @@ pub type Node {
 // A machine can only be switched on while there's mains power, so that is its first news.
 pub fn Node.new(take machine: Machine, now: Int) -> Node {
   claim result.machine == machine and result.room == 0
+  claim result.phase is :waiting and result.has_changed and result.repeat_at == now
 
   links = Map.of(machine.needs, id => (id, Link { is_dependency: true }))
   news = News { at: now, outage: none }
