@@ -121,6 +121,17 @@ pub type Node {
   // Neither its news nor what's agreed ever goes back.
   claim every method { @news.at >= old @news.at and @agreed >= old @agreed }
 
+  // Rule 2: good news waits. While it's on, it counts on more battery only once something newer
+  // than its old plan is agreed, and nothing is agreed until each dependency has said so.
+  claim every method except [switch_on] {
+    if is_relaxed(old @plan, @plan) { @agreed > old @plan.at }
+  }
+  claim every method {
+    @agreed == old @agreed or every id in @machine.needs {
+      @links.get(id)?.latest is some(message) and message.agreed >= @agreed
+    }
+  }
+
   // Rule 3: it makes up no plan. A new one is its news, or the plan of a neighbor that it holds.
   claim every method {
     @plan == old @plan or @plan == @news or any _, link in @links { link.latest?.plan == @plan }
@@ -139,6 +150,13 @@ pub type Node {
   claim every method except [advance, lose_power] {
     (@phase is :running) == (old @phase is :running)
   }
+
+// Whether a new plan gives more time than an old one did, or drops its outage.
+spec fn is_relaxed(before: News, after: News) -> Bool {
+  outage = before.outage else return false
+  later = after.outage else return true
+  later.dark > outage.dark
+}
 
 // A machine can only be switched on while there's mains power, so that is its first news.
 pub fn Node.new(take machine: Machine, now: Int) -> Node {
@@ -281,6 +299,11 @@ fn Node.learn(edit self, reading: News) {
 }
 
 fn Node.agreed_by_dependencies(self, news: News) -> Int {
+  claim result <= news.at
+  claim every _, link in @links {
+    if link.is_dependency { result <= (link.latest?.agreed else @agreed) }
+  }
+
   var agreed = news.at
   for _, link in @links {
     if link.is_dependency { agreed = min(agreed, link.latest?.agreed else @agreed) }

@@ -58,6 +58,21 @@ pub type Group {
     }
   }
 
+  // What a machine has agreed on, all that it needs have too.
+  claim every node in @nodes {
+    every need in node.machine.needs { need < @nodes.size and @nodes[need].agreed >= node.agreed }
+  }
+
+  // Rule 2: short of a restart, a machine relaxes its deadline only when each of its dependencies
+  // has given up the reading behind it for a newer one.
+  claim every method except [switch_on] {
+    @nodes.size == old @nodes.size and every id, before in old @nodes {
+      if is_relaxed(before.plan, @nodes[id].plan) {
+        every need in before.machine.needs { @nodes[need].plan.at > before.plan.at }
+      }
+    }
+  }
+
   // Deadlines go only to dependents and durations only to dependencies, and no machine asks for or
   // keeps more room than is enough.
   claim is_enough(@enough_room, @nodes.map(node => node.machine))
