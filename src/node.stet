@@ -514,7 +514,9 @@ pub fn Node.send(edit self, now: Int) -> List<Message> {
   }
 
   claim every id, link in old @links {
-    if @phase is not :off and now >= old @repeat_at and is_behind(link, @news) {
+    if @phase is not :off
+        and is_behind(link, @news)
+        and (now >= old @repeat_at or @repeat_at != old @repeat_at) {
       result.any(message => message.to == id and message.wants_answer)
     }
   }
