@@ -202,3 +202,32 @@ test "a machine is reported if it starts just as a second cut begins and the rea
   expect outcome.unclean()
     == [(746, tv, :dependency(switch), :unaware), (756, tv, :power, :unaware)]
 }
+
+// The NAS's answer to the first good news crosses the bad news, and it never hears the second.
+test "a machine keeps a deadline for bad news that came between two pieces of good news" {
+  pair = "machine nas stops in 60s\nmachine pi stops in 20s needs nas\nreader pi"
+  changes = each(
+    "restore at 60s\ncut at 61s battery 639s\nrestore at 62s",
+    "estimate at 60s battery 1h\nestimate at 61s battery 639s\nestimate at 62s battery 1h",
+  )
+  faults = "lose at 62s until 1000s"
+  outcome = run(scenario.parse("{pair}\ncut at 0s battery 600s\n{changes}\n{faults}"))
+  expect outcome.unclean() == []
+  expect outcome.stops() == [(588, 1, :confirmed), (640, 0, :last_safe_moment)]
+}
+
+// The NAS hears only of the cut. The web server hears of its end first, and then of the cut.
+test "a machine keeps a deadline for bad news that good news overtook" {
+  flicker = """
+    machine nas stops in 60s
+    machine web stops in 20s needs nas
+    machine pi stops in 5s needs web nas
+    reader pi
+    cut at 0s battery 600s
+    restore at 1s
+    lose from nas until 1000s
+    lose to nas at 1s until 1000s
+    delay 10s from pi to web until 1s
+    """
+  expect run(scenario.parse(flicker)).unclean() == []
+}
