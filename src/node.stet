@@ -73,6 +73,7 @@ pub type Node {
   links: Map<Id, Link>,
   has_changed: Bool = true,  // whether it has something new to tell every neighbor
   repeat_at: Int,
+  heard: ProofOnly<List<News>> = proof_only([]),  // each reading since it was last switched on
 }
   // Rule 3: a machine never acts on word of an outage from before it last came up.
   claim @plan.outage is none or @plan.at >= @up_since
@@ -84,6 +85,12 @@ pub type Node {
   // It never counts on more battery than the newest reading that it has gives it.
   claim if @news.outage is some(newest) {
     @plan.outage is some(planned) and planned.dark <= newest.dark
+  }
+
+  // Rule 2: nor than any reading that it has heard, and that a dependency may still act on.
+  claim every reading in @heard { reading.at < @agreed or not is_relaxed(reading, @plan) }
+  claim every method except [switch_on] {
+    every reading in old @heard { @heard.has(reading) }
   }
 
   claim @room >= 0
@@ -179,6 +186,7 @@ pub fn Node.switch_on(edit self, now: Int) {
   @up_since = now
   @news = News { at: now, outage: none }
   @plan = @news
+  @heard = proof_only([])
   for _, edit link in @links { link.latest = none }
   @learn(@news)
   @has_changed = true
@@ -222,7 +230,7 @@ pub fn Node.read_battery(edit self, now: Int, outage: Outage?) {
   require @machine.is_reader, now >= @up_since
 
   // Rule 3: the only news that it makes is what the battery says, with the time that it said so.
-  claim @news == old @news or @news == News { at: now, outage }
+  claim @news == old @news or (@news == News { at: now, outage } and @heard.has(@news))
 
   // A reader that's on takes in each change at once, and its word of an outage is under 5 s old.
   claim if @phase is not :off and now > old @news.at {
@@ -249,6 +257,7 @@ pub fn Node.hear(edit self, message: Message) {
   // Rule 2: any other is heeded.
   claim if not is_old and old @phase is not :off {
     @news == (if message.news.at > old @news.at { message.news } else { old @news })
+      and @heard.has(message.news)
       and (if message.timing is :deadline(window) { @room >= window.closes })
   }
 
@@ -296,6 +305,7 @@ fn Node.learn(edit self, reading: News) {
   @news = news
   @plan = plan
   @agreed = agreed
+  @heard = proof_only(@heard + [reading])
 }
 
 fn Node.agreed_by_dependencies(self, news: News) -> Int {

@@ -177,6 +177,16 @@ pub fn Group.advance(edit self, id: Id) -> Change? {
       and @power[@nodes[id].plan.at].outage == outage
   }
 
+  // Rule 2: it never takes a dependent by surprise with a reading that the dependent has heard.
+  // That one is counting on no more battery than this one is.
+  claim if result is some(:began_stopping(_)) {
+    every other in @nodes {
+      if other.machine.needs.has(id) and other.heard.has(@nodes[id].plan) {
+        not is_relaxed(@nodes[id].plan, other.plan)
+      }
+    }
+  }
+
   // Rule 1: a confirmation is still true when it's used. No dependent that it has ever heard from
   // is running or stopping.
   claim if result is some(:began_stopping(:confirmed)) {
