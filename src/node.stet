@@ -73,6 +73,7 @@ pub type Node {
   links: Map<Id, Link>,
   has_changed: Bool = true,  // whether it has something new to tell every neighbor
   repeat_at: Int,
+  unsettled: List<News> = [],  // readings worse than its news, which a dependency may still act on
   heard: ProofOnly<List<News>> = proof_only([]),  // each reading since it was last switched on
 }
   // Rule 3: a machine never acts on word of an outage from before it last came up.
@@ -92,6 +93,20 @@ pub type Node {
   claim every method except [switch_on] {
     every reading in old @heard { @heard.has(reading) }
   }
+
+  // Its news or an unsettled reading stands in for each of those, and the plan heeds them all.
+  claim every reading in @heard {
+    reading.at < @agreed
+      or stands_in_for(@news, reading)
+      or any kept in @unsettled { stands_in_for(kept, reading) }
+  }
+  claim every kept in @unsettled {
+    @heard.has(kept)
+      and kept.outage is not none
+      and @up_since <= kept.at <= @news.at
+      and not is_relaxed(kept, @plan)
+  }
+  claim @news.outage is none or @heard.has(@news)
 
   claim @room >= 0
   claim every id in @machine.needs { @links.get(id) is some(link) and link.is_dependency }
@@ -139,9 +154,12 @@ pub type Node {
     }
   }
 
-  // Rule 3: it makes up no plan. A new one is its news, or the plan of a neighbor that it holds.
+  // Rule 3: it makes up no plan. A new one is a reading that it heard, or a neighbor's plan.
   claim every method {
-    @plan == old @plan or @plan == @news or any _, link in @links { link.latest?.plan == @plan }
+    @plan == old @plan
+      or @plan == @news
+      or @heard.has(@plan)
+      or any _, link in @links { link.latest?.plan == @plan }
   }
 
   // Only sending puts off a repeat, and an answer stays owed until it's sent or the power is lost.
@@ -165,6 +183,11 @@ spec fn is_relaxed(before: News, after: News) -> Bool {
   later.dark > outage.dark
 }
 
+// Whether heeding `kept` is enough to heed `reading`, since it's no older and no better.
+spec fn stands_in_for(kept: News, reading: News) -> Bool {
+  kept.at >= reading.at and not is_relaxed(reading, kept)
+}
+
 // A machine can only be switched on while there's mains power, so that is its first news.
 pub fn Node.new(take machine: Machine, now: Int) -> Node {
   claim result.machine == machine and result.room == 0
@@ -186,6 +209,7 @@ pub fn Node.switch_on(edit self, now: Int) {
   @up_since = now
   @news = News { at: now, outage: none }
   @plan = @news
+  @unsettled = []
   @heard = proof_only([])
   for _, edit link in @links { link.latest = none }
   @learn(@news)
@@ -298,13 +322,17 @@ pub fn Node.hear(edit self, message: Message) {
 fn Node.learn(edit self, reading: News) {
   proved require not @is_stale(reading)
 
-  news = if reading.at > @news.at { reading } else { @news }
+  (news, earlier) = if reading.at > @news.at { (reading, @news) } else { (@news, reading) }
   agreed = max(@agreed, @agreed_by_dependencies(news))
-  plan = @choose_plan(news, agreed)
+  var unsettled = @unsettled
+  keep_if_worse(edit unsettled, earlier, news)
+  unsettled.retain(kept => kept.at >= agreed)
+  plan = @choose_plan(news, agreed, unsettled)
   if (news, plan, agreed) != (@news, @plan, @agreed) { @has_changed = true }
   @news = news
   @plan = plan
   @agreed = agreed
+  @unsettled = unsettled
   @heard = proof_only(@heard + [reading])
 }
 
@@ -332,19 +360,38 @@ fn is_more_urgent(a: News, b: News) -> Bool {
   }
 }
 
+// Keeps the newest reading of each estimate that's worse than the news. The worst alone isn't
+// enough, since a dependency can move on from that one and get no further than the next.
+fn keep_if_worse(edit unsettled: List<News>, reading: News, news: News) {
+  if not is_more_urgent(reading, news) { return }
+  if unsettled.any(kept => kept.outage == reading.outage and kept.at >= reading.at) { return }
+  unsettled.retain(kept => kept.outage != reading.outage)
+  unsettled.push(reading)
+}
+
 // Bad news counts at once, but good news only when everything beneath this machine has it too. A
 // dependency that missed it will still stop at the old time, and this one has to be off by then.
-fn Node.choose_plan(self, news: News, agreed: Int) -> News {
+fn Node.choose_plan(self, news: News, agreed: Int, unsettled: [News]) -> News {
+  proved require every kept in unsettled { kept.at >= agreed and not @is_stale(kept) }
   claim result == news or not @is_stale(result)
 
   // Rule 3: a plan is a reading that it was given, and none from before the agreed time.
-  claim result == news or result == @plan or any _, link in @links { link.latest?.plan == result }
+  claim result == news
+    or result == @plan
+    or unsettled.has(result)
+    or any _, link in @links { link.latest?.plan == result }
   claim result == news or result.at >= agreed
   claim if news.outage is some(newest) {
     result.outage is some(planned) and planned.dark <= newest.dark
   }
 
+  claim every kept in unsettled { not is_relaxed(kept, result) }
+
   var plan = news
+  for kept in unsettled {
+    if is_more_urgent(kept, plan) { plan = kept }
+  }
+
   if @plan.at >= agreed and is_more_urgent(@plan, plan) { plan = @plan }
   for _, link in @links {
     if link.is_dependency and link.latest?.plan is some(theirs) {

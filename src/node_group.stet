@@ -23,6 +23,9 @@ pub type Group {
       and is_true(node.plan, @power)
       and holds_only(node, @sent)
   }
+  claim every node in @nodes {
+    every reading in node.heard { is_true(reading, @power) }
+  }
 
   // An outage has no break in it.
   claim every at, truth in @power {
@@ -162,7 +165,7 @@ pub fn Group.deliver(edit self, index: Size) {
   message = @sent[index]
   @nodes[message.to].hear(message)
 
-  // Its new plan is its old one, its news, or one from a message that it holds, and all are true.
+  // Its new plan is its old one, a reading that it heard, or a neighbor's plan, and all are true.
   prove holds_only(@nodes[message.to], @sent)
   prove is_true(@nodes[message.to].news, @power)
   prove is_true(@nodes[message.to].plan, @power)

@@ -24,3 +24,17 @@ cut at 4294967295s battery 10m
 END
 "$PROGRAM" late > out
 grep -qF 'nas  1193046:36:45 to 1193046:37:45' out
+
+# Five hours of readings arrive after a better estimate, and the NAS never answers.
+cat > backlog <<END
+machine nas stops in 1m
+machine web stops in 5s needs nas
+machine pi stops in 5s needs web
+reader pi
+cut at 0s battery 20h
+estimate at 5h battery 40h
+lose from nas
+delay 6h from pi until 5h
+END
+"$PROGRAM" backlog > out
+grep -qF 'web  19:58:22 to 19:58:27' out
