@@ -231,3 +231,20 @@ test "a machine keeps a deadline for bad news that good news overtook" {
     """
   expect run(scenario.parse(flicker)).unclean() == []
 }
+
+// The NAS missed the whole outage, so it's still running when the switch stops under it.
+test "a machine doesn't restart while a dependency's dependency is down" {
+  chain = """
+    machine switch stops in 60s
+    machine nas stops in 10s needs switch
+    machine web stops in 5s needs nas
+    machine pi stops in 1s needs web switch
+    reader pi
+    cut at 0s battery 200s
+    restore at 150s
+    lose to nas until 155s
+    """
+  outcome = run(scenario.parse(chain))
+  expect outcome.harmed() == [nas]
+  expect outcome.starts().map(start => start.1) == [switch, web, pi]
+}
