@@ -102,6 +102,11 @@ fn observe(setup: Scenario, events: [Event], edit seen: List<Seen>, event: Event
         expect was_told(events, need, id, seen[id].since, now, is_down: false)
       }
 
+      // Only a new cut can excuse a start while anything beneath the machine is down.
+      if not setup.power.any(change => seen[id].since < change.at <= now) {
+        expect first_lacking(setup, seen, id) is none
+      }
+
       seen[id] = Seen { since: now }
     }
     :deadline_set(id, deadline) => seen[id].deadline = deadline
@@ -198,6 +203,21 @@ test "so does a run whose troubles never end" (batch: u16) {
     setup = scenario.parse(basements.open_ended(Int(batch) * 3 + index))
     run = simulation.run(setup, records_messages: true)
     expect run.still_waiting == watch(setup, run.events).still_waiting
+  }
+}
+
+// The first faults last for the whole outage, so some machines never stop.
+test "so does a restart after a shutdown that some machines missed" (batch: u16) {
+  for index in 0..10 {
+    var dice = random.new(Int(batch) * 10 + index)
+    machines = basements.machines(edit dice)
+    restore = 80 + dice.below(21)
+    var text = "{machines}cut at 0s battery 100s\nrestore at {restore}s\n"
+    for _ in 0..1 + dice.below(3) {
+      text.add(basements.fault(edit dice, machines, 0, restore + dice.below(10)))
+    }
+
+    check_rules(text + basements.faults(edit dice, machines, restore + 10))
   }
 }
 
