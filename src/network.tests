@@ -10,6 +10,7 @@ fn message(from: Id, to: Id, sent: Int) -> Message {
     plan: news,
     agreed: 0,
     phase: :running,
+    is_ready: true,
     timing: :duration(1),
     wants_answer: false,
   }

@@ -53,6 +53,7 @@ pub data Message {
   plan: News,
   agreed: Int,
   phase: Phase,
+  is_ready: Bool,  // whether it's running, and all beneath it have said that they are
   timing: Timing,
   wants_answer: Bool,
 }
@@ -417,9 +418,16 @@ fn Node.learn_timing(edit self, timing: Timing) {
   if (@room, @dependents_time, @called_lead) != before { @has_changed = true }
 }
 
-// Whether a dependency has said that it's running, and that everything beneath it has this news.
+// Whether a dependency has said that it and everything beneath it are running, and have this news.
 fn Link.is_ready(self, news: News) -> Bool {
-  @latest is some(message) and message.phase is :running and message.agreed >= news.at
+  @latest is some(message) and message.is_ready and message.agreed >= news.at
+}
+
+// Whether a dependent can start on this machine. Running isn't enough, since one that missed an
+// outage goes on running while what it needs is down.
+fn Node.is_ready(self) -> Bool {
+  @phase is :running
+    and @links.all((_, link) => not link.is_dependency or link.latest?.is_ready == true)
 }
 
 // Whether a dependent has said that it's down for this outage. It can't start again behind this
@@ -497,12 +505,10 @@ pub fn Node.advance(edit self, now: Int) -> Change? {
     }
   }
 
-  // Rule 5: it starts only if it knows of no outage, and all that it needs said they're running.
+  // Rule 5: it starts only if it knows of no outage, and all that it needs said they're ready.
   claim if old @phase is not :running and @phase is :running {
     @up_since == now and @news.outage is none and every id in @machine.needs {
-      @links.get(id)?.latest is some(message)
-        and message.phase is :running
-        and message.agreed >= @news.at
+      @links.get(id)?.latest is some(message) and message.is_ready and message.agreed >= @news.at
     }
   }
 
@@ -525,13 +531,13 @@ pub fn Node.advance(edit self, now: Int) -> Change? {
 }
 
 // A machine repeats itself to a neighbor until that neighbor shows that it has the same news, and
-// to a dependency until everything beneath has it too, or while it's waiting for that one to start.
+// to a dependency until everything beneath has it too and, if the power is on, is running.
 fn Node.wants_answer(self, link: Link) -> Bool {
   if @phase is :off { return false }
   latest = link.latest else return true
   if not link.is_dependency { return latest.news.at < @news.at }
-  is_trying_to_start = @phase is :waiting and @news.outage is none
-  latest.agreed < @news.at or (is_trying_to_start and not link.is_ready(@news))
+  needs_it_now = @phase is :waiting | :running and @news.outage is none
+  latest.agreed < @news.at or (needs_it_now and not link.is_ready(@news))
 }
 
 // Whether a neighbor has yet to show that it has this news, and for a dependency, all beneath it.
@@ -555,6 +561,13 @@ pub fn Node.send(edit self, now: Int) -> List<Message> {
 
   // It never says that it's down when it isn't.
   claim every message in result { message.from == @machine.id and message.phase == @phase }
+
+  // Rule 5: it says that it's ready only if it's running, and all that it needs said they're ready.
+  claim every message in result {
+    if message.is_ready {
+      @phase is :running and every id in @machine.needs { @links.get(id)?.latest?.is_ready == true }
+    }
+  }
 
   // Rule 3: it passes on each reading with the time that it was taken, and sending changes none.
   claim every message in result {
@@ -613,6 +626,7 @@ fn Node.message_to(self, to: Id, link: Link, now: Int) -> Message {
     plan: @plan,
     agreed: @agreed,
     phase: @phase,
+    is_ready: @is_ready(),
     timing,
     wants_answer: @wants_answer(link),
   }

@@ -110,7 +110,8 @@ pub fn summary(scenario: Scenario, run: Run) -> Text {
 fn message_text(scenario: Scenario, message: Message, arrives: Int?) -> Text {
   phase = match message.phase {
     :waiting => "waiting"
-    :running => "running"
+    :running if message.is_ready => "running"
+    :running => "running without something that it needs"
     :stopping(_) => "stopping"
     :off => "off"
   }

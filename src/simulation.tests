@@ -1,4 +1,5 @@
 import ./basements
+import ./report
 import ./scenario
 
 const switch = 0
@@ -244,7 +245,9 @@ test "a machine doesn't restart while a dependency's dependency is down" {
     restore at 150s
     lose to nas until 155s
     """
-  outcome = run(scenario.parse(chain))
+  setup = scenario.parse(chain)
+  outcome = run(setup, records_messages: true)
   expect outcome.harmed() == [nas]
   expect outcome.starts().map(start => start.1) == [switch, web, pi]
+  expect report.timeline(setup, outcome).contains("-> web: running without something that it needs")
 }
