@@ -251,3 +251,10 @@ test "a machine doesn't restart while a dependency's dependency is down" {
   expect outcome.starts().map(start => start.1) == [switch, web, pi]
   expect report.timeline(setup, outcome).contains("-> web: running without something that it needs")
 }
+
+test "a machine that stops in no time comes before a dependency that begins in the same second" {
+  pair = "machine nas stops in 9s\nmachine web stops in 0s needs nas\nreader nas"
+  outcome = run(scenario.parse("{pair}\ncut at 0s battery 10s"))
+  expect outcome.unclean() == []
+  expect outcome.stops() == [(1, 1, :confirmed), (1, 0, :last_safe_moment)]
+}
