@@ -88,6 +88,9 @@ fn observe(setup: Scenario, events: [Event], edit seen: List<Seen>, event: Event
     }
     :stopped(id) => {
       expect seen[id].state == :stopping and now == seen[id].since + setup.machines[id].stop_time
+
+      // Rule 6: even within a second, a clean stop ends before anything beneath it begins to stop.
+      expect seen[id].is_stranded or first_lacking(setup, seen, id) is none
       seen[id] = Seen { state: :off, since: now }
     }
     :switched_on(id) => {
