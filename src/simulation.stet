@@ -83,8 +83,9 @@ fn World.tick(edit self, scenario: Scenario, now: Int) {
 
   @deliver_messages(now)
   events_before_turns = @events.size
+  @finish_stops(scenario, now)
   for id in 0..@nodes.size {
-    if @wakes[id] is some(wake) and wake <= now { @take_turn(id, now) }
+    if @is_due(id, now) { @take_turn(id, now) }
   }
 
   if @events.size > events_before_turns { @find_stranded(scenario, now) }
@@ -136,7 +137,21 @@ fn World.deliver_messages(edit self, now: Int) {
   }
 }
 
-fn World.take_turn(edit self, id: Id, now: Int) {
+fn World.is_due(self, id: Id, now: Int) -> Bool { @wakes[id] is some(wake) and wake <= now }
+
+// A stop that ends in the second when a dependency's begins is clean, so it has to come first.
+fn World.finish_stops(edit self, scenario: Scenario, now: Int) {
+  for id in reverse scenario.start_order {
+    if not @is_due(id, now) { continue }
+    match @nodes[id].phase {
+      :stopping(_) => @advance(id, now)
+      :running if scenario.machines[id].stop_time == 0 => @advance(id, now)
+      :running | :waiting | :off => {}
+    }
+  }
+}
+
+fn World.advance(edit self, id: Id, now: Int) {
   while @nodes[id].advance(now) is some(change) {
     @record(now, match change {
       :started => :started(id)
@@ -146,7 +161,10 @@ fn World.take_turn(edit self, id: Id, now: Int) {
       :stopped => :stopped(id)
     })
   }
+}
 
+fn World.take_turn(edit self, id: Id, now: Int) {
+  @advance(id, now)
   for message in @nodes[id].send(now) {
     arrives = @network.send(message)
     if @records_messages { @record(now, :sent(message, arrives)) }
