@@ -531,13 +531,13 @@ pub fn Node.advance(edit self, now: Int) -> Change? {
 }
 
 // A machine repeats itself to a neighbor until that neighbor shows that it has the same news, and
-// to a dependency until everything beneath has it too and, if the power is on, is running.
+// to a dependency until everything beneath has it too, or while it's waiting for that one to start.
 fn Node.wants_answer(self, link: Link) -> Bool {
   if @phase is :off { return false }
   latest = link.latest else return true
   if not link.is_dependency { return latest.news.at < @news.at }
-  needs_it_now = @phase is :waiting | :running and @news.outage is none
-  latest.agreed < @news.at or (needs_it_now and not link.is_ready(@news))
+  is_trying_to_start = @phase is :waiting and @news.outage is none
+  latest.agreed < @news.at or (is_trying_to_start and not link.is_ready(@news))
 }
 
 // Whether a neighbor has yet to show that it has this news, and for a dependency, all beneath it.

@@ -245,7 +245,8 @@ test "a machine doesn't restart while a dependency's dependency is down" {
     restore at 150s
     lose to nas until 155s
     """
-  setup = scenario.parse(chain)
+  lost_restart = each("", "lose from switch at 190s until 300s")
+  setup = scenario.parse("{chain}\n{lost_restart}")
   outcome = run(setup, records_messages: true)
   expect outcome.harmed() == [nas]
   expect outcome.starts().map(start => start.1) == [switch, web, pi]
