@@ -125,6 +125,11 @@ pub type Node {
       and every id, link in old @links { @links.get(id)?.is_dependency == link.is_dependency }
   }
 
+  // It never shortens the time that it allows for a shutdown.
+  claim every method {
+    @dependents_time >= old @dependents_time and @called_lead >= old @called_lead
+  }
+
   // Rule 2: only a message gives it room.
   claim every method except [hear, learn_timing] { @room == old @room }
 
@@ -284,6 +289,14 @@ pub fn Node.hear(edit self, message: Message) {
     @news == (if message.news.at > old @news.at { message.news } else { old @news })
       and @heard.has(message.news)
       and (if message.timing is :deadline(window) { @room >= window.closes })
+  }
+
+  // It allows for each dependent's duration, and for each dependency's call to begin.
+  claim if not is_old and old @phase is not :off {
+    match message.timing {
+      :duration(duration) => @dependents_time >= duration + 2
+      :deadline(window) => @called_lead >= window.opens
+    }
   }
 
   // Rule 2: it takes no more room than it's asked to.

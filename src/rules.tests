@@ -241,3 +241,23 @@ test "once all have heard in time, no loss or delay makes a stop unclean" (batch
     expect simulation.run(scenario.parse(text)).harmed() == []
   }
 }
+
+// Deadlines alone keep these stops clean, so only their times show whether durations were heeded.
+test "with no faults, a shutdown begins just in time for every machine to keep its margin" (
+  seed: u32,
+) {
+  var dice = random.new(seed)
+  machines = basements.machines(edit dice)
+  setup = scenario.parse("{machines}cut at 0s battery 300s")
+  margin = setup.machines[0].margin
+  chains = setup.machines.map(machine => machine.stop_time + time_after(setup, machine.id))
+  var leads = List<Int>()
+  for event in simulation.run(setup).events {
+    :began_stopping(id, _, _) = event.what else continue
+    lead = 300 - event.at - margin
+    expect lead >= chains[id]
+    leads.push(lead)
+  }
+
+  expect leads.size == chains.size and leads.max() == chains.max()
+}
