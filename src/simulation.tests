@@ -259,3 +259,45 @@ test "a machine that stops in no time comes before a dependency that begins in t
   expect outcome.unclean() == []
   expect outcome.stops() == [(1, 1, :confirmed), (1, 0, :last_safe_moment)]
 }
+
+// These three are open questions in NOTES.md as well.
+test "a machine is reported if the reading that it has to wait for comes too late" {
+  chain = """
+    machine switch stops in 0s
+    machine nas stops in 10s needs switch
+    machine web stops in 10s needs nas
+    reader switch
+    cut at 0s battery 60s
+    restore at 120s
+    """
+  expect run(scenario.parse("{chain}\ncut at 122s battery 27s")).unclean() == []
+  expect run(scenario.parse("{chain}\ncut at 121s battery 27s")).unclean()
+    == [(136, web, :dependency(nas), :stopping)]
+}
+
+test "a machine is reported if the estimate rises, its only relay goes off, and the estimate falls" {
+  two_roots = """
+    machine switch stops in 5s
+    machine nas stops in 10m
+    machine web stops in 5s needs nas switch
+    reader nas
+    cut at 0s battery 20m
+    estimate at 9m25s battery 2h
+    estimate at 30m battery 30m
+    """
+  expect run(scenario.parse(two_roots)).unclean() == [(3600, switch, :power, :running)]
+}
+
+test "a machine is reported if word that it may start arrives during the next shutdown" {
+  pair = """
+    machine switch stops in 1m
+    machine nas stops in 10s needs switch
+    reader switch
+    cut at 0s battery 5m
+    restore at 10m
+    cut at 11m battery 10m
+    delay 10m30s to nas at 10m
+    """
+  expect run(scenario.parse(pair)).unclean()
+    == [(1231, nas, :dependency(switch), :unaware), (1260, nas, :power, :unaware)]
+}
