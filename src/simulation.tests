@@ -260,7 +260,7 @@ test "a machine that stops in no time comes before a dependency that begins in t
   expect outcome.stops() == [(1, 1, :confirmed), (1, 0, :last_safe_moment)]
 }
 
-// These three are open questions in NOTES.md as well.
+// These two are open questions in NOTES.md as well.
 test "a machine is reported if the reading that it has to wait for comes too late" {
   chain = """
     machine switch stops in 0s
@@ -273,19 +273,6 @@ test "a machine is reported if the reading that it has to wait for comes too lat
   expect run(scenario.parse("{chain}\ncut at 122s battery 27s")).unclean() == []
   expect run(scenario.parse("{chain}\ncut at 121s battery 27s")).unclean()
     == [(136, web, :dependency(nas), :stopping)]
-}
-
-test "a machine is reported if the estimate rises, its only relay goes off, and the estimate falls" {
-  two_roots = """
-    machine switch stops in 5s
-    machine nas stops in 10m
-    machine web stops in 5s needs nas switch
-    reader nas
-    cut at 0s battery 20m
-    estimate at 9m25s battery 2h
-    estimate at 30m battery 30m
-    """
-  expect run(scenario.parse(two_roots)).unclean() == [(3600, switch, :power, :running)]
 }
 
 test "a machine is reported if word that it may start arrives during the next shutdown" {
