@@ -18,6 +18,7 @@
 4. A machine that has heard of the outage never waits past its last safe moment, whatever else is lost.
 5. A machine restarts only after all that it needs, even indirectly, have said that they're running, and everything comes back once power and messages do.
 6. Every unclean stop is reported, and no clean one is called unclean.
+7. A machine whose dependents have confirmed never rides out a cut for more than 30 s without hearing a newer reading.
 
 ## Other rules
 - Every machine is running when a scenario begins, and has already exchanged durations and deadlines.

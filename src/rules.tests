@@ -2,7 +2,7 @@
 // recorded events alone, and calls none of the nodes' code.
 import random
 import ./basements
-import ./node { Outage }
+import ./node { Message, News, Outage }
 import ./scenario { Scenario }
 import ./simulation { Activity, Event, Loss }
 
@@ -14,7 +14,11 @@ data Seen {
   since: Int = -1,  // when it entered that state
   deadline: Int? = none,
   is_stranded: Bool = false,
-  known_cut: Int? = none,  // when the outage in its latest message began
+  known_cut: Int? = none,    // when the outage in its latest message began
+  planned_cut: Int? = none,  // when the one that its deadline comes from began
+  newest: News? = none,      // the newest reading that has reached it, of those since it started
+  newest_came: Int = 0,
+  latest: Map<Int, Message> = Map(),  // by sender, since it started
 }
 
 pub data Harm { at: Int, id: Int, loss: Loss, activity: Activity }
@@ -62,6 +66,33 @@ fn was_told(events: [Event], from: Int, to: Int, since: Int, now: Int, is_down: 
     :sent(message, some(arrives)) = event.what else return false
     says_so = if is_down { message.phase is :off | :waiting } else { message.phase is :running }
     message.from == from and message.to == to and since <= event.at and arrives <= now and says_so
+  })
+}
+
+// Notes what a message brings to a machine that's running.
+fn receive(edit machine: Seen, message: Message, now: Int) {
+  if machine.state != :running or message.news.at < machine.since { return }
+  if message.news.at > (machine.newest?.at else -1) {
+    machine.newest = message.news
+    machine.newest_came = now
+  }
+
+  if message.sent >= (machine.latest.get(message.from)?.sent else 0) {
+    machine.latest[message.from] = message
+  }
+}
+
+// Whether a machine's newest reading is of an outage, and came 30 s ago or more.
+fn is_blind(setup: Scenario, machine: Seen, id: Int, now: Int) -> Bool {
+  not setup.machines[id].is_reader
+    and machine.newest?.outage is not none
+    and now - machine.newest_came >= 30
+}
+
+fn have_dependents_confirmed(setup: Scenario, machine: Seen, id: Int) -> Bool {
+  setup.machines.filter(other => other.needs.has(id)).all(other => {
+    message = machine.latest.get(other.id) else return false
+    message.phase is :off | :waiting and message.plan.outage?.began == machine.planned_cut
   })
 }
 
@@ -114,7 +145,10 @@ fn observe(setup: Scenario, events: [Event], edit seen: List<Seen>, event: Event
     }
     :deadline_set(id, deadline) => seen[id].deadline = deadline
     :deadline_lifted(id) => seen[id].deadline = none
-    :sent(message, _) => seen[message.from].known_cut = message.news.outage?.began
+    :sent(message, _) => {
+      seen[message.from].known_cut = message.news.outage?.began
+      seen[message.from].planned_cut = message.plan.outage?.began
+    }
     else => {}
   }
 }
@@ -137,6 +171,11 @@ fn end_second(setup: Scenario, edit seen: List<Seen>, now: Int) -> List<Harm> {
     // Rule 4.
     if seen[id].state == :running and seen[id].deadline is some(deadline) {
       expect now + setup.machines[id].stop_time < deadline
+    }
+
+    // Rule 7.
+    if seen[id].state == :running and is_blind(setup, seen[id], id, now) {
+      expect not have_dependents_confirmed(setup, seen[id], id)
     }
 
     lacking = if is_at_work(seen[id]) { first_lacking(setup, seen, id) } else { none }
@@ -164,10 +203,19 @@ fn end_second(setup: Scenario, edit seen: List<Seen>, now: Int) -> List<Harm> {
 pub fn watch(setup: Scenario, events: [Event]) -> Findings {
   var seen = List.filled(setup.machines.size, Seen {}), harms = List<Harm>(), next = 0
   last_dark = setup.power.last()?.outage?.dark else 0
+  var arrivals = Map<Int, List<Message>>()
   for now in 0..=max(events.last()?.at else 0, last_dark) {
+    for message in arrivals.swap_remove(now) else [] {
+      receive(edit seen[message.to], message, now)
+    }
+
     var reported = List<Harm>()
     while events.get(next) is some(event) and event.at == now {
       observe(setup, events, edit seen, event)
+      if event.what is :sent(message, some(arrives)) {
+        arrivals.get_or_insert(arrives, []).push(message)
+      }
+
       if event.what is :unclean(id, loss, doing) {
         reported.push(Harm { at: now, id, loss, activity: doing })
       }
@@ -239,6 +287,26 @@ test "once all have heard in time, no loss or delay makes a stop unclean" (batch
     machines = basements.machines(edit dice)
     text = machines + outage + basements.faults(edit dice, machines, 10)
     expect simulation.run(scenario.parse(text)).harmed() == []
+  }
+}
+
+// The harm of riding on blind. The estimate rises just as some machine is stopping, and may fall
+// at any time after that. Each estimate leaves 300 s, which is enough to notice and to stop.
+test "with no faults, no stop is unclean while each estimate leaves time for a shutdown" (
+  batch: u16,
+) {
+  for index in 0..10 {
+    var dice = random.new(Int(batch) * 10 + index)
+    first_cut = "{basements.machines(edit dice)}cut at 0s battery 300s\n"
+    stops = simulation.run(scenario.parse(first_cut)).events
+      .filter(event => { event.what is :began_stopping(_, _, _) })
+
+    stop = dice.choice(stops) else panic("every machine stops")
+    rise = stop.at - 3 + dice.below(4)
+    fall = rise + 1 + dice.below(1000)
+    text = "{first_cut}estimate at {rise}s battery 1h\nestimate at {fall}s battery 300s"
+    expect simulation.run(scenario.parse(text)).harmed() == []
+    check_rules("{text}\nrestore at 1h")
   }
 }
 
