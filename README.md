@@ -8,8 +8,8 @@ Home servers share one backup battery, and only one of them can read it. They sp
 ```
 Outage 1: cut at 0:01:00, battery empty at 0:10:00, power back at 0:30:00
   Shutdown order:
+    media   0:06:28 to 0:06:58  deadline 0:08:46  nothing depends on it, no fresh reading
     web     0:07:14 to 0:07:29  deadline 0:07:59  nothing depends on it
-    media   0:07:14 to 0:07:44  deadline 0:08:46  nothing depends on it
     db      0:07:30 to 0:08:15  deadline 0:08:46  dependents confirmed
     nas     0:08:48 to 0:09:48  deadline 0:09:48  last safe moment
     pi      0:08:58 to 0:09:18  deadline 0:09:48  nothing depends on it
@@ -50,6 +50,7 @@ The rules are in src/node.stet. A machine talks only to those that it needs and 
 - **Durations go down.** It tells its dependencies how long it and its dependents take to stop. From that, they work out when a shutdown has to begin, and ride out the cut until then.
 - **Deadlines go up.** It tells its dependents when to begin, and when they must be off to leave time for it and all that it needs.
 - **It stops** when the shutdown has begun and its dependents have confirmed, or else at its last safe moment, which is its deadline less its own stopping time.
+- **It gives up riding out a cut** when its newest reading is of an outage, and it has heard none newer for 30 s. It then stops as soon as its dependents have confirmed, and if that's sooner than it would have, its reason ends in `, no fresh reading`. Its deadline doesn't move. Lost messages can cause a needless stop this way.
 - **Bad news counts at once, and good news waits.** A better estimate or the power's return relaxes a deadline only when everything beneath the machine has heard it too.
 - **It restarts** once all that it needs say that they and everything beneath them are running, and from then on ignores any outage reading that was taken earlier.
 

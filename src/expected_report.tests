@@ -24,6 +24,8 @@ fn stop_line(setup: Scenario, event: Event) -> Text? {
     (:last_safe_moment, _) => "last safe moment"
     (:confirmed, true) => "dependents confirmed"
     (:confirmed, false) => "nothing depends on it"
+    (:no_fresh_reading, true) => "dependents confirmed, no fresh reading"
+    (:no_fresh_reading, false) => "nothing depends on it, no fresh reading"
   }
 
   "{setup.names[id]} {time(event.at)} to {ended} deadline {time(deadline)} {why}"

@@ -221,6 +221,15 @@ test "a newer reading in the thirtieth second is in time, and one a second later
   expect_clean_run(input, expected)
 }
 
+test "the timeline says when a machine gives up" with scenarios {
+  with_tool(() => {
+    lines = run_command("--timeline", input: basement).stdout
+    expect lines.contains(
+      "0:06:28  media   begins to stop: nothing depends on it, no fresh reading\n"
+    )
+  })
+}
+
 test "a machine that has given up still waits for its dependents to confirm" with scenarios {
   input = """
     machine nas stops in 1m

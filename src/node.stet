@@ -10,6 +10,9 @@ pub const repeat_time = 5
 // The time that a deadline allows for a confirmation to arrive.
 pub const handover_time = 2
 
+// How long a machine rides out a cut without hearing a newer reading.
+const max_silence = 30
+
 pub type Id = Size
 
 // What a machine is told when it's installed. It learns who depends on it from their messages.
@@ -41,7 +44,11 @@ pub type Phase =
   | stopping(until: Int)
   | off
 
-pub type StopReason = confirmed | last_safe_moment
+pub type StopReason =
+  | confirmed
+  | no_fresh_reading  // its dependents have confirmed, and it gave up before the shutdown was due
+  | last_safe_moment
+
 pub type Change = started | began_stopping(StopReason) | stopped
 
 // Each message says all that its sender has to say, so a later one makes up for any that was lost.
@@ -66,6 +73,7 @@ pub type Node {
   pub readonly phase: Phase = :waiting,
   pub readonly up_since: Int,  // when it last started, or if it's still waiting, was switched on
   pub readonly news: News,     // the newest reading that it has heard
+  news_heard_at: Int,          // when it first heard that reading
   pub readonly plan: News,     // the reading that it acts on, which may be an older and worse one
   agreed: Int,                 // it and everything beneath it have news from this time or later
   pub readonly room: Int = 0,  // how long before dark it must be off, for the sake of what it needs
@@ -201,7 +209,16 @@ pub fn Node.new(take machine: Machine, now: Int) -> Node {
 
   links = Map.of(machine.needs, id => (id, Link { is_dependency: true }))
   news = News { at: now, outage: none }
-  Node { machine, up_since: now, news, plan: news, agreed: now, links, repeat_at: now }
+  Node {
+    machine,
+    up_since: now,
+    news,
+    news_heard_at: now,
+    plan: news,
+    agreed: now,
+    links,
+    repeat_at: now,
+  }
 }
 
 // Switches a machine on again. Its disk has kept its neighbors and their figures, but it has
@@ -214,11 +231,12 @@ pub fn Node.switch_on(edit self, now: Int) {
   @phase = :waiting
   @up_since = now
   @news = News { at: now, outage: none }
+  @news_heard_at = now
   @plan = @news
   @unsettled = []
   @heard = proof_only([])
   for _, edit link in @links { link.latest = none }
-  @learn(@news)
+  @learn(now, @news)
   @has_changed = true
 }
 
@@ -271,7 +289,7 @@ pub fn Node.read_battery(edit self, now: Int, outage: Outage?) {
 
   if @phase is :off { return }
   is_time_to_repeat = outage is not none and now >= @news.at + repeat_time
-  if outage != @news.outage or is_time_to_repeat { @learn(News { at: now, outage }) }
+  if outage != @news.outage or is_time_to_repeat { @learn(now, News { at: now, outage }) }
 }
 
 // Whether this is word of an outage from before the machine last came up. That outage may be over,
@@ -279,7 +297,7 @@ pub fn Node.read_battery(edit self, now: Int, outage: Outage?) {
 pub fn Node.is_stale(self, news: News) -> Bool { news.outage is not none and news.at < @up_since }
 
 // Takes in a message, which may be late, repeated or out of order.
-pub fn Node.hear(edit self, message: Message) {
+pub fn Node.hear(edit self, now: Int, message: Message) {
   // Rule 3: a message about an outage from before the machine came up changes nothing at all.
   spec is_old = message.news.outage is not none and message.news.at < old @up_since
   claim if is_old { identical(self, old self) }
@@ -329,11 +347,11 @@ pub fn Node.hear(edit self, message: Message) {
   if message.wants_answer { link.is_owed_message = true }
   is_overtaken = link.latest is some(latest) and latest.sent > message.sent
   if not is_overtaken { link.latest = message }
-  @learn(message.news)
+  @learn(now, message.news)
 }
 
 // Takes in a reading, and revises the plan in the light of it and of what the neighbors have said.
-fn Node.learn(edit self, reading: News) {
+fn Node.learn(edit self, now: Int, reading: News) {
   proved require not @is_stale(reading)
 
   (news, earlier) = if reading.at > @news.at { (reading, @news) } else { (@news, reading) }
@@ -343,6 +361,7 @@ fn Node.learn(edit self, reading: News) {
   unsettled.retain(kept => kept.at >= agreed)
   plan = @choose_plan(news, agreed, unsettled)
   if (news, plan, agreed) != (@news, @plan, @agreed) { @has_changed = true }
+  if news.at > @news.at { @news_heard_at = now }
   @news = news
   @plan = plan
   @agreed = agreed
@@ -464,10 +483,16 @@ fn Node.lead(self) -> Int {
   if @machine.is_reader { @own_lead() } else { max(@own_lead(), @called_lead) }
 }
 
+// When this machine gives up riding out a cut, unless it hears a newer reading by then.
+fn Node.gives_up_at(self) -> Int? {
+  if @news.outage is none { none } else { @news_heard_at + max_silence }
+}
+
 fn Node.reason_to_stop(self, now: Int) -> StopReason? {
   outage = try @plan.outage
   is_confirmed = @links.all((_, link) => link.is_dependency or link.has_confirmed(outage))
   if is_confirmed and now >= outage.dark - @lead() { return :confirmed }
+  if is_confirmed and @gives_up_at() is some(moment) and now >= moment { return :no_fresh_reading }
   if now >= (try @last_safe_moment()) { :last_safe_moment } else { none }
 }
 
@@ -496,7 +521,7 @@ pub fn Node.advance(edit self, now: Int) -> Change? {
   claim if result is some(:began_stopping(reason)) and @plan.outage is some(outage) {
     match reason {
       :last_safe_moment => now + @machine.stop_time + @room >= outage.dark
-      :confirmed => every id, link in @links {
+      :confirmed | :no_fresh_reading => every id, link in @links {
         @machine.needs.has(id) or says_down_for(link.latest, outage.began)
       }
     }
@@ -679,6 +704,7 @@ pub fn Node.next_wake(self, now: Int) -> Int? {
   if @phase is :stopping(until) { wakes.push(until) }
   if @machine.is_reader and @news.outage is not none { wakes.push(@news.at + repeat_time) }
   if @plan.outage is some(outage) { wakes.push(outage.dark - @lead()) }
+  if @gives_up_at() is some(moment) { wakes.push(moment) }
   if @last_safe_moment() is some(moment) { wakes.push(moment) }
   wakes.filter(wake => wake > now).min()
 }

@@ -17,7 +17,8 @@ fn chain() -> List<Node> {
   nodes
 }
 
-// Runs the nodes for some seconds, and returns what they did. All that `muted` sends is lost.
+// Runs the nodes for some seconds, and returns what they did. The battery keeps to its last
+// estimate, and all that `muted` sends is lost.
 fn talk(edit nodes: List<Node>, from: Int, until: Int, muted: Id? = none) -> ignorable List<(
   Int,
   Id,
@@ -27,12 +28,13 @@ fn talk(edit nodes: List<Node>, from: Int, until: Int, muted: Id? = none) -> ign
   for now in from..until {
     var messages = List<Message>()
     for edit node in nodes {
+      if node.machine.is_reader { node.read_battery(now, node.news.outage) }
       while node.advance(now) is some(change) { changes.push((now, node.machine.id, change)) }
       messages.append(node.send(now))
     }
 
     for message in messages {
-      if message.from != muted { nodes[message.to].hear(message) }
+      if message.from != muted { nodes[message.to].hear(now, message) }
     }
   }
 
@@ -82,7 +84,7 @@ test "late news doesn't replace newer news" {
   nodes[switch_id].read_battery(100, Outage { began: 100, dark: 1000 })
   late = nodes[switch_id].send(100)[0]
   spread(edit nodes, 110, none)
-  nodes[nas_id].hear(late)
+  nodes[nas_id].hear(114, late)
   expect nodes[nas_id].deadline() is none
 }
 
@@ -120,6 +122,19 @@ test "a better estimate puts off the rest of a shutdown" {
     == [(896, web_id, :stopped), (1806, nas_id, :began_stopping(:confirmed))]
 }
 
+test "only a newer reading ends a silence, and giving up moves no deadline" {
+  var nodes = chain()
+  older = cut_power(edit nodes)
+  talk(edit nodes, 104, 107)
+  newest = nodes[nas_id].message_to(web_id, nodes[nas_id].links[web_id], 107)
+  expect (older.news.at, newest.news.at, nodes[web_id].news.at) == (100, 105, 105)
+
+  nodes[web_id].hear(130, Message { ..each(older, newest), sent: 129 })
+  expect nodes[web_id].advance(135) is none
+  expect nodes[web_id].advance(136) == :began_stopping(:no_fresh_reading)
+  expect nodes[web_id].deadline() == 326
+}
+
 test "a machine doesn't start until what it needs says that it's running" {
   var nodes = chain()
   nodes[web_id] = Node(nodes[web_id].machine, 50)
@@ -147,7 +162,7 @@ test "a message from an earlier outage doesn't stop a restarted machine" {
   expect restart_all(edit nodes, 500)
     == [(500, switch_id, :started), (501, nas_id, :started), (502, web_id, :started)]
 
-  nodes[web_id].hear(late)
+  nodes[web_id].hear(510, late)
   expect talk(edit nodes, 510, 1000) == []
 }
 
@@ -161,9 +176,9 @@ test "nor does one from an outage that came and went while the machine was waiti
   var others = copy nodes
   late = cut_power(edit others)
 
-  nodes[web_id].hear(ready)
+  nodes[web_id].hear(500, ready)
   expect nodes[web_id].advance(500) == :started
-  nodes[web_id].hear(late)
+  nodes[web_id].hear(501, late)
   expect nodes[web_id].advance(501) is none
 }
 
@@ -176,7 +191,7 @@ test "a confirmation from an earlier outage doesn't count in this one" {
   restart_all(edit nodes, 500)
 
   spread(edit nodes, 600, Outage { began: 600, dark: 1000 })
-  nodes[nas_id].hear(late)
+  nodes[nas_id].hear(604, late)
   expect nodes[nas_id].advance(927) is none
   expect nodes[nas_id].advance(928) == :began_stopping(:last_safe_moment)
 }
@@ -192,7 +207,7 @@ test "a machine that's still waiting to start confirms at once" {
 test "one round of messages takes deadlines up a whole chain" {
   var nodes = chain().map(node => Node(node.machine, 0))
   for id in [web_id, nas_id] {
-    for message in (copy nodes[id]).send(0) { nodes[message.to].hear(message) }
+    for message in (copy nodes[id]).send(0) { nodes[message.to].hear(0, message) }
   }
 
   nodes.reverse()

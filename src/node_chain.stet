@@ -23,7 +23,7 @@ fn pass_deadline(edit dependency: Node, edit dependent: Node, now: Int) -> Bool 
   messages = dependency.send(now)
   message = messages.first_where(sent => sent.to == dependent.machine.id) else return false
   is_heeded = dependent.phase is not :off and not dependent.is_stale(message.news)
-  dependent.hear(message)
+  dependent.hear(now, message)
   is_heeded and message.timing is :deadline(_)
 }
 

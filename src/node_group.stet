@@ -163,7 +163,8 @@ pub fn Group.send(edit self, id: Id) {
 // Any message that was ever sent may arrive, even one that has arrived before.
 pub fn Group.deliver(edit self, index: Size) {
   message = @sent[index]
-  @nodes[message.to].hear(message)
+  now = @now()
+  @nodes[message.to].hear(now, message)
 
   // Its new plan is its old one, a reading that it heard, or a neighbor's plan, and all are true.
   prove holds_only(@nodes[message.to], @sent)
@@ -190,9 +191,9 @@ pub fn Group.advance(edit self, id: Id) -> Change? {
     }
   }
 
-  // Rule 1: a confirmation is still true when it's used. No dependent that it has ever heard from
-  // is running or stopping.
-  claim if result is some(:began_stopping(:confirmed)) {
+  // Rule 1: a confirmation is still true when it's used, even by a machine that gives up early. No
+  // dependent that it has ever heard from is running or stopping.
+  claim if result is some(:began_stopping(:confirmed | :no_fresh_reading)) {
     every other, _ in @nodes[id].links {
       @nodes[id].machine.needs.has(other) or not is_at_work(@nodes[other].phase)
     }

@@ -50,11 +50,12 @@ fn sections(scenario: Scenario, run: Run) -> List<Section> {
   found
 }
 
-fn reason_text(scenario: Scenario, id: Id, reason: StopReason) -> Str {
+fn reason_text(scenario: Scenario, id: Id, reason: StopReason) -> Text {
   match reason {
     :last_safe_moment => "last safe moment"
     :confirmed if scenario.machines.any(other => other.needs.has(id)) => "dependents confirmed"
     :confirmed => "nothing depends on it"
+    :no_fresh_reading => "{reason_text(scenario, id, :confirmed)}, no fresh reading"
   }
 }
 

@@ -113,6 +113,9 @@ fn observe(setup: Scenario, events: [Event], edit seen: List<Seen>, event: Event
         }
       }
 
+      // Rule 7: it gives up only when it's blind.
+      if reason == :no_fresh_reading { expect is_blind(setup, seen[id], id, now) }
+
       // Rules 2 and 3: the deadline comes from an estimate that was current after its last start.
       expect was_estimate(setup, deadline + time_after(setup, id), seen[id].since, now)
       seen[id] = Seen { ..seen[id], state: :stopping, since: now }

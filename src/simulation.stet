@@ -133,7 +133,7 @@ fn World.deliver_messages(edit self, now: Int) {
       if @ignored.add((id, outage.began)) { @record(now, :ignored(id, message.from, outage)) }
     }
 
-    @inform(id, now, (edit receiver, _) => receiver.hear(message))
+    @inform(id, now, (edit receiver, _) => receiver.hear(now, message))
   }
 }
 

@@ -69,8 +69,26 @@ test "if power returns during a stop, that machine finishes and comes back, and 
 
 test "a machine that misses the power's return stops needlessly, and comes back" {
   outcome = run_basement("cut at 0s battery 1000s\nrestore at 100s\nlose to web at 50s until 850s")
-  expect outcome.stops() == [(806, web, :confirmed)]
-  expect outcome.starts() == [(901, web)]
+  expect outcome.stops() == [(78, web, :no_fresh_reading)]
+  expect outcome.starts() == [(851, web)]
+}
+
+// The web server's last reading reaches it 30 s before its shutdown is due, or 31 s.
+test "giving up is given as the reason only if it brings the stop forward" {
+  faults = "lose to web at 775s"
+  expect run_basement("cut at 0s battery 997s\n{faults}").stops()[0] == (803, web, :confirmed)
+  outcome = run_basement("cut at 0s battery 998s\n{faults}")
+  expect outcome.stops()[0] == (803, web, :no_fresh_reading)
+}
+
+test "silence after good news is no reason to stop" {
+  expect run_basement("cut at 0s battery 1000s\nrestore at 100s\nlose at 110s").stops() == []
+}
+
+test "a machine whose dependent never confirms counts on its last estimate" {
+  outages = "cut at 0s battery 1000s\nestimate at 500s battery 100s"
+  expect run_basement("{outages}\nlose from web\nlose from pi at 100s").unclean()
+    == [(600, switch, :power, :running), (600, nas, :power, :running)]
 }
 
 test "messages that arrive after the restart are ignored" {
@@ -103,9 +121,11 @@ fn Run.unclean(self) -> List<(Int, Id, Loss, Activity)> {
 }
 
 test "with no margin and every confirmation lost, the deadlines alone keep each stop clean" {
-  outcome = run_basement("margin 0s\ncut at 0s battery 1000s\nlose at 10s")
+  // The web server gives up early if its readings are lost too.
+  (faults, web_begins) = each(("lose at 10s", 38), ("lose from web at 10s\nlose at 900s", 836))
+  outcome = run_basement("margin 0s\ncut at 0s battery 1000s\n{faults}")
   expect outcome.stops().map(stop => (stop.0, stop.1))
-    == [(836, web), (928, nas), (968, pi), (990, switch)]
+    == [(web_begins, web), (928, nas), (968, pi), (990, switch)]
   expect outcome.unclean() == []
 }
 
