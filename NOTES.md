@@ -24,6 +24,7 @@
 - Every machine is running when a scenario begins, and has already exchanged durations and deadlines.
 - A message takes 1 s, and an unanswered one is repeated every 5 s. The reader also reads a draining battery every 5 s. Delays that strike the same message add up.
 - A deadline is 2 s before a dependency's last safe moment, to leave time for the confirmation. That is sent only once, as the machine goes off.
+- A dependent has confirmed only if its deadline came from the same outage as the machine's own. One that stops by a deadline left over from an earlier cut doesn't count, even for giving up early.
 - The switch is a dependency like any other. Only a message's sender and receiver have to be on.
 - The battery runs out just when the scenario's latest estimate says, whether or not the reader was on to see it. A stop that ends in that second is clean.
 - A stop is unclean if the machine is running or stopping when the battery runs out, or while something that it needs, even indirectly, isn't running. A dependency is lost as soon as it begins to stop.

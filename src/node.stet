@@ -117,7 +117,7 @@ pub type Node {
   }
   claim @news.outage is none or @heard.has(@news)
 
-  claim @room >= 0
+  claim @room >= 0 and @dependents_time >= 0
   claim every id in @machine.needs { @links.get(id) is some(link) and link.is_dependency }
 
   // Rule 1: every other neighbor counts as a dependent, and nobody speaks for another.
@@ -156,6 +156,11 @@ pub type Node {
 
   // Neither its news nor what's agreed ever goes back.
   claim every method { @news.at >= old @news.at and @agreed >= old @agreed }
+
+  // Rule 7: only a newer reading, or being switched on, ends a silence.
+  claim every method except [switch_on] {
+    if @news.at == old @news.at { @news_heard_at == old @news_heard_at }
+  }
 
   // Rule 2: good news waits. While it's on, it counts on more battery only once something newer
   // than its old plan is agreed, and nothing is agreed until each dependency has said so.
@@ -285,6 +290,7 @@ pub fn Node.read_battery(edit self, now: Int, outage: Outage?) {
     @news.outage == outage and (outage is none or @news.at > now - 5)
   }
 
+  claim if @news.at > old @news.at { @news_heard_at == now }
   claim if old @phase is :off { identical(self, old self) }
 
   if @phase is :off { return }
@@ -308,6 +314,9 @@ pub fn Node.hear(edit self, now: Int, message: Message) {
       and @heard.has(message.news)
       and (if message.timing is :deadline(window) { @room >= window.closes })
   }
+
+  // Rule 7: a silence counts from when a reading arrives, however old it is by then.
+  claim if @news.at > old @news.at { @news_heard_at == now }
 
   // It allows for each dependent's duration, and for each dependency's call to begin.
   claim if not is_old and old @phase is not :off {
@@ -502,6 +511,10 @@ spec fn says_down_for(latest: Message?, began: Int) -> Bool {
     and message.plan.outage?.began == began
 }
 
+spec fn is_blind(node: Node, now: Int) -> Bool {
+  node.news.outage is not none and now - node.news_heard_at >= 30
+}
+
 // Moves to the next phase if it's time to. A machine that needs no time to stop moves twice in one
 // second, so call this until it returns none.
 pub fn Node.advance(edit self, now: Int) -> Change? {
@@ -525,6 +538,20 @@ pub fn Node.advance(edit self, now: Int) -> Change? {
         @machine.needs.has(id) or says_down_for(link.latest, outage.began)
       }
     }
+  }
+
+  // Rules 7 and 8: it stops before a shutdown is due only if it's blind, and says so just then.
+  claim if result is some(:began_stopping(reason)) and @plan.outage is some(outage) {
+    (reason is :no_fresh_reading) == (now < outage.dark - @lead())
+      and (if reason is :no_fresh_reading { is_blind(self, now) and @news.at >= @up_since })
+  }
+
+  // Rule 7: once it's blind and its dependents have confirmed, it does stop.
+  claim if old @phase is :running and is_blind(old self, now) {
+    @plan.outage is some(outage)
+      and (@phase is :stopping(_) or any id, link in @links {
+        not @machine.needs.has(id) and not says_down_for(link.latest, outage.began)
+      })
   }
 
   // Rule 6: it reports each move that it makes, and a stop takes its full time.
@@ -685,6 +712,11 @@ pub fn Node.next_wake(self, now: Int) -> Int? {
   }
 
   claim if @phase is :stopping(until) { wakes_by(result, now, until) }
+
+  // Rule 7: nor through the moment when it gives up on a cut.
+  claim if @phase is :running and @news.outage is not none {
+    wakes_by(result, now, @news_heard_at + 30)
+  }
 
   // Nor through a reading or a repeat that's due.
   claim if @phase is not :off and @machine.is_reader and @news.outage is not none {

@@ -91,6 +91,22 @@ test "a machine whose dependent never confirms counts on its last estimate" {
     == [(600, switch, :power, :running), (600, nas, :power, :running)]
 }
 
+// The NAS never answers the good news, so the pi stops by its deadline from the first cut.
+test "a dependent that stops for an earlier outage hasn't confirmed this one" {
+  two_roots = """
+    machine switch stops in 10s
+    machine nas stops in 1m
+    machine pi stops in 5s needs nas switch
+    reader pi
+    cut at 0s battery 10m
+    restore at 1m
+    cut at 2m battery 1h
+    lose from nas
+    """
+  expect run(scenario.parse(two_roots)).stops()
+    == [(503, 2, :confirmed), (3660, nas, :last_safe_moment), (3710, switch, :last_safe_moment)]
+}
+
 test "messages that arrive after the restart are ignored" {
   delay = "delay 2000s from nas to web at 100s until 200s"
   outcome = run_basement("cut at 0s battery 1000s\nrestore at 2000s\n{delay}")
