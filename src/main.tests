@@ -253,3 +253,67 @@ test "a machine that has given up still waits for its dependents to confirm" wit
     """
   expect_clean_run(input, expected)
 }
+
+test "a machine doesn't start on word that arrives during the next shutdown" with scenarios {
+  input = """
+    machine switch stops in 1m
+    machine nas stops in 10s needs switch
+    reader switch
+    cut at 0s battery 5m
+    restore at 10m
+    cut at 11m battery 10m
+    delay 10m30s to nas at 10m
+    """
+  expected = """
+    Outage 1: cut at 0:00:00, battery empty at 0:05:00, power back at 0:10:00
+      Shutdown order:
+        nas     0:03:18 to 0:03:28  deadline 0:03:58  nothing depends on it
+        switch  0:03:29 to 0:04:29  deadline 0:05:00  dependents confirmed
+      Restart order:
+        switch  0:10:00
+      Unclean stops: none
+
+    Outage 2: cut at 0:11:00, battery empty at 0:21:00
+      Shutdown order:
+        switch  0:20:00 to 0:21:00  deadline 0:21:00  last safe moment
+      Restart order: none
+      Unclean stops: none
+
+    No unclean stops.
+
+    """
+  expect_clean_run(input, expected)
+}
+
+test "word that took 30 s starts a machine, and after slower word it keeps asking" with scenarios {
+  input = """
+    machine switch stops in 10s
+    machine nas stops in 20s needs switch
+    machine web stops in 15s needs switch
+    machine tv stops in 5s needs switch
+    reader switch
+    cut at 0s battery 5m
+    restore at 10m
+    delay 29s to tv at 10m
+    delay 30s to nas at 10m
+    delay 34s to web at 10m until 11m
+    """
+  expected = """
+    Outage 1: cut at 0:00:00, battery empty at 0:05:00, power back at 0:10:00
+      Shutdown order:
+        nas     0:03:58 to 0:04:18  deadline 0:04:48  nothing depends on it
+        web     0:03:58 to 0:04:13  deadline 0:04:48  nothing depends on it
+        tv      0:03:58 to 0:04:03  deadline 0:04:48  nothing depends on it
+        switch  0:04:19 to 0:04:29  deadline 0:05:00  dependents confirmed
+      Restart order:
+        switch  0:10:00
+        tv      0:10:30
+        web     0:11:02
+      Unclean stops: none
+
+    Still waiting to restart: nas
+    No unclean stops.
+
+    """
+  expect_clean_run(input, expected)
+}

@@ -296,7 +296,7 @@ test "a machine that stops in no time comes before a dependency that begins in t
   expect outcome.stops() == [(1, 1, :confirmed), (1, 0, :last_safe_moment)]
 }
 
-// These two are open questions in NOTES.md as well.
+// This is an open question in NOTES.md as well.
 test "a machine is reported if the reading that it has to wait for comes too late" {
   chain = """
     machine switch stops in 0s
@@ -309,18 +309,4 @@ test "a machine is reported if the reading that it has to wait for comes too lat
   expect run(scenario.parse("{chain}\ncut at 122s battery 27s")).unclean() == []
   expect run(scenario.parse("{chain}\ncut at 121s battery 27s")).unclean()
     == [(136, web, :dependency(nas), :stopping)]
-}
-
-test "a machine is reported if word that it may start arrives during the next shutdown" {
-  pair = """
-    machine switch stops in 1m
-    machine nas stops in 10s needs switch
-    reader switch
-    cut at 0s battery 5m
-    restore at 10m
-    cut at 11m battery 10m
-    delay 10m30s to nas at 10m
-    """
-  expect run(scenario.parse(pair)).unclean()
-    == [(1231, nas, :dependency(switch), :unaware), (1260, nas, :power, :unaware)]
 }
