@@ -15,10 +15,11 @@
 2. A machine's deadline leaves room for everything that must stop after it, by each reading that it has heard and that they may still act on.
 3. A message from an earlier outage never shuts down a restarted machine.
 4. A machine that has heard of the outage never waits past its last safe moment, whatever else is lost.
-5. A machine restarts only after all that it needs, even indirectly, have said that they're running, and everything comes back once power and messages do.
+5. A machine restarts only after all that it needs, even indirectly, have said that they're running, and everything comes back once power and timely messages do.
 6. Every unclean stop is reported, and no clean one is called unclean.
 7. A machine whose dependents have confirmed never rides out a cut for more than 30 s without hearing a newer reading.
 8. Giving up early never stops a machine under a dependent that's still at work, or for an outage from before it started.
+9. No machine starts on word that took more than 30 s to reach it.
 
 ## Other rules
 - Every machine is running when a scenario begins, and has already exchanged durations and deadlines.

@@ -60,12 +60,25 @@ fn outage_at(setup: Scenario, now: Int) -> Outage? {
 
 pub fn is_dark_at(setup: Scenario, now: Int) -> Bool { outage_at(setup, now)?.dark == now }
 
-// Whether a message of this kind, sent since `since`, had arrived by `now`.
-fn was_told(events: [Event], from: Int, to: Int, since: Int, now: Int, is_down: Bool) -> Bool {
+// Whether word that `from` is down, sent since `since`, had arrived by `now`.
+fn was_told_down(events: [Event], from: Int, to: Int, since: Int, now: Int) -> Bool {
   events.any(event => {
     :sent(message, some(arrives)) = event.what else return false
-    says_so = if is_down { message.phase is :off | :waiting } else { message.phase is :running }
-    message.from == from and message.to == to and since <= event.at and arrives <= now and says_so
+    (message.from, message.to) == (from, to)
+      and message.phase is :off | :waiting
+      and since <= event.at
+      and arrives <= now
+  })
+}
+
+// The same for word that it's running, which must have taken no more than 30 s.
+fn was_told_running(events: [Event], from: Int, to: Int, since: Int, now: Int) -> Bool {
+  events.any(event => {
+    :sent(message, some(arrives)) = event.what else return false
+    (message.from, message.to) == (from, to)
+      and message.phase is :running
+      and since <= event.at
+      and arrives <= min(now, event.at + 30)
   })
 }
 
@@ -109,7 +122,7 @@ fn observe(setup: Scenario, events: [Event], edit seen: List<Seen>, event: Event
       } else {
         for other in setup.machines.filter(other => other.needs.has(id)) {
           expect not is_at_work(seen[other.id])
-          expect was_told(events, other.id, id, seen[id].since, now, is_down: true)
+          expect was_told_down(events, other.id, id, seen[id].since, now)
         }
       }
 
@@ -133,10 +146,10 @@ fn observe(setup: Scenario, events: [Event], edit seen: List<Seen>, event: Event
       seen[id] = Seen { state: :waiting, since: now }
     }
     :started(id) => {
-      // Rule 5.
+      // Rules 5 and 9.
       expect seen[id].state == :waiting
       for need in setup.machines[id].needs {
-        expect was_told(events, need, id, seen[id].since, now, is_down: false)
+        expect was_told_running(events, need, id, seen[id].since, now)
       }
 
       // Only a new cut can excuse a start while anything beneath the machine is down.
@@ -272,6 +285,24 @@ test "so does a restart after a shutdown that some machines missed" (batch: u16)
     }
 
     check_rules(text + basements.faults(edit dice, machines, restore + 10))
+  }
+}
+
+// The harm of old word. The battery runs out in both outages, and the messages of the restart
+// between them are held up until the second is well under way, or over.
+test "no machine starts well into an outage, however late word of the last restart comes" (
+  batch: u16,
+) {
+  for index in 0..10 {
+    var dice = random.new(Int(batch) * 10 + index)
+    machines = basements.machines(edit dice)
+    receiver = dice.choice(scenario.parse(machines).names) else panic("there's a machine")
+    outages = "cut at 0s battery 210s\nrestore at 300s\ncut at 320s battery 250s\nrestore at 600s"
+    delay = "delay {50 + dice.below(300)}s to {receiver} at 300s until {320 + dice.below(400)}s"
+    text = "{machines}{outages}\n{delay}"
+    events = simulation.run(scenario.parse(text)).events
+    expect not events.any(event => event.what is :started(_) and 350 < event.at < 600)
+    check_rules(text)
   }
 }
 
