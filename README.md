@@ -53,6 +53,7 @@ The rules are in src/node.stet. A machine talks only to those that it needs and 
 - **It gives up riding out a cut** when its newest reading is of an outage, and it has heard none newer for 30 s. It then stops as soon as its dependents have confirmed, and if that's sooner than it would have, its reason ends in `, no fresh reading`. Its deadline doesn't move. Lost messages can cause a needless stop this way.
 - **Bad news counts at once, and good news waits.** A better estimate or the power's return relaxes a deadline only when everything beneath the machine has heard it too.
 - **It restarts** once all that it needs say that they and everything beneath them are running, and from then on ignores any outage reading that was taken earlier.
+- **It doesn't start on slow word.** A message that took more than 30 s to arrive never lets it start, though it counts for everything else. The machine asks again every 5 s, and if the network stays that slow, it's listed as still waiting.
 
 ## What's proved, and what's tested
 **Proved of one machine,** for any messages in any order (src/node.stet):

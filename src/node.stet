@@ -13,6 +13,9 @@ pub const handover_time = 2
 // How long a machine rides out a cut without hearing a newer reading.
 const max_silence = 30
 
+// The longest that a message can take and still let a machine start.
+const max_travel_time = 30
+
 pub type Id = Size
 
 // What a machine is told when it's installed. It learns who depends on it from their messages.
@@ -66,7 +69,12 @@ pub data Message {
 }
 
 // A neighbor, which is a machine that this one needs or that needs this one.
-data Link { is_dependency: Bool, latest: Message? = none, is_owed_message: Bool = false }
+data Link {
+  is_dependency: Bool,
+  latest: Message? = none,
+  arrived: Int = 0,  // when `latest` did
+  is_owed_message: Bool = false,
+}
 
 pub type Node {
   pub readonly machine: Machine,
@@ -355,7 +363,11 @@ pub fn Node.hear(edit self, now: Int, message: Message) {
   edit link = @links.get_or_insert(message.from, Link { is_dependency: false })
   if message.wants_answer { link.is_owed_message = true }
   is_overtaken = link.latest is some(latest) and latest.sent > message.sent
-  if not is_overtaken { link.latest = message }
+  if not is_overtaken {
+    link.latest = message
+    link.arrived = now
+  }
+
   @learn(now, message.news)
 }
 
@@ -460,8 +472,12 @@ fn Node.learn_timing(edit self, timing: Timing) {
 }
 
 // Whether a dependency has said that it and everything beneath it are running, and have this news.
+// Word that was long on its way doesn't count, since another shutdown may have begun meanwhile.
 fn Link.is_ready(self, news: News) -> Bool {
-  @latest is some(message) and message.is_ready and message.agreed >= news.at
+  @latest is some(message)
+    and message.is_ready
+    and message.agreed >= news.at
+    and @arrived - message.sent <= max_travel_time
 }
 
 // Whether a dependent can start on this machine. Running isn't enough, since one that missed an

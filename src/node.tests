@@ -144,6 +144,19 @@ test "a machine doesn't start until what it needs says that it's running" {
   expect talk(edit nodes, 100, 110) == [(104, web_id, :started)]
 }
 
+test "a slow message replaces an earlier timely one, but not a later one" {
+  var nodes = chain()
+  nodes[web_id].lose_power()
+  nodes[web_id].switch_on(50)
+  talk(edit nodes, 50, 53)
+  ready = nodes[nas_id].message_to(web_id, nodes[nas_id].links[web_id], 100)
+
+  (slow_sent, may_start) = each((99, true), (101, false))
+  nodes[web_id].hear(101, ready)
+  nodes[web_id].hear(140, Message { ..ready, sent: slow_sent })
+  expect nodes[web_id].may_start() == may_start
+}
+
 // Cuts the power at 100, and returns a message that the NAS sends the web server during the outage.
 fn cut_power(edit nodes: List<Node>) -> Message {
   spread(edit nodes, 100, Outage { began: 100, dark: 400 })
@@ -176,7 +189,7 @@ test "nor does one from an outage that came and went while the machine was waiti
   var others = copy nodes
   late = cut_power(edit others)
 
-  nodes[web_id].hear(500, ready)
+  nodes[web_id].hear(54, ready)
   expect nodes[web_id].advance(500) == :started
   nodes[web_id].hear(501, late)
   expect nodes[web_id].advance(501) is none

@@ -310,3 +310,50 @@ test "a machine is reported if the reading that it has to wait for comes too lat
   expect run(scenario.parse("{chain}\ncut at 121s battery 27s")).unclean()
     == [(136, web, :dependency(nas), :stopping)]
 }
+
+test "a machine that has only slow answers asks every 5 s, and starts on the first timely one" {
+  outage = "cut at 0s battery 1000s\nrestore at 2000s\ndelay 30s to web at 2000s until 2100s"
+  outcome = run(scenario.parse("{basement}\n{outage}"), records_messages: true)
+  asks = outcome.events.filter(event => {
+    event.what is :sent(message, _) and message.from == web and message.wants_answer
+  })
+
+  times = asks.map(event => event.at).filter(at => at >= 2000)
+  expect times[0] == 2000 and times.last() == 2102
+  for index in 1..times.size { expect times[index] - times[index - 1] <= 5 }
+
+  // The slow answers that are still on their way change nothing.
+  expect outcome.starts().last() == (2104, web)
+}
+
+test "a slow message still brings readings, confirmations and good news" {
+  outages = "cut at 0s battery 1000s\nrestore at 100s\ncut at 1000s battery 1000s"
+  outcome = run_basement("{outages}\ndelay 30s from web\ndelay 30s from pi at 1000s until 1500s")
+  expect outcome.stops()[..2] == [(1806, web, :confirmed), (1927, nas, :confirmed)]
+
+  slow_news = run_basement("cut at 0s battery 1000s\nrestore at 5s\ndelay 30s to web")
+  expect slow_news.events.filter(event => event.at > 10) == [
+    Event { at: 33, what: :deadline_set(web, 926) },
+    Event { at: 38, what: :deadline_lifted(web) },
+  ]
+}
+
+// Only the web server restarts. The switch's word is slow to reach the NAS, but the NAS's isn't.
+test "the 30 s apply to each message, and not to word that a running machine passes on" {
+  outage = "cut at 0s battery 1000s\nrestore at 850s\ndelay 60s from switch to nas at 890s"
+  expect run_basement(outage).starts() == [(961, web)]
+}
+
+test "timely word from one dependency keeps while a machine waits for another" {
+  two_roots = """
+    machine switch stops in 10s
+    machine nas stops in 10s
+    machine web stops in 5s needs switch nas
+    reader web
+    cut at 0s battery 100s
+    restore at 200s
+    lose from nas at 200s until 300s
+    lose from switch at 210s
+    """
+  expect run(scenario.parse(two_roots)).starts().last() == (302, web)
+}
