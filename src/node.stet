@@ -154,6 +154,11 @@ pub type Node {
     every id: Id { @links.get(id)?.latest == (old @links).get(id)?.latest }
   }
 
+  // Rule 9: nothing else changes when it says that message arrived.
+  claim every method except [hear] {
+    every id: Id { @links.get(id)?.arrived == (old @links).get(id)?.arrived }
+  }
+
   // Whatever changes in what it has to say stays due until it's sent, or the power is lost.
   claim every method except [send, lose_power] {
     @has_changed
@@ -351,9 +356,10 @@ pub fn Node.hear(edit self, now: Int, message: Message) {
     @links.get(message.from)?.is_owed_message == true
   }
 
-  // What it holds from a neighbor is what that neighbor sent.
+  // What it holds from a neighbor is what that neighbor sent, with the time that it arrived.
   claim every id, link in @links {
-    link.latest == (old @links).get(id)?.latest or (id == message.from and link.latest == message)
+    (link.latest == (old @links).get(id)?.latest and link.arrived == (old @links).get(id)?.arrived)
+      or (id == message.from and link.latest == message and link.arrived == now)
   }
 
   if @phase is :off or @is_stale(message.news) { return }
@@ -527,6 +533,14 @@ spec fn says_down_for(latest: Message?, began: Int) -> Bool {
     and message.plan.outage?.began == began
 }
 
+// Whether a dependency's latest message says that it's ready by this news, and took 30 s at most.
+spec fn gives_leave(link: Link, news: News) -> Bool {
+  link.latest is some(message)
+    and message.is_ready
+    and message.agreed >= news.at
+    and link.arrived <= message.sent + 30
+}
+
 spec fn is_blind(node: Node, now: Int) -> Bool {
   node.news.outage is not none and now - node.news_heard_at >= 30
 }
@@ -586,11 +600,18 @@ pub fn Node.advance(edit self, now: Int) -> Change? {
     }
   }
 
-  // Rule 5: it starts only if it knows of no outage, and all that it needs said they're ready.
+  // Rules 5 and 9: it starts only if it knows of no outage, and all that it needs have said in time
+  // that they're ready.
   claim if old @phase is not :running and @phase is :running {
-    @up_since == now and @news.outage is none and every id in @machine.needs {
-      @links.get(id)?.latest is some(message) and message.is_ready and message.agreed >= @news.at
-    }
+    @up_since == now
+      and @news.outage is none
+      and every id in @machine.needs { @links.get(id) is some(link) and gives_leave(link, @news) }
+  }
+
+  // Rule 5: and then it does start, once it holds no deadline.
+  claim if old @phase is :waiting and @news.outage is none and @plan.outage is none {
+    @phase is :running
+      or any id, link in @links { @machine.needs.has(id) and not gives_leave(link, @news) }
   }
 
   change: Change = match @phase {
@@ -627,6 +648,11 @@ spec fn is_behind(link: Link, news: News) -> Bool {
   (if link.is_dependency { latest.agreed } else { latest.news.at }) < news.at
 }
 
+// Whether a machine could start, but has no timely word that this dependency is ready.
+spec fn is_awaited(link: Link, phase: Phase, news: News) -> Bool {
+  phase is :waiting and news.outage is none and link.is_dependency and not gives_leave(link, news)
+}
+
 // Returns the messages to send now. A machine's last act is to say that it's off, just once.
 pub fn Node.send(edit self, now: Int) -> List<Message> {
   // Rule 2: each dependent gets a deadline that leaves just the room that this machine keeps, the
@@ -658,7 +684,7 @@ pub fn Node.send(edit self, now: Int) -> List<Message> {
   claim (@news, @plan, @agreed, @phase) == old (@news, @plan, @agreed, @phase)
 
   // It writes only to neighbors. It tells each of them any change, answers each that has asked,
-  // and asks again every 5 s of each that is behind.
+  // and asks again every 5 s of each that is behind, or that it needs word from to start.
   claim every message in result { @links.has(message.to) }
   claim every id, link in old @links {
     if old @has_changed or link.is_owed_message { result.any(message => message.to == id) }
@@ -666,7 +692,7 @@ pub fn Node.send(edit self, now: Int) -> List<Message> {
 
   claim every id, link in old @links {
     if @phase is not :off
-        and is_behind(link, @news)
+        and (is_behind(link, @news) or is_awaited(link, @phase, @news))
         and (now >= old @repeat_at or @repeat_at != old @repeat_at) {
       result.any(message => message.to == id and message.wants_answer)
     }
@@ -740,7 +766,7 @@ pub fn Node.next_wake(self, now: Int) -> Int? {
   }
 
   claim every _, link in @links {
-    if @phase is not :off and is_behind(link, @news) {
+    if @phase is not :off and (is_behind(link, @news) or is_awaited(link, @phase, @news)) {
       wakes_by(result, now, max(@repeat_at, now + 1))
     }
   }
