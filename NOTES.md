@@ -7,7 +7,6 @@
 - **What if the battery is too short for everyone?** Here each machine keeps its own last safe moment, so the storage is saved and what runs on it stops uncleanly.
 - **May news leave the dependency links?** Here it doesn't, so it can't pass a machine that's off. If a machine's only relay finishes stopping in the second or two that a new cut's news is on its way, that machine never hears, and is reported as unclean. A broadcast from the reader would close that gap.
 - **May a machine trust a reading from just before it started?** Here it doesn't, since by rule 3 that outage may be over, so it waits for the next reading. If it starts in the first seconds of a new cut, and the reader or its only relay finishes stopping before that next reading, it never hears, even with no lost messages, and is reported as unclean. A broadcast wouldn't help once the reader is off. It would take a looser rule 3, or a reader that never stops. Even with the reader on, the wait of up to 5 s can make a stop unclean on a battery that was just enough.
-- **Should a very long scenario be refused?** Here it isn't, and every repeat is simulated. For two machines, 1,000 hours of battery or of unanswered messages take under a second, and `delay 1000h` takes about 180 MB. Both grow in proportion, so a century of delay runs out of memory. The alternative is a limit on these times.
 
 ## Rules that must always hold
 1. A machine stops only after its dependents confirm, or its own last safe moment arrives.
@@ -36,5 +35,5 @@
 - The 30 s that a message may take count from its own sending to its arrival. Timely word keeps while a machine waits for another dependency, until a later message from the same sender replaces it. If that one was slow, the machine asks again.
 - A machine's disk keeps its neighbors and their durations through a restart, but nothing about the power.
 - A circle of dependencies is refused, and so is a fault between two machines that never talk. A machine with no link to the reader is allowed, and never hears of a cut.
-- A time has to be under 136 years, and two changes to the power can't share a second.
+- The limits on times apply to each line, so delays that add up can pass 100h. Two changes to the power can't share a second.
 - If an endless fault keeps machines from restarting, the run ends after at least an hour with no progress, and lists them as still waiting. That alone doesn't change the exit code.

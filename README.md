@@ -43,7 +43,7 @@ Each line is one of these, and `#` begins a comment. Times look like `45s` or `1
 | `delay 25m 50% from nas to media at 6m until 7m` | The same, but they arrive 25 minutes late |
 | `seed 7` | Chooses which messages a percentage strikes |
 
-The `cut`, `estimate` and `restore` lines go in order of time.
+The `cut`, `estimate` and `restore` lines go in order of time. `stops in`, `margin`, `battery` and `delay` may be 100h at most, and `at` and `until` 10000h at most.
 
 ## What each machine does
 The rules are in src/node.stet. A machine talks only to those that it needs and those that need it, and repeats its news until it's answered.

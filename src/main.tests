@@ -317,3 +317,36 @@ test "word that took 30 s starts a machine, and after slower word it keeps askin
     """
   expect_clean_run(input, expected)
 }
+
+test "the longest battery runs, from the latest cut" with scenarios {
+  input = """
+    machine nas stops in 1m
+    reader nas
+    cut at 10000h battery 100h
+    """
+  expected = """
+    Outage 1: cut at 10000:00:00, battery empty at 10100:00:00
+      Shutdown order:
+        nas  10099:58:30 to 10099:59:30  deadline 10100:00:00  nothing depends on it
+      Restart order: none
+      Unclean stops: none
+
+    No unclean stops.
+
+    """
+  expect_clean_run(input, expected)
+}
+
+test "a time over its limit exits with 2" with scenarios {
+  input = """
+    machine nas stops in 1m
+    machine web stops in 15s needs nas
+    reader nas
+    cut at 0s battery 10m
+    delay 360001s to web
+    """
+  with_tool(() => {
+    expect run_command("", input: input)
+      == refusal(`line 5: expected a time such as 45s or 1h30m (100h at most), but found "360001s"`)
+  })
+}

@@ -1,13 +1,13 @@
 // A simulated network, which loses and delays the messages that it's told to.
 import random
 import ./node { Id, Message }
-import ./times { Seconds }
+import ./times { Seconds, Span }
 
 // How long a message takes when nothing delays it.
 pub const travel_time = 1
 
 pub type Percent = Int where 0 <= it <= 100
-pub type Effect = lose | delay(Seconds)
+pub type Effect = lose | delay(Span)
 
 // A fault strikes some share of the messages that match it. A field that's none matches anything.
 pub data Fault {

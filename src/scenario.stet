@@ -2,7 +2,7 @@
 import graph
 import ./network { Effect, Fault, Percent }
 import ./node { Id, Machine, News, Outage }
-import ./times { Seconds }
+import ./times { Seconds, Span }
 
 const default_margin = 30
 
@@ -47,13 +47,19 @@ fn Line.value<T: Owned>(edit self, what: Str, parse: fn(Str) -> T?) -> T {
   value
 }
 
-fn Line.time(edit self) -> Seconds {
-  @value("a time such as 45s or 1h30m (under 136 years)", word => times.parse(word))
+fn time_up_to(hours: Int) -> Text { "a time such as 45s or 1h30m ({hours}h at most)" }
+
+fn Line.moment(edit self) -> Seconds {
+  @value(time_up_to(times.max_hours), word => times.parse(word))
 }
 
-fn Line.time_after(edit self, word: Str) -> Seconds {
+fn Line.span(edit self) -> Span {
+  @value(time_up_to(times.max_span_hours), word => Span.of(try times.parse(word)))
+}
+
+fn Line.span_after(edit self, word: Str) -> Span {
   @keyword(word)
-  @time()
+  @span()
 }
 
 fn Line.machine(edit self, ids: Map<Text, Id>) -> Id {
@@ -100,19 +106,19 @@ data Draft {
   faults: List<(Int, Fault)> = [],  // each with its line's number
   seed: Int? = none,
   reader: Id? = none,
-  margin: Seconds? = none,
+  margin: Span? = none,
 }
 
 fn Draft.read_line(edit self, edit line: Line) {
   match line.words.pop_front() else panic("blank lines were dropped") {
     "machine" => @read_machine(edit line)
     "reader" => set_once(edit @reader, line.machine(@ids), line, "reader")
-    "margin" => set_once(edit @margin, line.time(), line, "margin")
+    "margin" => set_once(edit @margin, line.span(), line, "margin")
     "cut" => @read_power(edit line, :cut)
     "estimate" => @read_power(edit line, :estimate)
     "restore" => @read_power(edit line, :restore)
     "lose" => @read_fault(edit line, :lose)
-    "delay" => @read_fault(edit line, :delay(line.time()))
+    "delay" => @read_fault(edit line, :delay(line.span()))
     "seed" =>
       set_once(edit @seed, line.value("a whole number", word => word.to_int()), line, "seed")
     other => fail line.mistake("a line can't begin with \"{other}\"")
@@ -129,7 +135,7 @@ fn set_once<T>(edit setting: T?, take value: T, line: Line, name: Str) {
 fn Draft.read_machine(edit self, edit line: Line) {
   id = line.machine(@ids)
   line.keyword("stops")
-  stop_time = line.time_after("in")
+  stop_time = line.span_after("in")
   var needs = Set<Id>()
   if line.accept("needs") {
     needs.add(line.machine(@ids))
@@ -143,14 +149,15 @@ fn Draft.read_machine(edit self, edit line: Line) {
 type PowerLine = cut | estimate | restore
 
 fn Draft.read_power(edit self, edit line: Line, kind: PowerLine) {
-  at = line.time_after("at")
+  line.keyword("at")
+  at = line.moment()
   if @power.last() is some(last) and at <= last.at {
     fail line.mistake("this has to be later than the last change, at {times.clock(last.at)}")
   }
 
   current = @power.last()?.outage
   outage: Outage? = match (kind, current) {
-    (:cut, none) => Outage { began: at, dark: at + line.time_after("battery") }
+    (:cut, none) => Outage { began: at, dark: at + line.span_after("battery") }
     (:cut, some(_)) => fail line.mistake("the power is already off")
     (:estimate | :restore, none) => fail line.mistake("the power hasn't been cut")
     (:estimate, some(Outage { dark, .. })) if at > dark => {
@@ -158,7 +165,7 @@ fn Draft.read_power(edit self, edit line: Line, kind: PowerLine) {
     }
     (:estimate, some(Outage { began, .. })) => Outage {
       began,
-      dark: at + line.time_after("battery"),
+      dark: at + line.span_after("battery"),
     }
     (:restore, some(_)) => none
   }
@@ -178,9 +185,9 @@ fn Draft.read_fault(edit self, edit line: Line, effect: Effect) {
 
   if line.accept("from") { fault.from = line.machine(@ids) }
   if line.accept("to") { fault.to = line.machine(@ids) }
-  if line.accept("at") { fault.at = line.time() }
+  if line.accept("at") { fault.at = line.moment() }
   if line.accept("until") {
-    until = line.time()
+    until = line.moment()
     if until <= fault.at { fail line.mistake("this has to end after it begins") }
     fault.until = until
   }

@@ -44,7 +44,7 @@ test "mistakes in the setup" {
   expect mistake_in("machine nas stops in 1s") == "6: there's already a machine named nas"
   expect mistake_in("machine tv") == `6: expected "stops" at the end of the line`
   expect mistake_in("machine tv stops in 5")
-    == `6: expected a time such as 45s or 1h30m (under 136 years), but found "5"`
+    == `6: expected a time such as 45s or 1h30m (100h at most), but found "5"`
   expect mistake_in("machine tv stops in 5s needs dns")
     == `6: expected the name of a machine in this scenario, but found "dns"`
   expect mistake_in("machine tv stops in 5s nas")
@@ -66,6 +66,33 @@ test "mistakes in the outages" {
   expect mistake_in("{cut}\nestimate at 2m battery 1m") == "none"
   expect mistake_in("{cut}\nestimate at 2m1s battery 1m")
     == "7: the battery has already run out, at 0:02:00"
+}
+
+test "each time has a limit, which a longer one's mistake gives" {
+  (line, hours) = each(
+    ("machine tv stops in TIME", 100),
+    ("margin TIME", 100),
+    ("cut at 0s battery TIME", 100),
+    ("cut at 0s battery 1m\nestimate at 1s battery TIME", 100),
+    ("delay TIME", 100),
+    ("cut at TIME battery 1m", 10000),
+    ("cut at 9999h battery 2h\nestimate at TIME battery 1m", 10000),
+    ("cut at 0s battery 1m\nrestore at TIME", 10000),
+    ("lose at TIME", 10000),
+    ("lose until TIME", 10000),
+    ("delay 1s at TIME", 10000),
+    ("delay 1s until TIME", 10000),
+  )
+
+  for time in ["{hours}h", "{hours - 1}h59m60s", "{hours * 3600}s"] {
+    expect mistake_in(line.replace("TIME", time)) == "none"
+  }
+
+  number = 5 + line.lines().size
+  for time in ["{hours}h1s", "{hours * 3600 + 1}s", "999999h", "99999999999999999999h"] {
+    expect mistake_in(line.replace("TIME", time))
+      == "{number}: expected a time such as 45s or 1h30m ({hours}h at most), but found \"{time}\""
+  }
 }
 
 test "each part of a fault may be left out" {

@@ -1,7 +1,12 @@
 // Reads and writes times, in whole seconds.
 
-// This is 136 years, which keeps any sum of a scenario's times far from overflowing.
-pub type Seconds = Int where 0 <= it < 1 << 32
+// Every repeat is simulated, so these keep a run's time and memory in bounds.
+pub const max_hours = 10_000
+pub const max_span_hours = 100
+
+// Any time that a scenario gives. A Span is how long something takes or lasts.
+pub type Seconds = Int where 0 <= it <= max_hours * 3600
+pub type Span = Int where 0 <= it <= max_span_hours * 3600
 
 const units: List<(u8, Int)> = [('h', 3600), ('m', 60), ('s', 1)]
 

@@ -20,10 +20,22 @@ test "$(tail -n 1 out)" = 'No unclean stops.'
 cat > late <<END
 machine nas stops in 1m
 reader nas
-cut at 4294967295s battery 10m
+cut at 10000h battery 10m
 END
 "$PROGRAM" late > out
-grep -qF 'nas  1193046:36:45 to 1193046:37:45' out
+grep -qF 'nas  10000:08:30 to 10000:09:30' out
+
+# The longest delay, for as long as a scenario can name. The web server asks all that time.
+cat > slow <<END
+machine nas stops in 1m
+machine web stops in 5s needs nas
+reader nas
+cut at 0s battery 100h
+restore at 101h
+delay 100h to web at 101h until 10000h
+END
+"$PROGRAM" slow > out
+grep -qE '^ +web +10000:00:0[0-9]$' out
 
 # Five hours of readings arrive after a better estimate, and the NAS never answers.
 cat > backlog <<END
