@@ -1,12 +1,7 @@
 # Notes
 
 ## Open questions
-- **Do the machines share a clock?** SPEC.md doesn't say. Here they do, as with NTP, and that's how they tell old news from new.
-- **What switches a stopped machine on?** Here the battery's outlets switch on whatever is off as soon as there's mains power, even if the battery never ran out.
-- **Should machines stop at once, or ride out a short cut?** Here they ride it out until the battery has only what the shutdown needs, plus a margin.
-- **What if the battery is too short for everyone?** Here each machine keeps its own last safe moment, so the storage is saved and what runs on it stops uncleanly.
-- **May news leave the dependency links?** Here it doesn't, so it can't pass a machine that's off. If a machine's only relay finishes stopping in the second or two that a new cut's news is on its way, that machine never hears, and is reported as unclean. A broadcast from the reader would close that gap.
-- **May a machine trust a reading from just before it started?** Here it doesn't, since by rule 3 that outage may be over, so it waits for the next reading. If it starts in the first seconds of a new cut, and the reader or its only relay finishes stopping before that next reading, it never hears, even with no lost messages, and is reported as unclean. A broadcast wouldn't help once the reader is off. It would take a looser rule 3, or a reader that never stops. Even with the reader on, the wait of up to 5 s can make a stop unclean on a battery that was just enough.
+None.
 
 ## Rules that must always hold
 1. A machine stops only after its dependents confirm, or its own last safe moment arrives.
@@ -20,6 +15,12 @@
 9. No machine starts on word that took more than 30 s to reach it.
 
 ## Other rules
+- The machines share a clock, as with NTP. That's how they tell old news from new, and how long a message took.
+- The battery's outlets switch on whatever is off as soon as there's mains power, even if the battery never ran out.
+- Machines ride out a short cut. While fresh readings come, they run until the battery has only what the shutdown needs, plus a margin.
+- If the battery is too short for everyone, the storage is saved first. Each machine keeps its own last safe moment, and what runs on it stops uncleanly.
+- News keeps to the dependency links, so it can't pass a machine that's off.
+- A machine ignores a reading of an outage from before it started, even if that outage is still going on, and waits for the next.
 - Every machine is running when a scenario begins, and has already exchanged durations and deadlines.
 - A message takes 1 s, and an unanswered one is repeated every 5 s. The reader also reads a draining battery every 5 s. Delays that strike the same message add up.
 - A deadline is 2 s before a dependency's last safe moment, to leave time for the confirmation. That is sent only once, as the machine goes off.

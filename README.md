@@ -55,21 +55,29 @@ The rules are in src/node.stet. A machine talks only to those that it needs and 
 - **It restarts** once all that it needs say that they and everything beneath them are running, and from then on ignores any outage reading that was taken earlier.
 - **It doesn't start on slow word.** A message that took more than 30 s to arrive never lets it start, though it counts for everything else. The machine asks again every 5 s, and if the network stays that slow, it's listed as still waiting.
 
+## Limits
+Each unclean stop that these cause is reported.
+- **A machine can miss a cut that begins just as the reader or a relay goes off.** The news can't pass a machine that's off, and a machine that has just started ignores a reading from before then. Even with the reader on, its wait of up to 5 s for the next one can be too long for a battery that was just enough.
+- **A machine whose dependents never confirm still counts on its last estimate,** and loses power if that falls unheard.
+- **A machine that hasn't heard of a new cut can still start during it.** The 30 s apply to each message's own trip. They don't cover word that a running machine passes on, or that was kept while waiting for another dependency.
+- **Every repeat is simulated.** Two machines that go on asking for 10000h take about 6 s, and six take about a minute. `--messages` keeps every message in memory, so it suits shorter runs.
+
 ## What's proved, and what's tested
 **Proved of one machine,** for any messages in any order (src/node.stet):
 - Unless it loses power, it stops only when each dependent that it has heard from has said that it's down for this outage, or its own last safe moment has come, and the reason that it gives is true. It never forgets a dependent.
 - It asks for a turn no later than its last safe moment, and given one at or after that moment, it does begin to stop.
+- Once 30 s have passed since it heard its newest reading, if that's of an outage and its dependents have confirmed, it begins to stop at its next turn. It asks for a turn when the 30 s are up, and only a newer reading starts them again. It says `no fresh reading` only then, and just when its shutdown wasn't yet due.
 - It never stops on a battery reading from before it last started, and a message that brings such a reading as its news changes nothing.
 - It never counts on more battery than the newest reading that it has accepted, or than any other that it has accepted since it was switched on, until its dependencies have said that they're past that one.
 - It keeps the longest duration that it has accepted from a dependent, and the earliest call to begin from a dependency. That it begins in time by them is only tested.
 - It keeps just the most room that a message which it accepted has asked for. Each deadline that it sends allows exactly that, its own stopping time and 2 s. So once deadlines have been sent and heard up a chain, the first machine's deadline leaves time for all the rest to stop before its estimate runs out (src/node_chain.stet).
-- When it next sends, it tells every neighbor of any change, and answers each that has asked, unless it has lost power. While it's on, it asks again within 5 s of a neighbor that's behind. Readings go out with their times unchanged.
+- When it next sends, it tells every neighbor of any change, and answers each that has asked, unless it has lost power. While it's on, it asks again within 5 s of a neighbor that's behind, and of a dependency whose word it needs to start. Readings go out with their times unchanged.
 - A reader that's on and is shown the battery takes in any change at once, and renews its word of an outage every 5 s.
-- It starts only when it knows of no outage, and each of its dependencies has said that it's ready. It says that itself only while it's running, and its own dependencies' latest messages say that they're ready.
+- It starts only when it knows of no outage, and each of its dependencies has said that it's ready, in a message that took 30 s at most. Given a turn then, it does start, unless it still holds a deadline. It says that it's ready itself only while it's running, and its own dependencies' latest messages say that they're ready.
 
 **Proved of any group of machines** with no circle of dependencies, whichever messages are lost, delayed, reordered or repeated (src/node_group.stet):
 - A machine stops only for an outage that really was under way at some time since it last started, and by an estimate that the battery gave then.
-- When it stops on confirmations, no dependent that it has ever heard from is running or stopping.
+- When it stops on confirmations, even if it gave up early, no dependent that it has ever heard from is running or stopping.
 - It stops without them only when that estimate leaves no more time than its own stop and its slowest chain of dependencies take, with 2 s for each confirmation.
 - Short of a restart, it moves to a better estimate, or drops its deadline, only when each of its dependencies has moved on to a newer reading.
 - When it stops by a reading, no dependent that has accepted that reading since being switched on is counting on more battery.
@@ -78,8 +86,10 @@ The rules are in src/node.stet. A machine talks only to those that it needs and 
 
 **Only tested,** on generated basements, against a separate model. The faults strike any machine or single link.
 - Each machine learns of all its dependents and of the final figures, and everything restarts once the outages and faults end. None starts while anything beneath it is down, unless there's been another cut since it was switched on.
+- No machine that has gone 30 s without a newer reading of an outage runs on once its dependents' confirmations have arrived, and none starts without timely word from each dependency.
+- With no faults, no stop is unclean when an estimate rises during a shutdown and later falls, so long as it still leaves 5 minutes, which is ample for these basements.
 - With no faults and enough battery, a shutdown begins just in time for every machine to keep its margin.
 - Exactly the unclean stops are reported, with what was lost. The printed report and the exit code are compared too, also when the power or a fault never comes right.
-- Once all have heard of a cut in time, no loss or delay makes a stop unclean, unless the estimate falls. That includes a second cut during a shutdown or a restart, with one exception: a machine can miss that cut if the reader or a relay goes off in its first seconds. NOTES.md has both ways that this happens, and a test pins each. These runs begin no fault in the first 10 s of a cut.
+- Once all have heard of a cut in time, no loss or delay makes a stop unclean, unless the estimate falls. That includes a second cut during a shutdown or a restart, with one exception: a machine can miss that cut if the reader or a relay goes off in its first seconds. A test pins each of the two ways that this happens. These runs begin no fault in the first 10 s of a cut.
 
-Reading scenarios and the timeline's wording are tested on fixed cases.
+Reading scenarios, the limits on times and the timeline's wording are tested on fixed cases.

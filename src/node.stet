@@ -312,7 +312,7 @@ pub fn Node.read_battery(edit self, now: Int, outage: Outage?) {
 }
 
 // Whether this is word of an outage from before the machine last came up. That outage may be over,
-// and if it isn't, the reader will soon say so again, unless it has gone off (see NOTES.md).
+// and if it isn't, the reader will soon say so again, unless it has gone off (see README.md).
 pub fn Node.is_stale(self, news: News) -> Bool { news.outage is not none and news.at < @up_since }
 
 // Takes in a message, which may be late, repeated or out of order.

@@ -204,7 +204,7 @@ test "a machine keeps its deadline while a dependency may have missed the good n
   expect outcome.unclean() == []
 }
 
-// NOTES.md has this as an open question. Nothing is lost, but no path is left for the news.
+// README.md has this among its limits. Nothing is lost, but no path is left for the news.
 test "a machine is reported if its only relay goes off just as a second cut begins" {
   chain = """
     machine switch stops in 0s
@@ -218,8 +218,7 @@ test "a machine is reported if its only relay goes off just as a second cut begi
   expect run(scenario.parse(chain)).unclean() == [(167, switch, :power, :unaware)]
 }
 
-// NOTES.md has this too. The TV starts after the reader's last reading, so rule 3 has it ignore
-// that.
+// README.md has this too. The TV starts after the last reading, so rule 3 has it ignore that.
 test "a machine is reported if it starts just as a second cut begins and the reader goes off" {
   star = """
     machine switch stops in 10s
@@ -296,7 +295,7 @@ test "a machine that stops in no time comes before a dependency that begins in t
   expect outcome.stops() == [(1, 1, :confirmed), (1, 0, :last_safe_moment)]
 }
 
-// This is an open question in NOTES.md as well.
+// README.md has this among its limits as well.
 test "a machine is reported if the reading that it has to wait for comes too late" {
   chain = """
     machine switch stops in 0s
