@@ -356,3 +356,24 @@ test "timely word from one dependency keeps while a machine waits for another" {
     """
   expect run(scenario.parse(two_roots)).starts().last() == (302, web)
 }
+
+// The database and the app miss the outage and run on. Slow word holds up the NAS beneath them.
+test "word of a late start gets past machines that kept running" {
+  chain = """
+    machine switch stops in 1s
+    machine nas stops in 10s needs switch
+    machine db stops in 5s needs nas
+    machine app stops in 5s needs db
+    machine pi stops in 5s needs app switch
+    reader pi
+    cut at 0s battery 200s
+    restore at 195s
+    lose to db until 200s
+    lose to app until 200s
+    delay 30s from switch to nas at 195s until 300s
+    """
+  lost_start = each("", "lose from nas to db at 290s until 320s")
+  outcome = run(scenario.parse("{chain}\n{lost_start}"))
+  expect outcome.still_waiting == []
+  expect outcome.starts().map(start => start.1) == [nas, 4]
+}
