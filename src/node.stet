@@ -648,9 +648,15 @@ spec fn is_behind(link: Link, news: News) -> Bool {
   (if link.is_dependency { latest.agreed } else { latest.news.at }) < news.at
 }
 
-// Whether a machine could start, but has no timely word that this dependency is ready.
+// Whether a start may hang on this dependency's word: the machine's own, or if it's running, one
+// above it. A dependency that's going down isn't awaited, since it comes back with newer news.
 spec fn is_awaited(link: Link, phase: Phase, news: News) -> Bool {
-  phase is :waiting and news.outage is none and link.is_dependency and not gives_leave(link, news)
+  link.is_dependency and news.outage is none and match phase {
+    :waiting => not gives_leave(link, news)
+    :running =>
+      link.latest is some(held) and held.phase is :waiting | :running and not held.is_ready
+    :stopping(_) | :off => false
+  }
 }
 
 // Returns the messages to send now. A machine's last act is to say that it's off, just once.
@@ -684,7 +690,7 @@ pub fn Node.send(edit self, now: Int) -> List<Message> {
   claim (@news, @plan, @agreed, @phase) == old (@news, @plan, @agreed, @phase)
 
   // It writes only to neighbors. It tells each of them any change, answers each that has asked,
-  // and asks again every 5 s of each that is behind, or that it needs word from to start.
+  // and asks again every 5 s of each that is behind, or whose word a start may hang on.
   claim every message in result { @links.has(message.to) }
   claim every id, link in old @links {
     if old @has_changed or link.is_owed_message { result.any(message => message.to == id) }

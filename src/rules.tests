@@ -288,6 +288,28 @@ test "so does a restart after a shutdown that some machines missed" (batch: u16)
   }
 }
 
+// One machine misses the outage and runs on, and something that it needs is held up as it restarts.
+// Word of that start may then be lost.
+test "so does a restart that slow word holds up beneath a running machine" (batch: u16) {
+  for index in 0..10 {
+    var dice = random.new(Int(batch) * 10 + index)
+    machines = basements.machines(edit dice)
+    setup = scenario.parse(machines)
+    unaware = dice.choice(setup.machines) else panic("there's a machine")
+    slow = dice.choice(unaware.needs) else unaware.id
+    restore = 90 + dice.below(11)
+    timely = restore + 40 + dice.below(100)
+    text = """
+      {machines}cut at 0s battery 100s
+      restore at {restore}s
+      lose to {setup.names[unaware.id]} until {restore}s
+      delay 30s to {setup.names[slow]} at {restore}s until {timely}s
+      lose {dice.below(101)}% from {setup.names[slow]} at {timely}s until {timely + 20}s
+      """
+    check_rules(text)
+  }
+}
+
 // The harm of old word. The battery runs out in both outages, and the messages of the restart
 // between them are held up until the second is well under way, or over.
 test "no machine starts well into an outage, however late word of the last restart comes" (
