@@ -71,7 +71,7 @@ Each unclean stop that these cause is reported.
 - It never counts on more battery than the newest reading that it has accepted, or than any other that it has accepted since it was switched on, until its dependencies have said that they're past that one.
 - It keeps the longest duration that it has accepted from a dependent, and the earliest call to begin from a dependency. That it begins in time by them is only tested.
 - It keeps just the most room that a message which it accepted has asked for. Each deadline that it sends allows exactly that, its own stopping time and 2 s. So once deadlines have been sent and heard up a chain, the first machine's deadline leaves time for all the rest to stop before its estimate runs out (src/node_chain.stet).
-- When it next sends, it tells every neighbor of any change, and answers each that has asked, unless it has lost power. While it's on, it asks again within 5 s of a neighbor that's behind, and of a dependency whose word it needs to start. Readings go out with their times unchanged.
+- When it next sends, it tells every neighbor of any change, and answers each that has asked, unless it has lost power. While it's on, it asks again within 5 s of a neighbor that's behind, and of a dependency whose word it needs, to start or to say that it's ready, unless it's running and that one is going down. Readings go out with their times unchanged.
 - A reader that's on and is shown the battery takes in any change at once, and renews its word of an outage every 5 s.
 - It starts only when it knows of no outage, and each of its dependencies has said that it's ready, in a message that took 30 s at most. Given a turn then, it does start, unless it still holds a deadline. It says that it's ready itself only while it's running, and its own dependencies' latest messages say that they're ready.
 

@@ -633,13 +633,18 @@ pub fn Node.advance(edit self, now: Int) -> Change? {
 }
 
 // A machine repeats itself to a neighbor until that neighbor shows that it has the same news, and
-// to a dependency until everything beneath has it too, or while it's waiting for that one to start.
+// to a dependency until everything beneath has it too, or while a start may hang on its word.
 fn Node.wants_answer(self, link: Link) -> Bool {
   if @phase is :off { return false }
   latest = link.latest else return true
   if not link.is_dependency { return latest.news.at < @news.at }
-  is_trying_to_start = @phase is :waiting and @news.outage is none
-  latest.agreed < @news.at or (is_trying_to_start and not link.is_ready(@news))
+  if latest.agreed < @news.at { return true }
+  if @news.outage is not none { return false }
+  if @phase is :waiting { return not link.is_ready(@news) }
+
+  // Slow word can hold up a start long after the news is agreed. A machine that kept running has to
+  // learn of that start, for the sake of any that are waiting above it.
+  @phase is :running and latest.phase is :waiting | :running and not latest.is_ready
 }
 
 // Whether a neighbor has yet to show that it has this news, and for a dependency, all beneath it.
