@@ -312,20 +312,37 @@ test "so does a restart that slow word holds up beneath a running machine" (batc
 
 // The harm of old word. The battery runs out in both outages, and the messages of the restart
 // between them are held up until the second is well under way, or over.
-test "no machine starts well into an outage, however late word of the last restart comes" (
-  batch: u16,
-) {
-  for index in 0..10 {
-    var dice = random.new(Int(batch) * 10 + index)
-    machines = basements.machines(edit dice)
-    receiver = dice.choice(scenario.parse(machines).names) else panic("there's a machine")
-    outages = "cut at 0s battery 210s\nrestore at 300s\ncut at 320s battery 250s\nrestore at 600s"
-    delay = "delay {50 + dice.below(300)}s to {receiver} at 300s until {320 + dice.below(400)}s"
-    text = "{machines}{outages}\n{delay}"
-    events = simulation.run(scenario.parse(text)).events
-    expect not events.any(event => event.what is :started(_) and 350 < event.at < 600)
-    check_rules(text)
+fn check_late_restart(seed: Int) {
+  var dice = random.new(seed)
+  machines = basements.machines(edit dice)
+  receiver = dice.choice(scenario.parse(machines).names) else panic("there's a machine")
+  outages = "cut at 0s battery 210s\nrestore at 300s\ncut at 320s battery 250s\nrestore at 600s"
+  delay = 50 + dice.below(300)
+  timely = 320 + dice.below(400)
+  text = "{machines}{outages}\ndelay {delay}s to {receiver} at 300s until {timely}s"
+  setup = scenario.parse(text)
+  var warned = Map<Int, Int>()  // when each machine first heard of the second cut
+  for event in simulation.run(setup).events.filter(event => 320 <= event.at < 600) {
+    if event.what is :deadline_set(id, _) { _ = warned.get_or_insert(id, event.at) }
+
+    // Only timely word can excuse a start, from dependencies that the news hadn't reached.
+    if event.what is :started(id) and event.at > 350 {
+      expect event.at > timely
+      expect not setup.machines[id].needs.any(
+        need => warned.get(need) is some(at) and at < event.at
+      )
+    }
   }
+
+  check_rules(text)
+}
+
+test "late word of the last restart starts no machine well into an outage" (batch: u16) {
+  for index in 0..10 { check_late_restart(Int(batch) * 10 + index) }
+}
+
+test "nor when the only way for news of that outage is the slow link" {
+  check_late_restart(each(4350..4360))
 }
 
 // The harm that the rules are there to prevent. No chain here takes over 200 s, margin included,
