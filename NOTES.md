@@ -33,7 +33,7 @@ None.
 - A newer reading ends a silence, even in its thirtieth second. A repeat of the same reading, or an older one, doesn't. A machine whose newest reading is of mains power never gives up early, though it may still hold a deadline.
 - A stop can't be called off. If the power returns meanwhile, the machine finishes and then restarts.
 - A machine that's switched on takes that as news that the power is back, and passes it on. Starting takes no time. Until it starts, it has nothing to lose, and counts as down.
-- The 30 s that a message may take count from its own sending to its arrival. Timely word keeps while a machine waits for another dependency, until a later message from the same sender replaces it. If that one was slow, the machine asks again.
+- The 30 s that a message may take count from its own sending to its arrival, so they begin again when a running machine passes word on. Timely word keeps while a machine waits for another dependency, until a later message from the same sender replaces it. If that one was slow, the machine asks again.
 - With the power on, a machine that kept running asks every 5 s of a dependency that's on but not ready, so that those above it can start.
 - A machine's disk keeps its neighbors and their durations through a restart, but nothing about the power.
 - A circle of dependencies is refused, and so is a fault between two machines that never talk. A machine with no link to the reader is allowed, and never hears of a cut.

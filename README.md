@@ -59,7 +59,7 @@ The rules are in src/node.stet. A machine talks only to those that it needs and 
 Each unclean stop that these cause is reported.
 - **A machine can miss a cut that begins just as the reader or a relay goes off.** The news can't pass a machine that's off, and a machine that has just started ignores a reading from before then. Even with the reader on, its wait of up to 5 s for the next one can be too long for a battery that was just enough.
 - **A machine whose dependents never confirm still counts on its last estimate,** and loses power if that falls unheard.
-- **A machine that hasn't heard of a new cut can still start during it.** The 30 s apply to each message's own trip. They don't cover word that a running machine passes on, or that was kept while waiting for another dependency.
+- **A machine that hasn't heard of a new cut can still start during it,** on word from dependencies that hadn't heard either. The 30 s apply to each message's own trip. They don't cover word that a running machine passes on, or that was kept while waiting for another dependency.
 - **Every repeat is simulated.** Two machines that go on asking for 10000h take about 6 s, and six take about a minute. `--messages` keeps every message in memory, so it suits shorter runs.
 
 ## What's proved, and what's tested

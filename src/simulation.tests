@@ -343,6 +343,24 @@ test "the 30 s apply to each message, and not to word that a running machine pas
   expect run_basement(outage).starts() == [(961, web)]
 }
 
+// README.md has this among its limits.
+test "a machine is reported if slow word that was passed on starts it during the next shutdown" {
+  chain = """
+    machine switch stops in 1m
+    machine nas stops in 10s needs switch
+    machine web stops in 10s needs nas
+    reader switch
+    cut at 0s battery 1h
+    restore at 20s
+    cut at 4m battery 10m
+    lose to web at 10s until 45s
+    delay 12m30s from switch to nas at 45s
+    """
+  outcome = run(scenario.parse(chain))
+  expect outcome.starts() == [(802, web)]
+  expect outcome.unclean().has((802, web, :dependency(switch), :unaware))
+}
+
 test "timely word from one dependency keeps while a machine waits for another" {
   two_roots = """
     machine switch stops in 10s
