@@ -66,7 +66,7 @@ Each unclean stop that these cause is reported.
 **Proved of one machine,** for any messages in any order (src/node.stet):
 - Unless it loses power, it stops only when each dependent that it has heard from has said that it's down for this outage, or its own last safe moment has come, and the reason that it gives is true. It never forgets a dependent.
 - It asks for a turn no later than its last safe moment, and given one at or after that moment, it does begin to stop.
-- Once 30 s have passed since it heard its newest reading, if that's of an outage and its dependents have confirmed, it begins to stop at its next turn. It asks for a turn when the 30 s are up, and only a newer reading starts them again. It says `no fresh reading` only then, and just when its shutdown wasn't yet due.
+- Once 30 s have passed since it heard its newest reading, if that's of an outage and its dependents have confirmed, it begins to stop at its next turn. It asks for a turn when the 30 s are up, and only a newer reading starts them again. It says `no fresh reading` only then, and just when its shutdown wasn't yet due. Working out when that's due is only tested.
 - It never stops on a battery reading from before it last started, and a message that brings such a reading as its news changes nothing.
 - It never counts on more battery than the newest reading that it has accepted, or than any other that it has accepted since it was switched on, until its dependencies have said that they're past that one.
 - It keeps the longest duration that it has accepted from a dependent, and the earliest call to begin from a dependency. That it begins in time by them is only tested.
