@@ -78,7 +78,7 @@ data Link {
 
 pub type Node {
   pub readonly machine: Machine,
-  pub readonly phase: Phase = :waiting,
+  pub readonly phase: Phase,
   pub readonly up_since: Int,  // when it last started, or if it's still waiting, was switched on
   pub readonly news: News,     // the newest reading that it has heard
   news_heard_at: Int,          // when it first heard that reading
@@ -221,14 +221,17 @@ spec fn stands_in_for(kept: News, reading: News) -> Bool {
 }
 
 // A machine can only be switched on while there's mains power, so that is its first news.
-pub fn Node.new(take machine: Machine, now: Int) -> Node {
+// One that `is_running` already has no start to go through.
+pub fn Node.new(take machine: Machine, now: Int, is_running: Bool = false) -> Node {
   claim result.machine == machine and result.room == 0
-  claim result.phase is :waiting and result.has_changed and result.repeat_at == now
+  claim result.phase == (if is_running { Phase.running } else { Phase.waiting })
+  claim result.has_changed and result.repeat_at == now
 
   links = Map.of(machine.needs, id => (id, Link { is_dependency: true }))
   news = News { at: now, outage: none }
   Node {
     machine,
+    phase: if is_running { :running } else { :waiting },
     up_since: now,
     news,
     news_heard_at: now,

@@ -56,6 +56,13 @@ test "durations pass to dependencies, and deadlines to dependents" {
   expect nodes[web_id].called_lead == 194
 }
 
+test "machines that are already running learn the same figures" {
+  var nodes = chain().map(node => Node(node.machine, 0, is_running: true))
+  expect talk(edit nodes, 0, 20) == []
+  expect nodes.map(node => (node.duration(), node.room)) == [(164, 0), (152, 12), (90, 74)]
+  expect nodes.all(node => node.is_ready())
+}
+
 test "deadlines follow the estimate, and are lifted when power returns" {
   var nodes = chain()
   expect deadlines(nodes) == []

@@ -121,12 +121,16 @@ spec fn holds_only(node: Node, sent: [Message]) -> Bool {
   }
 }
 
-pub fn Group.new(machines: [Machine], take enough_room: List<Int>) -> Group {
+pub fn Group.new(
+  machines: [Machine],
+  take enough_room: List<Int>,
+  is_running: Bool = false,
+) -> Group {
   proved require every id, machine in machines { machine.id == id }
   proved require is_enough(enough_room, machines)
 
   Group {
-    nodes: machines.map(machine => Node(machine, 0)),
+    nodes: machines.map(machine => Node(machine, 0, is_running)),
     power: [News { at: 0, outage: none }],
     sent: [],
     cleared: List.filled(machines.size, 0),

@@ -3,7 +3,7 @@ import ./network { Network }
 import ./node { Id, Message, Node, Outage, StopReason }
 import ./scenario { Scenario }
 
-// The machines are first switched on this long before the scenario, which is before any fault.
+// The machines first talk this long before the scenario, which is before any fault.
 const long_ago = -(1 << 40)
 
 // How long to go on if endless faults keep the machines from settling.
@@ -58,7 +58,7 @@ type World {
 
 fn World.new(scenario: Scenario, records_messages: Bool) -> World {
   World {
-    nodes: scenario.machines.map(machine => Node(machine, long_ago)),
+    nodes: scenario.machines.map(machine => Node(machine, long_ago, is_running: true)),
     wakes: List.filled(scenario.machines.size, some(long_ago)),
     is_stranded: List.filled(scenario.machines.size, false),
     network: Network(scenario.faults, scenario.seed),
