@@ -39,6 +39,7 @@ fn start_line(setup: Scenario, event: Event) -> Text? {
 fn harm_line(setup: Scenario, harm: rules.Harm) -> Text {
   lost: Text = if harm.loss is :dependency(id) { setup.names[id] } else { "power" }
   doing = match harm.activity {
+    :starting => "still starting"
     :running => "running"
     :unaware => "running, with no word of the outage"
     :stopping => "still stopping"

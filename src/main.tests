@@ -350,3 +350,49 @@ test "a time over its limit exits with 2" with scenarios {
       == refusal(`line 5: expected a time such as 45s or 1h30m (100h at most), but found "360001s"`)
   })
 }
+
+test "a start takes its time, and the battery can cut it short" with scenarios {
+  input = """
+    machine switch stops in 10s starts in 30s
+    machine nas stops in 1m starts in 2m needs switch
+    reader switch
+    cut at 0s battery 5m
+    restore at 10m
+    cut at 11m battery 1m
+    """
+  expected = """
+    Outage 1: cut at 0:00:00, battery empty at 0:05:00, power back at 0:10:00
+      Shutdown order:
+        nas     0:03:18 to 0:04:18  deadline 0:04:48  nothing depends on it
+        switch  0:04:19 to 0:04:29  deadline 0:05:00  dependents confirmed
+      Restart order:
+        switch  0:10:00 to 0:10:30
+        nas     0:10:31 to dark
+      Unclean stops: none
+
+    Outage 2: cut at 0:11:00, battery empty at 0:12:00
+      Shutdown order:
+        switch  0:11:50 to 0:12:00  deadline 0:12:00  last safe moment
+      Restart order: none
+      Unclean stops:
+        nas  0:11:50  lost switch while still starting
+        nas  0:12:00  lost power while still starting
+
+    Stopped uncleanly: nas
+
+    """
+  with_tool(() => {
+    expect run_command("", input: input) == CommandResult { exit_code: 1, stdout: expected }
+  })
+}
+
+test "the timeline says when a start begins, if it takes time" with scenarios {
+  input = pair.replace("in 1m", "in 1m starts in 2m") + "cut at 0s battery 5m\nrestore at 10m"
+  with_tool(() => {
+    lines = run_command("--timeline", input: input).stdout
+    expect lines.contains(
+      "0:10:00  nas  begins to start\n0:12:00  nas  is running\n0:12:01  web  is running\n"
+    )
+    expect run_command("--messages", input: input).stdout.contains("-> web: starting, power on")
+  })
+}

@@ -22,6 +22,7 @@ pub type Id = Size
 pub data Machine {
   id: Id,
   stop_time: Size,
+  start_time: Size = 0,
   margin: Size,  // how much earlier than strictly needed a shutdown begins
   needs: List<Id>,
   is_reader: Bool,  // whether it can read the battery
@@ -43,6 +44,7 @@ pub type Timing =
 
 pub type Phase =
   | waiting  // switched on and talking, but with no work started that would need stopping
+  | starting(until: Int)
   | running
   | stopping(until: Int)
   | off
@@ -52,7 +54,8 @@ pub type StopReason =
   | no_fresh_reading  // its dependents have confirmed, and it gave up before the shutdown was due
   | last_safe_moment
 
-pub type Change = started | began_stopping(StopReason) | stopped
+// A machine that needs no time to start goes straight from waiting to `started`.
+pub type Change = began_starting | started | began_stopping(StopReason) | stopped
 
 // Each message says all that its sender has to say, so a later one makes up for any that was lost.
 pub data Message {
@@ -79,7 +82,7 @@ data Link {
 pub type Node {
   pub readonly machine: Machine,
   pub readonly phase: Phase,
-  pub readonly up_since: Int,  // when it last started, or if it's still waiting, was switched on
+  pub readonly up_since: Int,  // when it last began to start, or if waiting, was switched on
   pub readonly news: News,     // the newest reading that it has heard
   news_heard_at: Int,          // when it first heard that reading
   pub readonly plan: News,     // the reading that it acts on, which may be an older and worse one
@@ -548,8 +551,8 @@ spec fn is_blind(node: Node, now: Int) -> Bool {
   node.news.outage is not none and now - node.news_heard_at >= 30
 }
 
-// Moves to the next phase if it's time to. A machine that needs no time to stop moves twice in one
-// second, so call this until it returns none.
+// Moves to the next phase if it's time to. A machine can move several times in one second, as when
+// a stop is due at the end of its start, so call this until it returns none.
 pub fn Node.advance(edit self, now: Int) -> Change? {
   claim @plan == old @plan and @news == old @news and identical(@links, old @links)
 
@@ -587,10 +590,16 @@ pub fn Node.advance(edit self, now: Int) -> Change? {
       })
   }
 
-  // Rule 6: it reports each move that it makes, and a stop takes its full time.
+  // Rule 6: it reports each move that it makes, and a start or a stop takes its full time.
   claim match result {
     none => identical(self, old self)
-    some(:started) => old @phase is :waiting and @phase is :running
+    some(:began_starting) =>
+      old @phase is :waiting and @phase is :starting(until) and until == now + @machine.start_time
+    some(:started) => @phase is :running and match old @phase {
+      :waiting => @machine.start_time == 0
+      :starting(until) => now >= until
+      :running | :stopping(_) | :off => false
+    }
     some(:began_stopping(_)) =>
       old @phase is :running and @phase is :stopping(until) and until == now + @machine.stop_time
     some(:stopped) => old @phase is :stopping(until) and now >= until and @phase is :off
@@ -605,7 +614,7 @@ pub fn Node.advance(edit self, now: Int) -> Change? {
 
   // Rules 5 and 9: it starts only if it knows of no outage, and all that it needs have said in time
   // that they're ready.
-  claim if old @phase is not :running and @phase is :running {
+  claim if old @phase is :waiting and @phase is not :waiting {
     @up_since == now
       and @news.outage is none
       and every id in @machine.needs { @links.get(id) is some(link) and gives_leave(link, @news) }
@@ -613,24 +622,26 @@ pub fn Node.advance(edit self, now: Int) -> Change? {
 
   // Rule 5: and then it does start, once it holds no deadline.
   claim if old @phase is :waiting and @news.outage is none and @plan.outage is none {
-    @phase is :running
+    @phase is :starting(_) | :running
       or any id, link in @links { @machine.needs.has(id) and not gives_leave(link, @news) }
   }
 
   change: Change = match @phase {
-    :waiting if @may_start() => :started
+    :waiting if @may_start() => if @machine.start_time == 0 { :started } else { :began_starting }
+    :starting(until) if now >= until => :started
     :running => :began_stopping(try @reason_to_stop(now))
     :stopping(until) if now >= until => :stopped
-    :waiting | :stopping(_) | :off => return none
+    :waiting | :starting(_) | :stopping(_) | :off => return none
   }
 
+  if @phase is :waiting { @up_since = now }
   @phase = match change {
+    :began_starting => :starting(now + @machine.start_time)
     :started => :running
     :began_stopping(_) => :stopping(now + @machine.stop_time)
     :stopped => :off
   }
 
-  if change is :started { @up_since = now }
   @has_changed = true
   change
 }
@@ -647,7 +658,7 @@ fn Node.wants_answer(self, link: Link) -> Bool {
 
   // Slow word can hold up a start long after the news is agreed. A machine that kept running has to
   // learn of that start, for the sake of any that are waiting above it.
-  @phase is :running and latest.phase is :waiting | :running and not latest.is_ready
+  @phase is :running and latest.phase is :waiting | :starting(_) | :running and not latest.is_ready
 }
 
 // Whether a neighbor has yet to show that it has this news, and for a dependency, all beneath it.
@@ -662,8 +673,8 @@ spec fn is_awaited(link: Link, phase: Phase, news: News) -> Bool {
   link.is_dependency and news.outage is none and match phase {
     :waiting => not gives_leave(link, news)
     :running =>
-      link.latest is some(held) and held.phase is :waiting | :running and not held.is_ready
-    :stopping(_) | :off => false
+      link.latest is some(held) and held.phase is not :stopping(_) | :off and not held.is_ready
+    :starting(_) | :stopping(_) | :off => false
   }
 }
 
@@ -762,12 +773,12 @@ spec fn wakes_by(wake: Int?, now: Int, moment: Int) -> Bool {
 pub fn Node.next_wake(self, now: Int) -> Int? {
   claim if result is some(wake) { wake > now }
 
-  // Rule 4: it doesn't sleep through its last safe moment, or the end of its stop.
+  // Rule 4: it doesn't sleep through its last safe moment, or the end of a start or a stop.
   claim if @phase is :running and @plan.outage is some(outage) {
     wakes_by(result, now, outage.dark - @room - @machine.stop_time)
   }
 
-  claim if @phase is :stopping(until) { wakes_by(result, now, until) }
+  claim if @phase is :starting(until) | :stopping(until) { wakes_by(result, now, until) }
 
   // Rule 7: nor through the moment when it gives up on a cut.
   claim if @phase is :running and @news.outage is not none {
@@ -789,7 +800,7 @@ pub fn Node.next_wake(self, now: Int) -> Int? {
   var wakes = List<Int>()
   if @has_changed { wakes.push(now + 1) }
   if @links.any((_, link) => @wants_answer(link)) { wakes.push(max(@repeat_at, now + 1)) }
-  if @phase is :stopping(until) { wakes.push(until) }
+  if @phase is :starting(until) | :stopping(until) { wakes.push(until) }
   if @machine.is_reader and @news.outage is not none { wakes.push(@news.at + repeat_time) }
   if @plan.outage is some(outage) { wakes.push(outage.dark - @lead()) }
   if @gives_up_at() is some(moment) { wakes.push(moment) }

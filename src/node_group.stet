@@ -102,7 +102,7 @@ spec fn is_enough(room: [Int], machines: [Machine]) -> Bool {
   }
 }
 
-spec fn is_at_work(phase: Phase) -> Bool { phase is :running | :stopping(_) }
+spec fn is_at_work(phase: Phase) -> Bool { phase is :starting(_) | :running | :stopping(_) }
 
 spec fn holds_nothing_newer(node: Node) -> Bool {
   every _, link in node.links {
@@ -196,7 +196,7 @@ pub fn Group.advance(edit self, id: Id) -> Change? {
   }
 
   // Rule 1: a confirmation is still true when it's used, even by a machine that gives up early. No
-  // dependent that it has ever heard from is running or stopping.
+  // dependent that it has ever heard from is starting, running or stopping.
   claim if result is some(:began_stopping(:confirmed | :no_fresh_reading)) {
     every other, _ in @nodes[id].links {
       @nodes[id].machine.needs.has(other) or not is_at_work(@nodes[other].phase)
@@ -211,7 +211,8 @@ pub fn Group.advance(edit self, id: Id) -> Change? {
   }
 
   now = @now()
+  was_waiting = @nodes[id].phase is :waiting
   change = @nodes[id].advance(now)
-  if change is some(:started) { @cleared[id] = @nodes[id].news.at }
+  if was_waiting and change is not none { @cleared[id] = @nodes[id].news.at }
   change
 }

@@ -6,14 +6,15 @@ import ./scenario { Scenario }
 import ./simulation { Activity, Happening, Loss, Run }
 import ./times { clock }
 
-// A stop has no `ended` if the battery ran out first.
+// A start or a stop has no `ended` if the battery ran out first.
+data Start { id: Id, began: Int, ended: Int? = none }
 data Stop { id: Id, began: Int, ended: Int? = none, deadline: Int, reason: StopReason }
 
 // All that began between one power cut and the next.
 data Section {
   power: List<Text>,
   stops: List<Stop> = [],
-  starts: List<List<Text>> = [],
+  starts: List<Start> = [],
   unclean: List<List<Text>> = [],
 }
 
@@ -21,8 +22,8 @@ data Section {
 fn sections(scenario: Scenario, run: Run) -> List<Section> {
   var found = List<Section>()
 
-  // Where each machine's latest stop is. It may end after the next cut.
-  var latest_stop = Map<Id, (Int, Int)>()
+  // Where each machine's latest stop and unfinished start are. They may end after the next cut.
+  var latest_stop = Map<Id, (Int, Int)>(), latest_start = Map<Id, (Int, Int)>()
   for event in run.events {
     time = clock(event.at)
     if event.what is :cut(_) { found.push(Section { power: ["cut at {time}"] }) }
@@ -38,7 +39,15 @@ fn sections(scenario: Scenario, run: Run) -> List<Section> {
         (section, index) = latest_stop[id]
         found[section].stops[index].ended = event.at
       }
-      :started(id) => found[current].starts.push([scenario.names[id], time])
+      :began_starting(id) => {
+        latest_start[id] = (current, found[current].starts.size)
+        found[current].starts.push(Start { id, began: event.at })
+      }
+      :started(id) => if latest_start.swap_remove(id) is some((section, index)) {
+        found[section].starts[index].ended = event.at
+      } else {
+        found[current].starts.push(Start { id, began: event.at, ended: event.at })
+      }
       :unclean(id, loss, activity) => {
         found[current].unclean.push([scenario.names[id], time, harm_text(scenario, loss, activity)])
       }
@@ -62,6 +71,7 @@ fn reason_text(scenario: Scenario, id: Id, reason: StopReason) -> Text {
 fn harm_text(scenario: Scenario, loss: Loss, activity: Activity) -> Text {
   lost = if loss is :dependency(id) { scenario.names[id][..] } else { "power" }
   doing = match activity {
+    :starting => "still starting"
     :unaware => "running, with no word of the outage"
     :running => "running"
     :stopping => "still stopping"
@@ -70,10 +80,23 @@ fn harm_text(scenario: Scenario, loss: Loss, activity: Activity) -> Text {
   "lost {lost} while {doing}"
 }
 
+fn span_text(began: Int, ended: Int?) -> Text { "{clock(began)} to {ended.map(clock) else "dark"}" }
+
+fn start_rows(scenario: Scenario, starts: [Start]) -> List<List<Text>> {
+  starts.map(start => [
+    scenario.names[start.id],
+    if start.ended == start.began {
+      clock(start.began)
+    } else {
+      span_text(start.began, start.ended)
+    },
+  ])
+}
+
 fn stop_rows(scenario: Scenario, stops: [Stop]) -> List<List<Text>> {
   stops.map(stop => [
     scenario.names[stop.id],
-    "{clock(stop.began)} to {stop.ended.map(clock) else "dark"}",
+    span_text(stop.began, stop.ended),
     "deadline {clock(stop.deadline)}",
     reason_text(scenario, stop.id, stop.reason),
   ])
@@ -94,7 +117,7 @@ pub fn summary(scenario: Scenario, run: Run) -> Text {
   for index, section in sections(scenario, run) {
     text.add("Outage {index + 1}: {section.power.join(", ")}\n")
     text.add(titled_table("Shutdown order", stop_rows(scenario, section.stops)))
-    text.add(titled_table("Restart order", section.starts))
+    text.add(titled_table("Restart order", start_rows(scenario, section.starts)))
     text.add(titled_table("Unclean stops", section.unclean))
     text.add("\n")
   }
@@ -111,6 +134,7 @@ pub fn summary(scenario: Scenario, run: Run) -> Text {
 fn message_text(scenario: Scenario, message: Message, arrives: Int?) -> Text {
   phase = match message.phase {
     :waiting => "waiting"
+    :starting(_) => "starting"
     :running if message.is_ready => "running"
     :running => "running without something that it needs"
     :stopping(_) => "stopping"
@@ -153,6 +177,7 @@ fn describe(scenario: Scenario, what: Happening) -> (Id?, Text) {
     :began_stopping(id, reason, _) => (id, "begins to stop: {reason_text(scenario, id, reason)}")
     :stopped(id) => (id, "is off")
     :switched_on(id) => (id, "is switched on")
+    :began_starting(id) => (id, "begins to start")
     :started(id) => (id, "is running")
     :unclean(id, loss, activity) => (id, "UNCLEAN: {harm_text(scenario, loss, activity)}")
     :sent(message, arrives) => (message.from, message_text(scenario, message, arrives))

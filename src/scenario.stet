@@ -136,6 +136,7 @@ fn Draft.read_machine(edit self, edit line: Line) {
   id = line.machine(@ids)
   line.keyword("stops")
   stop_time = line.span_after("in")
+  start_time = if line.accept("starts") { line.span_after("in") } else { 0 }
   var needs = Set<Id>()
   if line.accept("needs") {
     needs.add(line.machine(@ids))
@@ -143,7 +144,14 @@ fn Draft.read_machine(edit self, edit line: Line) {
   }
 
   // The margin and the reader may be given further down, so `finish` fills them in.
-  @machines.push(Machine { id, stop_time, needs: needs.keys(), margin: 0, is_reader: false })
+  @machines.push(Machine {
+    id,
+    stop_time,
+    start_time,
+    needs: needs.keys(),
+    margin: 0,
+    is_reader: false,
+  })
 }
 
 type PowerLine = cut | estimate | restore

@@ -27,6 +27,12 @@ test "machines are numbered in the order that they're declared" {
   expect parse("\u{feff}margin 2m\r\n{basement}").machines.all(machine => machine.margin == 120)
 }
 
+test "a start time comes between the stop time and the needs" {
+  expect parse("{basement}\nmachine tv stops in 1s starts in 2m needs nas").machines[3]
+    == Machine { id: 3, stop_time: 1, start_time: 120, margin: 30, needs: [1], is_reader: false }
+  expect mistake_in("machine tv stops in 1s starts 2m") == `6: expected "in", but found "2m"`
+}
+
 test "a battery's time counts from the line that gives it" {
   power = "cut at 1m battery 10m\nestimate at 2m battery 1m\nrestore at 1h\ncut at 2h battery 0s"
   expect parse("{basement}\n{power}").power == [
@@ -71,6 +77,7 @@ test "mistakes in the outages" {
 test "each time has a limit, which a longer one's mistake gives" {
   (line, hours) = each(
     ("machine tv stops in TIME", 100),
+    ("machine tv stops in 1s starts in TIME", 100),
     ("margin TIME", 100),
     ("cut at 0s battery TIME", 100),
     ("cut at 0s battery 1m\nestimate at 1s battery TIME", 100),

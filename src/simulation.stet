@@ -13,7 +13,7 @@ const patience = 3600
 pub type Loss = power | dependency(Id)
 
 // What it was doing then. An unaware machine was running, and hadn't heard of the outage.
-pub type Activity = unaware | running | stopping
+pub type Activity = starting | unaware | running | stopping
 
 pub type Happening =
   | cut(dark: Int)
@@ -26,6 +26,7 @@ pub type Happening =
   | began_stopping(Id, StopReason, deadline: Int)
   | stopped(Id)
   | switched_on(Id)
+  | began_starting(Id)  // only if its start takes time
   | started(Id)
   | unclean(Id, Loss, Activity)
   | sent(Message, arrives: Int?)
@@ -145,8 +146,8 @@ fn World.finish_stops(edit self, scenario: Scenario, now: Int) {
     if not @is_due(id, now) { continue }
     match @nodes[id].phase {
       :stopping(_) => @advance(id, now)
-      :running if scenario.machines[id].stop_time == 0 => @advance(id, now)
-      :running | :waiting | :off => {}
+      :starting(_) | :running if scenario.machines[id].stop_time == 0 => @advance(id, now)
+      :starting(_) | :running | :waiting | :off => {}
     }
   }
 }
@@ -154,6 +155,7 @@ fn World.finish_stops(edit self, scenario: Scenario, now: Int) {
 fn World.advance(edit self, id: Id, now: Int) {
   while @nodes[id].advance(now) is some(change) {
     @record(now, match change {
+      :began_starting => :began_starting(id)
       :started => :started(id)
       :began_stopping(reason) => {
         :began_stopping(id, reason, @nodes[id].deadline() else panic("a stop needs an outage"))
@@ -178,6 +180,7 @@ fn World.take_turn(edit self, id: Id, now: Int) {
 // What a machine is doing, if it has work that needs a clean stop.
 fn World.activity(self, id: Id) -> Activity? {
   match @nodes[id].phase {
+    :starting(_) => :starting
     :running if @outage is some(outage) and @nodes[id].news.outage?.began != outage.began =>
       :unaware
     :running => :running
@@ -235,9 +238,10 @@ fn last_moment(scenario: Scenario) -> Int {
 
 // The longest that machines which are getting somewhere can go without showing it.
 fn longest_lull(scenario: Scenario) -> Int {
-  slowest_stop = scenario.machines.map(machine => machine.stop_time).max() else 0
+  slowest =
+    scenario.machines.map(machine => max(machine.start_time, machine.stop_time)).max() else 0
   delays = scenario.faults.sum(fault => if fault.effect is :delay(delay) { Int(delay) } else { 0 })
-  slowest_stop + 2 * delays + patience
+  slowest + 2 * delays + patience
 }
 
 fn World.finish(take self) -> Run {

@@ -395,3 +395,64 @@ test "word of a late start gets past machines that kept running" {
   expect outcome.still_waiting == []
   expect outcome.starts().map(start => start.1) == [nas, 4]
 }
+
+// The NAS begins to start at 601, and is running at 721.
+fn run_slow_start(lines: Str) -> Run {
+  first_outage = """
+    machine switch stops in 10s
+    machine nas stops in 1m starts in 2m needs switch
+    reader switch
+    cut at 0s battery 5m
+    restore at 10m
+    """
+  run(scenario.parse("{first_outage}\n{lines}"))
+}
+
+test "a stop that falls due during a start begins as the start ends" {
+  (lines, reason) = each(
+    ("cut at 602s battery 200s", StopReason.confirmed),
+    ("cut at 602s battery 1h\nlose to nas at 610s", StopReason.no_fresh_reading),
+  )
+  outcome = run_slow_start(lines)
+  expect outcome.starts()[1] == (721, nas) and outcome.stops()[2] == (721, nas, reason)
+  expect outcome.unclean() == []
+}
+
+test "so does one whose last safe moment has passed, and the dependency doesn't wait for it" {
+  outcome = run_slow_start("cut at 602s battery 150s")
+  expect outcome.stops()[2..] == [(721, nas, :confirmed), (742, switch, :last_safe_moment)]
+  expect outcome.unclean()
+    == [(742, nas, :dependency(switch), :stopping), (752, nas, :power, :stopping)]
+}
+
+// NOTES.md has this as an open question.
+test "a stop that's no longer due when the start ends doesn't begin" {
+  lines = each(
+    "cut at 602s battery 150s\nrestore at 700s",
+    "cut at 602s battery 1h\nrestore at 800s\nlose to nas at 610s until 700s",
+  )
+  expect run_slow_start(lines).stops().size == 2
+}
+
+test "a start that ends just at dark has ended" {
+  outcome = run_slow_start("cut at 700s battery 21s")
+  expect outcome.starts().last() == (721, nas)
+  expect outcome.unclean().last() == (721, nas, :power, :stopping)
+}
+
+test "a start and a stop that end in the second when a dependency's stop begins come first" {
+  pair = "machine nas stops in 9s\nmachine web stops in 0s starts in 20s needs nas\nreader nas"
+  outages = "cut at 0s battery 1m\nrestore at 100s\ncut at 110s battery 20s"
+  outcome = run(scenario.parse("{pair}\n{outages}"))
+  expect outcome.unclean() == []
+  expect outcome.stops()[2..] == [(121, 1, :confirmed), (121, 0, :last_safe_moment)]
+}
+
+test "a run waits for the longest start" {
+  outcome = run(
+    scenario.parse(
+      "machine nas stops in 1s starts in 100h\nreader nas\ncut at 0s battery 1m\nrestore at 1h"
+    )
+  )
+  expect outcome.starts() == [(101 * 3600, 0)]
+}
