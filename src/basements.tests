@@ -107,6 +107,20 @@ pub fn open_ended(seed: Int) -> Text {
   text
 }
 
+// Gives most of a scenario's machines a start time.
+pub fn with_start_times(seed: Int, text: Str) -> Text {
+  var dice = random.new(-1 - seed), changed = ""
+  for line in text.lines() {
+    start_time = dice.choice([0, 1, 3, 15, 50]) else panic("there are choices")
+    (before, needs) = line.cut_text(" needs")
+    changed.add(before)
+    if line.starts_with("machine") { changed.add(" starts in {start_time}s") }
+    changed.add(if needs is some(names) { " needs{names}\n" } else { "\n" })
+  }
+
+  changed
+}
+
 test "faults strike every machine, and single links in both directions" {
   var senders = Set<Text>(), receivers = Set<Text>(), is_sent_down = Set<Bool>()
   for seed in 0..300 {

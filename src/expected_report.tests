@@ -15,10 +15,15 @@ fn blackout(setup: Scenario, from: Int, until: Int) -> Int? {
   estimates.filter(dark => from <= dark < until and rules.is_dark_at(setup, dark)).min()
 }
 
+fn span(setup: Scenario, began: Int, length: Int) -> Text {
+  end = began + length
+  ended: Text = if blackout(setup, began, end) is none { time(end) } else { "dark" }
+  "{time(began)} to {ended}"
+}
+
 fn stop_line(setup: Scenario, event: Event) -> Text? {
   :began_stopping(id, reason, deadline) = event.what else return none
-  end = event.at + setup.machines[id].stop_time
-  ended: Text = if blackout(setup, event.at, end) is none { time(end) } else { "dark" }
+  times = span(setup, event.at, setup.machines[id].stop_time)
   is_needed = setup.machines.any(other => other.needs.has(id))
   why = match (reason, is_needed) {
     (:last_safe_moment, _) => "last safe moment"
@@ -28,12 +33,16 @@ fn stop_line(setup: Scenario, event: Event) -> Text? {
     (:no_fresh_reading, false) => "nothing depends on it, no fresh reading"
   }
 
-  "{setup.names[id]} {time(event.at)} to {ended} deadline {time(deadline)} {why}"
+  "{setup.names[id]} {times} deadline {time(deadline)} {why}"
 }
 
 fn start_line(setup: Scenario, event: Event) -> Text? {
-  :started(id) = event.what else return none
-  "{setup.names[id]} {time(event.at)}"
+  match event.what {
+    :started(id) if setup.machines[id].start_time == 0 => "{setup.names[id]} {time(event.at)}"
+    :began_starting(id) =>
+      "{setup.names[id]} {span(setup, event.at, setup.machines[id].start_time)}"
+    else => none
+  }
 }
 
 fn harm_line(setup: Scenario, harm: rules.Harm) -> Text {

@@ -76,6 +76,12 @@ test "the report and the exit code show just what an observer saw" (seed: u32) w
   })
 }
 
+test "so do they when starts take time" (seed: u32) with scenarios {
+  with_tool(() => {
+    check_report(basements.with_start_times(seed, basements.open_ended(seed)), "--timeline")
+  })
+}
+
 fn refusal(message: Str) -> CommandResult {
   CommandResult { exit_code: 2, stderr: "before-dark: {message}\n" }
 }

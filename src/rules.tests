@@ -6,12 +6,12 @@ import ./node { Message, News, Outage }
 import ./scenario { Scenario }
 import ./simulation { Activity, Event, Loss }
 
-type State = waiting | running | stopping | off
+type State = waiting | starting | running | stopping | off
 
 // What an observer in the basement knows of one machine.
 data Seen {
   state: State = :running,
-  since: Int = -1,  // when it entered that state
+  since: Int = -1,  // when it entered that state, or if it's running, began to start
   deadline: Int? = none,
   is_stranded: Bool = false,
   known_cut: Int? = none,    // when the outage in its latest message began
@@ -42,7 +42,7 @@ fn was_estimate(setup: Scenario, dark: Int, from: Int, to: Int) -> Bool {
   false
 }
 
-fn is_at_work(machine: Seen) -> Bool { machine.state is :running | :stopping }
+fn is_at_work(machine: Seen) -> Bool { machine.state is :starting | :running | :stopping }
 
 // The first thing that a machine needs, directly or through others, and that isn't running.
 fn first_lacking(setup: Scenario, seen: [Seen], id: Int) -> Int? {
@@ -82,9 +82,9 @@ fn was_told_running(events: [Event], from: Int, to: Int, since: Int, now: Int) -
   })
 }
 
-// Notes what a message brings to a machine that's running.
+// Notes what a message brings to a machine that's starting or running.
 fn receive(edit machine: Seen, message: Message, now: Int) {
-  if machine.state != :running or message.news.at < machine.since { return }
+  if machine.state is not :starting | :running or message.news.at < machine.since { return }
   if message.news.at > (machine.newest?.at else -1) {
     machine.newest = message.news
     machine.newest_came = now
@@ -107,6 +107,19 @@ fn have_dependents_confirmed(setup: Scenario, machine: Seen, id: Int) -> Bool {
     message = machine.latest.get(other.id) else return false
     message.phase is :off | :waiting and message.plan.outage?.began == machine.planned_cut
   })
+}
+
+// Checks the beginning of a start, by rules 5 and 9.
+fn check_start(setup: Scenario, events: [Event], seen: [Seen], id: Int, now: Int) {
+  expect seen[id].state == :waiting
+  for need in setup.machines[id].needs {
+    expect was_told_running(events, need, id, seen[id].since, now)
+  }
+
+  // Only a new cut can excuse a start while anything beneath the machine is down.
+  if not setup.power.any(change => seen[id].since < change.at <= now) {
+    expect first_lacking(setup, seen, id) is none
+  }
 }
 
 // Checks one event, and notes what it changes.
@@ -145,23 +158,26 @@ fn observe(setup: Scenario, events: [Event], edit seen: List<Seen>, event: Event
       expect outage_at(setup, now) is none
       seen[id] = Seen { state: :waiting, since: now }
     }
-    :started(id) => {
-      // Rules 5 and 9.
-      expect seen[id].state == :waiting
-      for need in setup.machines[id].needs {
-        expect was_told_running(events, need, id, seen[id].since, now)
-      }
-
-      // Only a new cut can excuse a start while anything beneath the machine is down.
-      if not setup.power.any(change => seen[id].since < change.at <= now) {
-        expect first_lacking(setup, seen, id) is none
-      }
-
+    :began_starting(id) => {
+      check_start(setup, events, seen, id, now)
+      expect setup.machines[id].start_time > 0
+      seen[id] = Seen { state: :starting, since: now }
+    }
+    :started(id) if setup.machines[id].start_time == 0 => {
+      check_start(setup, events, seen, id, now)
       seen[id] = Seen { since: now }
+    }
+    :started(id) => {
+      expect seen[id].state == :starting and now == seen[id].since + setup.machines[id].start_time
+      seen[id].state = :running
     }
     :deadline_set(id, deadline) => seen[id].deadline = deadline
     :deadline_lifted(id) => seen[id].deadline = none
     :sent(message, _) => {
+      // Rule 11.
+      expect (message.phase is :starting(_)) == (seen[message.from].state == :starting)
+      if message.is_ready { expect seen[message.from].state == :running }
+
       seen[message.from].known_cut = message.news.outage?.began
       seen[message.from].planned_cut = message.plan.outage?.began
     }
@@ -171,6 +187,7 @@ fn observe(setup: Scenario, events: [Event], edit seen: List<Seen>, event: Event
 
 // What a machine that's at work is doing.
 fn activity(setup: Scenario, machine: Seen, id: Int, now: Int) -> Activity {
+  if machine.state == :starting { return :starting }
   if machine.state == :stopping { return :stopping }
   outage = outage_at(setup, now) else return :running
   if setup.machines[id].is_reader or machine.known_cut == outage.began {
@@ -184,6 +201,8 @@ fn activity(setup: Scenario, machine: Seen, id: Int, now: Int) -> Activity {
 fn end_second(setup: Scenario, edit seen: List<Seen>, now: Int) -> List<Harm> {
   var losses = List<(Int, Loss)>()
   for id in setup.start_order {
+    if seen[id].state == :starting { expect now < seen[id].since + setup.machines[id].start_time }
+
     // Rule 4.
     if seen[id].state == :running and seen[id].deadline is some(deadline) {
       expect now + setup.machines[id].stop_time < deadline
@@ -265,6 +284,12 @@ test "every run keeps the rules" (batch: u16) {
   for index in 0..10 { check_rules(basements.any_scenario(Int(batch) * 10 + index)) }
 }
 
+test "so does a run whose starts take time" (batch: u16) {
+  for seed in Int(batch) * 10..Int(batch) * 10 + 10 {
+    check_rules(basements.with_start_times(seed, basements.any_scenario(seed)))
+  }
+}
+
 test "so does a run whose troubles never end" (batch: u16) {
   for index in 0..3 {
     setup = scenario.parse(basements.open_ended(Int(batch) * 3 + index))
@@ -307,6 +332,7 @@ test "so does a restart that slow word holds up beneath a running machine" (batc
       lose {dice.below(101)}% from {setup.names[slow]} at {timely}s until {timely + 20}s
       """
     check_rules(text)
+    check_rules(basements.with_start_times(Int(batch) * 10 + index, text))
   }
 }
 

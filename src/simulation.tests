@@ -181,7 +181,8 @@ test "a machine with no link to the reader never hears" {
 }
 
 test "skipping the quiet seconds changes nothing" (seed: u32) {
-  setup = scenario.parse(basements.any_scenario(seed))
+  plain = basements.any_scenario(seed)
+  setup = scenario.parse(each(plain, basements.with_start_times(seed, plain)))
   events = run(setup, records_messages: true).events
   var world = World(setup, true)
   for (from, to) in [(long_ago, long_ago), (0, events.last()?.at else 0)] {
