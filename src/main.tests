@@ -402,3 +402,21 @@ test "the timeline says when a start begins, if it takes time" with scenarios {
     expect run_command("--messages", input: input).stdout.contains("-> web: starting, power on")
   })
 }
+
+test "with a battery line, each heading and each restart gives the charge" with scenarios {
+  input = """
+    machine nas stops in 1m
+    reader nas
+    battery 10m recharges in 10m
+    cut at 0s battery 95s
+    restore at 10s
+    cut at 2m
+    restore at 3m
+    """
+  with_tool(() => {
+    lines = run_command("", input: input).stdout.lines().map(line => "{line}")
+    expect lines[0] == "Outage 1: cut at 0:00:00, charge 0:01:35, power back at 0:00:10"
+    expect lines[4] == "    nas  0:01:06  charge 0:02:21"
+    expect lines[7] == "Outage 2: cut at 0:02:00, charge 0:03:15, power back at 0:03:00"
+  })
+}

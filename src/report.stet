@@ -18,6 +18,12 @@ data Section {
   unclean: List<List<Text>> = [],
 }
 
+// The true charge at a moment, as one more item for a line. There's none without a battery line.
+fn charge_items(scenario: Scenario, at: Int) -> List<Text> {
+  battery = scenario.battery else return []
+  ["charge {clock(battery.charge(scenario.power, at))}"]
+}
+
 // Nothing happens before the first cut, so each event has a section.
 fn sections(scenario: Scenario, run: Run) -> List<Section> {
   var found = List<Section>()
@@ -26,7 +32,10 @@ fn sections(scenario: Scenario, run: Run) -> List<Section> {
   var latest_stop = Map<Id, (Int, Int)>(), latest_start = Map<Id, (Int, Int)>()
   for event in run.events {
     time = clock(event.at)
-    if event.what is :cut(_) { found.push(Section { power: ["cut at {time}"] }) }
+    if event.what is :cut(_) {
+      found.push(Section { power: ["cut at {time}"] + charge_items(scenario, event.at) })
+    }
+
     current = found.size - 1
     match event.what {
       :battery_empty => found[current].power.push("battery empty at {time}")
@@ -83,14 +92,11 @@ fn harm_text(scenario: Scenario, loss: Loss, activity: Activity) -> Text {
 fn span_text(began: Int, ended: Int?) -> Text { "{clock(began)} to {ended.map(clock) else "dark"}" }
 
 fn start_rows(scenario: Scenario, starts: [Start]) -> List<List<Text>> {
-  starts.map(start => [
-    scenario.names[start.id],
-    if start.ended == start.began {
-      clock(start.began)
-    } else {
-      span_text(start.began, start.ended)
-    },
-  ])
+  starts.map(start => {
+    is_instant = start.ended == start.began
+    time = if is_instant { clock(start.began) } else { span_text(start.began, start.ended) }
+    [scenario.names[start.id], time] + charge_items(scenario, start.began)
+  })
 }
 
 fn stop_rows(scenario: Scenario, stops: [Stop]) -> List<List<Text>> {

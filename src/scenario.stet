@@ -1,5 +1,6 @@
 // Reads a scenario: the machines, their outages and the network's faults. README.md has the format.
 import graph
+import ./battery { Battery, BatteryTime }
 import ./network { Effect, Fault, Percent }
 import ./node { Id, Machine, News, Outage }
 import ./times { Seconds, Span }
@@ -11,6 +12,7 @@ pub data Scenario {
   machines: List<Machine>,  // by id
   start_order: List<Id>,    // each machine after all that it needs
   power: List<News>,        // each change, in order of time
+  battery: Battery?,        // if it recharges, and machines wait for that
   faults: List<Fault>,
   seed: Int,
 }
@@ -57,6 +59,11 @@ fn Line.span(edit self) -> Span {
   @value(time_up_to(times.max_span_hours), word => Span.of(try times.parse(word)))
 }
 
+fn Line.battery_time(edit self) -> BatteryTime {
+  what = "a time such as 45s or 1h30m (from 1s to {times.max_span_hours}h)"
+  @value(what, word => BatteryTime.of(try times.parse(word)))
+}
+
 fn Line.span_after(edit self, word: Str) -> Span {
   @keyword(word)
   @span()
@@ -98,9 +105,26 @@ fn number_machines(lines: [Line]) -> Map<Text, Id> {
   ids
 }
 
+// Takes out the battery line first, since a cut that's further up may need it.
+fn take_battery(edit lines: List<Line>) -> Battery? {
+  var found: Battery? = none
+  for edit line in lines {
+    if not line.accept("battery") { continue }
+    full = line.battery_time()
+    line.keyword("recharges")
+    line.keyword("in")
+    set_once(edit found, Battery { full, recharge_time: line.battery_time() }, line, "battery")
+    line.finish()
+  }
+
+  lines.retain(line => not line.words.is_empty())
+  found
+}
+
 // What has been read so far.
 data Draft {
   ids: Map<Text, Id>,
+  battery: Battery?,
   machines: List<Machine> = [],
   power: List<News> = [],
   faults: List<(Int, Fault)> = [],  // each with its line's number
@@ -165,7 +189,7 @@ fn Draft.read_power(edit self, edit line: Line, kind: PowerLine) {
 
   current = @power.last()?.outage
   outage: Outage? = match (kind, current) {
-    (:cut, none) => Outage { began: at, dark: at + line.span_after("battery") }
+    (:cut, none) => Outage { began: at, dark: at + @read_charge(edit line, at) }
     (:cut, some(_)) => fail line.mistake("the power is already off")
     (:estimate | :restore, none) => fail line.mistake("the power hasn't been cut")
     (:estimate, some(Outage { dark, .. })) if at > dark => {
@@ -179,6 +203,12 @@ fn Draft.read_power(edit self, edit line: Line, kind: PowerLine) {
   }
 
   @power.push(News { at, outage })
+}
+
+// The charge that a cut begins with. A battery that recharges lets the line leave it out.
+fn Draft.read_charge(self, edit line: Line, at: Int) -> Int {
+  if @battery is some(battery) and line.words.is_empty() { return battery.charge(@power, at) }
+  line.span_after("battery")
 }
 
 fn parse_percent(word: Str) -> Percent? {
@@ -237,6 +267,7 @@ fn Draft.finish(take self) -> Scenario {
     machines,
     start_order: order.map(id => Id(id)),
     power: @power,
+    battery: @battery,
     faults: @faults.map(((_, fault)) => fault),
     seed: @seed else 0,
   }
@@ -244,7 +275,7 @@ fn Draft.finish(take self) -> Scenario {
 
 pub fn parse(text: Str) -> Scenario {
   var lines = split_lines(text)
-  var draft = Draft { ids: number_machines(lines) }
+  var draft = Draft { ids: number_machines(lines), battery: take_battery(edit lines) }
   for edit line in lines { draft.read_line(edit line) }
   draft.finish()
 }

@@ -43,6 +43,30 @@ test "a battery's time counts from the line that gives it" {
   ]
 }
 
+test "with a battery line anywhere, a cut gets the charge held then, unless it gives its own" {
+  power = "cut at 1m\nrestore at 9m\ncut at 19m\nrestore at 20m\ncut at 21m battery 1h"
+  line = "battery 10m recharges in 100m"
+  scenario = parse(each("{line}\n{basement}\n{power}", "{basement}\n{power}\n{line}"))
+  expect scenario.battery == Battery { full: 600, recharge_time: 6000 }
+  expect scenario.power.filter_map(change => change.outage.map(outage => outage.dark - change.at))
+    == [600, 180, 3600]
+}
+
+test "mistakes in the battery" {
+  line = "battery 1s recharges in 100h"
+  expect mistake_in(each(line, "battery 100h recharges in 1s")) == "none"
+  expect mistake_in("{line}\n{line}") == "7: there can only be one battery"
+  expect mistake_in("battery 1m") == `6: expected "recharges" at the end of the line`
+  expect mistake_in("{line} flat") == `6: expected the end of the line, but found "flat"`
+  expect mistake_in("cut at 1m") == `6: expected "battery" at the end of the line`
+  expect mistake_in("{line}\ncut at 0s\nestimate at 1s")
+    == `8: expected "battery" at the end of the line`
+
+  time = each("0s", "100h1s")
+  expect mistake_in(each("battery {time} recharges in 1h", "battery 1h recharges in {time}"))
+    == "6: expected a time such as 45s or 1h30m (from 1s to 100h), but found \"{time}\""
+}
+
 test "mistakes in the setup" {
   expect mistake_in("mashine tv") == `6: a line can't begin with "mashine"`
   expect mistake_in("machine") == "6: a machine needs a name"
