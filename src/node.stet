@@ -16,6 +16,9 @@ const max_silence = 30
 // The longest that a message can take and still let a machine start.
 const max_travel_time = 30
 
+// The oldest that a reading of the charge can be and still let a machine start.
+pub const max_charge_age = 30
+
 pub type Id = Size
 
 // What a machine is told when it's installed. It learns who depends on it from their messages.
@@ -26,6 +29,7 @@ pub data Machine {
   margin: Size,  // how much earlier than strictly needed a shutdown begins
   needs: List<Id>,
   is_reader: Bool,  // whether it can read the battery
+  waits_for_charge: Bool = false,
 }
 
 // An outage is known by when it began. `dark` is an estimate, which may be revised.
@@ -33,6 +37,11 @@ pub data Outage { began: Int, dark: Int }
 
 // The state of the power at one time. With no outage, the mains was on.
 pub data News { at: Int, outage: Outage? }
+
+// A reading of the battery on mains power: how long it would last from then. This is kept apart
+// from News, since a start waits for news to be agreed, and a new reading every 5 s would hold that
+// up.
+pub data Charge { at: Int, left: Int, is_full: Bool }
 
 // When a dependent should begin to stop, and when it must be off. Both count back from dark, so
 // that a worse estimate moves them at once, by whichever neighbor it comes.
@@ -69,6 +78,8 @@ pub data Message {
   is_ready: Bool,  // whether it's running, and all beneath it have said that they are
   timing: Timing,
   wants_answer: Bool,
+  charge: Charge? = none,
+  is_relay: Bool = false,  // whether it's sent only to pass on that charge
 }
 
 // A neighbor, which is a machine that this one needs or that needs this one.
@@ -93,6 +104,9 @@ pub type Node {
   links: Map<Id, Link>,
   has_changed: Bool = true,  // whether it has something new to tell every neighbor
   repeat_at: Int,
+  charge: Charge? = none,  // the newest that it has heard, whether or not it counts
+  charge_since: Int,  // no earlier one counts, as it's from before an outage or being switched on
+  has_new_charge: Bool = false,  // whether it has yet to pass that on
   unsettled: List<News> = [],  // readings worse than its news, which a dependency may still act on
   heard: ProofOnly<List<News>> = proof_only([]),  // each reading since it was last switched on
 }
@@ -242,6 +256,7 @@ pub fn Node.new(take machine: Machine, now: Int, is_running: Bool = false) -> No
     agreed: now,
     links,
     repeat_at: now,
+    charge_since: now,
   }
 }
 
@@ -257,6 +272,7 @@ pub fn Node.switch_on(edit self, now: Int) {
   @news = News { at: now, outage: none }
   @news_heard_at = now
   @plan = @news
+  @charge_since = now
   @unsettled = []
   @heard = proof_only([])
   for _, edit link in @links { link.latest = none }
@@ -268,6 +284,7 @@ pub fn Node.switch_on(edit self, now: Int) {
 pub fn Node.lose_power(edit self) {
   @phase = :off
   @has_changed = false
+  @has_new_charge = false
   for _, edit link in @links { link.is_owed_message = false }
 }
 
@@ -315,6 +332,18 @@ pub fn Node.read_battery(edit self, now: Int, outage: Outage?) {
   if @phase is :off { return }
   is_time_to_repeat = outage is not none and now >= @news.at + repeat_time
   if outage != @news.outage or is_time_to_repeat { @learn(now, News { at: now, outage }) }
+}
+
+// Gives the reader the battery's charge, while there's mains power.
+pub fn Node.read_charge(edit self, charge: Charge) {
+  require @machine.is_reader
+
+  if @phase is not :off { @learn_charge(charge) }
+}
+
+// Whether this machine is waiting to start, or may be before it hears any more.
+pub fn Node.needs_charge_readings(self) -> Bool {
+  @machine.waits_for_charge and (@phase is :waiting | :stopping(_) or @plan.outage is not none)
 }
 
 // Whether this is word of an outage from before the machine last came up. That outage may be over,
@@ -370,17 +399,30 @@ pub fn Node.hear(edit self, now: Int, message: Message) {
 
   if @phase is :off or @is_stale(message.news) { return }
   @learn_timing(message.timing)
+  if message.charge is some(charge) { @learn_charge(charge) }
+  if message.plan.outage is not none { @charge_since = max(@charge_since, message.plan.at + 1) }
 
   // It has had a link to each dependency from the start, so a new neighbor is a dependent.
   edit link = @links.get_or_insert(message.from, Link { is_dependency: false })
   if message.wants_answer { link.is_owed_message = true }
   is_overtaken = link.latest is some(latest) and latest.sent > message.sent
-  if not is_overtaken {
+  if not is_overtaken and not is_slow_relay(message, now) {
     link.latest = message
     link.arrived = now
   }
 
   @learn(now, message.news)
+}
+
+// Readings mustn't hold up a start, as they would if such a message replaced timely word.
+fn is_slow_relay(message: Message, now: Int) -> Bool {
+  message.is_relay and message.is_ready and now - message.sent > max_travel_time
+}
+
+fn Node.learn_charge(edit self, charge: Charge) {
+  if @charge is some(held) and held.at >= charge.at { return }
+  @charge = charge
+  @has_new_charge = true
 }
 
 // Takes in a reading, and revises the plan in the light of it and of what the neighbors have said.
@@ -395,6 +437,7 @@ fn Node.learn(edit self, now: Int, reading: News) {
   plan = @choose_plan(news, agreed, unsettled)
   if (news, plan, agreed) != (@news, @plan, @agreed) { @has_changed = true }
   if news.at > @news.at { @news_heard_at = now }
+  if reading.outage is not none { @charge_since = max(@charge_since, reading.at + 1) }
   @news = news
   @plan = plan
   @agreed = agreed
@@ -508,9 +551,19 @@ fn Link.has_confirmed(self, outage: Outage) -> Bool {
     and theirs.began == outage.began
 }
 
-fn Node.may_start(self) -> Bool {
+// Whether it has a fresh reading of enough charge to start and stop again, should the power fail.
+fn Node.has_charge(self, now: Int) -> Bool {
+  charge = @charge else return false
+  needed = @machine.start_time + @machine.stop_time + @room + @machine.margin
+  charge.at >= @charge_since
+    and now - charge.at <= max_charge_age
+    and (charge.is_full or charge.left >= needed)
+}
+
+fn Node.may_start(self, now: Int) -> Bool {
   @news.outage is none
     and @plan.outage is none
+    and (not @machine.waits_for_charge or @has_charge(now))
     and @links.all((_, link) => not link.is_dependency or link.is_ready(@news))
 }
 
@@ -627,7 +680,7 @@ pub fn Node.advance(edit self, now: Int) -> Change? {
   }
 
   change: Change = match @phase {
-    :waiting if @may_start() => if @machine.start_time == 0 { :started } else { :began_starting }
+    :waiting if @may_start(now) => if @machine.start_time == 0 { :started } else { :began_starting }
     :starting(until) if now >= until => :started
     :running => :began_stopping(try @reason_to_stop(now))
     :stopping(until) if now >= until => :stopped
@@ -731,6 +784,8 @@ pub fn Node.send(edit self, now: Int) -> List<Message> {
     is_repeat = is_time_to_repeat and @wants_answer(link)
     if @has_changed or link.is_owed_message or is_repeat {
       messages.push(@message_to(id, link, now))
+    } else if @has_new_charge and link.latest?.charge != @charge {
+      messages.push(Message { ..@message_to(id, link, now), wants_answer: false, is_relay: true })
     }
   }
 
@@ -740,6 +795,7 @@ pub fn Node.send(edit self, now: Int) -> List<Message> {
   }
 
   @has_changed = false
+  @has_new_charge = false
   messages
 }
 
@@ -761,6 +817,7 @@ fn Node.message_to(self, to: Id, link: Link, now: Int) -> Message {
     is_ready: @is_ready(),
     timing,
     wants_answer: @wants_answer(link),
+    charge: @charge,
   }
 }
 

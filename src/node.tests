@@ -161,7 +161,7 @@ test "a slow message replaces an earlier timely one, but not a later one" {
   (slow_sent, may_start) = each((99, true), (101, false))
   nodes[web_id].hear(101, ready)
   nodes[web_id].hear(140, Message { ..ready, sent: slow_sent })
-  expect nodes[web_id].may_start() == may_start
+  expect nodes[web_id].may_start(140) == may_start
 }
 
 // Cuts the power at 100, and returns a message that the NAS sends the web server during the outage.

@@ -149,6 +149,8 @@ fn message_text(scenario: Scenario, message: Message, arrives: Int?) -> Text {
 
   news = if message.news.outage is some(outage) {
     "dark at {clock(outage.dark)}"
+  } else if message.charge is some(charge) {
+    "power on, charge {clock(charge.left)} at {clock(charge.at)}"
   } else {
     "power on"
   }

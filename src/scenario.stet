@@ -167,7 +167,7 @@ fn Draft.read_machine(edit self, edit line: Line) {
     while not line.words.is_empty() { needs.add(line.machine(@ids)) }
   }
 
-  // The margin and the reader may be given further down, so `finish` fills them in.
+  // The margin and the rest may be given further down, so `finish` fills them in.
   @machines.push(Machine {
     id,
     stop_time,
@@ -260,8 +260,11 @@ fn Draft.finish(take self) -> Scenario {
 
   @check_fault_links(names)
   margin = @margin else default_margin
-  machines =
-    @machines.map(machine => Machine { ..machine, margin, is_reader: machine.id == reader })
+  waits_for_charge = @battery is not none
+  machines = @machines.map(machine => {
+    Machine { ..machine, margin, is_reader: machine.id == reader, waits_for_charge }
+  })
+
   Scenario {
     names,
     machines,

@@ -1,6 +1,6 @@
 // Plays the hardware around the nodes: the clock, the battery, its outlets and the network.
 import ./network { Network }
-import ./node { Id, Message, Node, Outage, StopReason }
+import ./node { Charge, Id, Message, Node, Outage, StopReason }
 import ./scenario { Scenario }
 
 // The machines first talk this long before the scenario, which is before any fault.
@@ -76,11 +76,7 @@ fn World.record(edit self, now: Int, what: Happening) {
 // One second. The battery lasts to the end of it, so a stop that ends just at dark is clean.
 fn World.tick(edit self, scenario: Scenario, now: Int) {
   @change_power(scenario, now)
-  for id, machine in scenario.machines {
-    if machine.is_reader {
-      @inform(id, now, (edit reader, outage) => reader.read_battery(now, outage))
-    }
-  }
+  @read_battery(scenario, now)
 
   @deliver_messages(now)
   events_before_turns = @events.size
@@ -104,6 +100,27 @@ fn World.change_power(edit self, scenario: Scenario, now: Int) {
   })
 
   for id in 0..@nodes.size { @switch_on_if_off(id, now) }
+}
+
+fn World.read_battery(edit self, scenario: Scenario, now: Int) {
+  is_charge_due = @next_charge_reading(scenario, now) == now
+  for id, machine in scenario.machines {
+    if not machine.is_reader { continue }
+    @inform(id, now, (edit reader, outage) => reader.read_battery(now, outage))
+    if is_charge_due and scenario.battery is some(battery) {
+      left = battery.charge(scenario.power, now)
+      @nodes[id].read_charge(Charge { at: now, left, is_full: left == battery.full })
+    }
+  }
+}
+
+// When the charge is next read, at `from` or later. That's every 5 s from the power's return, but
+// the readings that no machine could use are left out, so that quiet months take no time.
+fn World.next_charge_reading(self, scenario: Scenario, from: Int) -> Int? {
+  if scenario.battery is none or @outage is not none { return none }
+  if not @nodes.any(node => node.needs_charge_readings()) { return none }
+  restored = scenario.power[@power_changes_done - 1].at
+  restored + (from - restored).round_up(node.repeat_time)
 }
 
 // While there's mains power, the outlets switch on any machine that's off.
@@ -222,6 +239,7 @@ fn World.next_moment(self, scenario: Scenario, now: Int) -> Int? {
   for wake in @wakes { next = sooner(next, wake) }
   if @outage is some(outage) and outage.dark > now { next = sooner(next, outage.dark) }
   next = sooner(next, scenario.power.get(@power_changes_done)?.at)
+  next = sooner(next, @next_charge_reading(scenario, now + 1))
   sooner(next, @network.next_arrival())
 }
 
@@ -229,9 +247,10 @@ fn sooner(a: Int?, b: Int?) -> Int? {
   if a is some(first) and b is some(second) { min(first, second) } else { a else b }
 }
 
-// The last moment that a scenario speaks of.
+// The last moment that a scenario speaks of, or at which its battery may still be filling.
 fn last_moment(scenario: Scenario) -> Int {
-  power = scenario.power.map(change => change.outage?.dark else change.at)
+  recharge_time = scenario.battery?.recharge_time else 0
+  power = scenario.power.map(change => change.outage?.dark else (change.at + recharge_time))
   faults = scenario.faults.map(fault => Int(fault.until else fault.at))
   (power + faults).max() else 0
 }
