@@ -639,3 +639,17 @@ test "--messages shows the readings of the charge" with scenarios {
     )
   })
 }
+
+test "with a battery line, a machine with no path to the reader is refused" with scenarios {
+  input = """
+    machine nas stops in 1m
+    machine printer stops in 5s
+    reader nas
+    battery 10m recharges in 2h
+    cut at 0s
+    """
+  with_tool(() => {
+    expect run_command("", input: input)
+      == refusal("no path of 30 links or fewer takes the charge to printer")
+  })
+}

@@ -245,6 +245,28 @@ fn Draft.check_fault_links(self, names: [Text]) {
   }
 }
 
+// A machine that no reading of the charge can reach while it's fresh would never restart.
+fn Draft.check_reach(self, names: [Text], reader: Id) {
+  max_links = node.max_charge_age / network.travel_time
+  var is_reached = List.filled_by(names.size, id => id == reader)
+  for _ in 0..max_links {
+    was_reached = copy is_reached
+    for machine in @machines {
+      for need in machine.needs {
+        if was_reached[need] { is_reached[machine.id] = true }
+        if was_reached[machine.id] { is_reached[need] = true }
+      }
+    }
+  }
+
+  beyond = @machines.filter(machine => not is_reached[machine.id]).map(machine => names[machine.id])
+  if beyond.is_empty() { return }
+  fail Mistake {
+    line: none,
+    message: "no path of {max_links} links or fewer takes the charge to {beyond.join(", ")}",
+  }
+}
+
 fn Draft.finish(take self) -> Scenario {
   names = @ids.keys()
   reader = @reader else fail Mistake {
@@ -259,6 +281,7 @@ fn Draft.finish(take self) -> Scenario {
   }
 
   @check_fault_links(names)
+  if @battery is not none { @check_reach(names, reader) }
   margin = @margin else default_margin
   waits_for_charge = @battery is not none
   machines = @machines.map(machine => {

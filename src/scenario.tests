@@ -67,6 +67,24 @@ test "mistakes in the battery" {
     == "6: expected a time such as 45s or 1h30m (from 1s to 100h), but found \"{time}\""
 }
 
+test "with a battery line, every machine has to be within 30 links of the reader" {
+  // The links run down and up by turns.
+  var zigzag = "battery 1m recharges in 1h\nreader m0\n"
+  for id in 0..16 {
+    zigzag.add("machine m{2 * id} stops in 1s\n")
+    if id < 15 {
+      zigzag.add("machine m{2 * id + 1} stops in 1s needs m{2 * id} m{2 * id + 2}\n")
+    }
+  }
+
+  expect parse(zigzag).machines.size == 31
+  expect parse("{zigzag}machine far stops in 1s needs m30 m29").machines.size == 32
+  expect parse("{zigzag}machine far stops in 1s needs m30\nmachine tv stops in 1s") fails Mistake {
+    line: none,
+    message: "no path of 30 links or fewer takes the charge to far, tv",
+  }
+}
+
 test "mistakes in the setup" {
   expect mistake_in("mashine tv") == `6: a line can't begin with "mashine"`
   expect mistake_in("machine") == "6: a machine needs a name"

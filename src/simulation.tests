@@ -457,3 +457,12 @@ test "a run waits for the longest start" {
   )
   expect outcome.starts() == [(101 * 3600, 0)]
 }
+
+test "a machine that's 30 links from the reader restarts on a reading that's 30 s old" {
+  var text = "machine m0 stops in 0s\nreader m0\nbattery 10m recharges in 100m\n"
+  for id in 1..=30 { text.add("machine m{id} stops in 0s needs m{id - 1}\n") }
+
+  // It needs 60 s of room and 30 s of margin, which take 900 s to gain.
+  outcome = run(scenario.parse("{text}cut at 0s\nrestore at 1000s"))
+  expect outcome.starts().last() == (1930, 30) and outcome.still_waiting == []
+}
