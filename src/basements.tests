@@ -121,6 +121,24 @@ pub fn with_start_times(seed: Int, text: Str) -> Text {
   changed
 }
 
+// Gives a scenario start times and a battery that recharges, which may be too small for some
+// machines. Some of its cuts get the charge held then, and any machine with no link is left out.
+pub fn stormy(seed: Int, text: Str) -> Text {
+  var dice = random.new(-1 - seed), changed = ""
+  lines = text.lines()
+  for index, line in lines {
+    if line.starts_with("machine tv") { continue }
+
+    // An estimate is refused if the battery has run out by then.
+    is_revised = lines.get(index + 1) is some(next) and next.starts_with("estimate")
+    keeps_battery = is_revised or not line.starts_with("cut") or dice.below(2) == 0
+    changed.add("{if keeps_battery { line } else { line.cut_text(" battery").0 }}\n")
+  }
+
+  recharge_time = 1 + dice.below(if dice.below(3) == 0 { 20 } else { 600 })
+  with_start_times(seed, "{changed}battery {1 + dice.below(200)}s recharges in {recharge_time}s")
+}
+
 test "faults strike every machine, and single links in both directions" {
   var senders = Set<Text>(), receivers = Set<Text>(), is_sent_down = Set<Bool>()
   for seed in 0..300 {

@@ -36,11 +36,17 @@ fn stop_line(setup: Scenario, event: Event) -> Text? {
   "{setup.names[id]} {times} deadline {time(deadline)} {why}"
 }
 
+fn charge_text(setup: Scenario, separator: Str, at: Int) -> Text {
+  if setup.battery is none { "" } else { "{separator}charge {time(rules.charge_at(setup, at))}" }
+}
+
 fn start_line(setup: Scenario, event: Event) -> Text? {
+  charge = charge_text(setup, " ", event.at)
   match event.what {
-    :started(id) if setup.machines[id].start_time == 0 => "{setup.names[id]} {time(event.at)}"
+    :started(id) if setup.machines[id].start_time == 0 =>
+      "{setup.names[id]} {time(event.at)}{charge}"
     :began_starting(id) =>
-      "{setup.names[id]} {span(setup, event.at, setup.machines[id].start_time)}"
+      "{setup.names[id]} {span(setup, event.at, setup.machines[id].start_time)}{charge}"
     else => none
   }
 }
@@ -68,7 +74,7 @@ pub fn lines(setup: Scenario, events: [Event], findings: Findings) -> List<Text>
   cuts = setup.power.filter(change => change.outage?.began == change.at).map(change => change.at)
   for index, cut in cuts {
     next_cut = cuts.get(index + 1) else Int.max_value()
-    var heading = "Outage {index + 1}: cut at {time(cut)}"
+    var heading = "Outage {index + 1}: cut at {time(cut)}{charge_text(setup, ", ", cut)}"
     if blackout(setup, cut, next_cut) is some(dark) {
       heading.add(", battery empty at {time(dark)}")
     }

@@ -271,3 +271,52 @@ test "the group that the proofs are about does stop and restart, and can hear ol
   for index in 0..group.sent.size { group.deliver(index) }
   expect pass_time(edit group, 300, none) == []
 }
+
+// A web server that was switched on at 50, and lacks only 194 s of charge. It comes with a message
+// from the NAS, which is ready by news from 100.
+fn waiting_for_charge() -> (Node, Message) {
+  nodes = chain()
+  news = News { at: 100, outage: none }
+  message = nodes[nas_id].message_to(web_id, nodes[nas_id].links[web_id], 110)
+  ready = Message { ..message, news, plan: news, agreed: 100 }
+  var web = Node(Machine { ..nodes[web_id].machine, waits_for_charge: true }, 50)
+  web.hear(111, ready)
+  (web, ready)
+}
+
+test "a machine needs a reading of enough charge or a full battery, 30 s old at most" {
+  (charge, may_start) = each(
+    (Charge { at: 81, left: 194, is_full: false }, true),
+    (Charge { at: 81, left: 193, is_full: false }, false),
+    (Charge { at: 81, left: 1, is_full: true }, true),
+    (Charge { at: 80, left: 194, is_full: true }, false),
+  )
+  (waiting, ready) = waiting_for_charge()
+  var web = waiting
+  expect not web.may_start(111)
+  web.hear(111, Message { ..ready, charge })
+  expect web.may_start(111) == may_start
+}
+
+test "a reading from before it was switched on, or before an outage that it hears of, is no use" {
+  (waiting, ready) = waiting_for_charge()
+  var web = waiting
+  charged = Message { ..ready, charge: Charge { at: 95, left: 600, is_full: true } }
+  web.hear(111, charged)
+  expect web.may_start(111)
+
+  cut = News { at: 96, outage: Outage { began: 96, dark: 696 } }
+  match each(0..3) {
+    0 => web.hear(111, Message { ..ready, sent: 97, news: cut, plan: cut, agreed: 96 })
+    1 => web.hear(111, Message { ..ready, sent: 101, plan: cut, agreed: 96 })
+    else => {
+      web.lose_power()
+      web.switch_on(100)
+    }
+  }
+
+  web.hear(111, charged)
+  expect not web.may_start(111)
+  web.hear(111, Message { ..ready, charge: Charge { at: 100, left: 596, is_full: false } })
+  expect web.may_start(111)
+}

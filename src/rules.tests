@@ -109,11 +109,68 @@ fn have_dependents_confirmed(setup: Scenario, machine: Seen, id: Int) -> Bool {
   })
 }
 
-// Checks the beginning of a start, by rules 5 and 9.
+// The true charge, in a scenario that has a battery line.
+pub fn charge_at(setup: Scenario, now: Int) -> Int {
+  battery = setup.battery else panic("there's no battery line")
+  var charge = Int(battery.full), dark = 0
+  for change in setup.power.filter(change => change.at <= now) {
+    dark = change.outage?.dark else dark
+    if change.outage is none {
+      gained = battery.full * (now - change.at) / battery.recharge_time
+      charge = min(max(dark - change.at, 0) + gained, battery.full)
+    } else {
+      charge = max(dark - now, 0)
+    }
+  }
+
+  charge
+}
+
+// Whether the reader is to read the charge in this second, if any machine needs that.
+fn is_reading_time(setup: Scenario, now: Int) -> Bool {
+  setup.power.last_where(change => change.at <= now) is some(change)
+    and change.outage is none
+    and (now - change.at) % 5 == 0
+}
+
+// Whether a reading in this second would show a machine enough charge, or a full battery.
+pub fn shows_enough(setup: Scenario, id: Int, at: Int) -> Bool {
+  machine = setup.machines[id]
+  needed = machine.start_time + machine.stop_time + time_after(setup, id) + machine.margin
+  is_reading_time(setup, at)
+    and (charge_at(setup, at) >= needed or charge_at(setup, at) == setup.battery?.full)
+}
+
+// Whether a machine that was switched on at `since` has had a reading that lets it start now.
+fn was_told_charge(setup: Scenario, events: [Event], id: Int, since: Int, now: Int) -> Bool {
+  var readings = List<Int>(), earliest = max(since, now - 30)
+  if setup.machines[id].is_reader {
+    for at in earliest..=now {
+      if outage_at(setup, at) is none { readings.push(at) } else { readings.clear() }
+    }
+  }
+
+  for event in events {
+    :sent(message, some(arrives)) = event.what else continue
+    if message.to != id or arrives > now { continue }
+    if message.charge is some(charge) { readings.push(charge.at) }
+    for news in [message.news, message.plan] {
+      if news.outage is not none { earliest = max(earliest, news.at) }
+    }
+  }
+
+  readings.any(at => at >= earliest and shows_enough(setup, id, at))
+}
+
+// Checks the beginning of a start, by rules 5, 9 and 10.
 fn check_start(setup: Scenario, events: [Event], seen: [Seen], id: Int, now: Int) {
   expect seen[id].state == :waiting
   for need in setup.machines[id].needs {
     expect was_told_running(events, need, id, seen[id].since, now)
+  }
+
+  if setup.battery is not none {
+    expect was_told_charge(setup, events, id, seen[id].since, now)
   }
 
   // Only a new cut can excuse a start while anything beneath the machine is down.
@@ -174,6 +231,10 @@ fn observe(setup: Scenario, events: [Event], edit seen: List<Seen>, event: Event
     :deadline_set(id, deadline) => seen[id].deadline = deadline
     :deadline_lifted(id) => seen[id].deadline = none
     :sent(message, _) => {
+      if message.charge is some(charge) {
+        expect is_reading_time(setup, charge.at) and charge.left == charge_at(setup, charge.at)
+      }
+
       // Rule 11.
       expect (message.phase is :starting(_)) == (seen[message.from].state == :starting)
       if message.is_ready { expect seen[message.from].state == :running }
@@ -287,6 +348,12 @@ test "every run keeps the rules" (batch: u16) {
 test "so does a run whose starts take time" (batch: u16) {
   for seed in Int(batch) * 10..Int(batch) * 10 + 10 {
     check_rules(basements.with_start_times(seed, basements.any_scenario(seed)))
+  }
+}
+
+test "so does a run whose battery has to recharge" (batch: u16) {
+  for seed in Int(batch) * 5..Int(batch) * 5 + 5 {
+    check_rules(basements.stormy(seed, basements.any_scenario(seed)))
   }
 }
 

@@ -182,7 +182,9 @@ test "a machine with no link to the reader never hears" {
 
 test "skipping the quiet seconds changes nothing" (seed: u32) {
   plain = basements.any_scenario(seed)
-  setup = scenario.parse(each(plain, basements.with_start_times(seed, plain)))
+  setup = scenario.parse(
+    each(plain, basements.with_start_times(seed, plain), basements.stormy(seed, plain))
+  )
   events = run(setup, records_messages: true).events
   var world = World(setup, true)
   for (from, to) in [(long_ago, long_ago), (0, events.last()?.at else 0)] {
@@ -465,4 +467,35 @@ test "a machine that's 30 links from the reader restarts on a reading that's 30 
   // It needs 60 s of room and 30 s of margin, which take 900 s to gain.
   outcome = run(scenario.parse("{text}cut at 0s\nrestore at 1000s"))
   expect outcome.starts().last() == (1930, 30) and outcome.still_waiting == []
+}
+
+// The switch needs 40 s of charge, which it has at 1400. The NAS needs 102 s, which it has at 2020.
+fn run_recharge(lines: Str, records_messages: Bool = false) -> Run {
+  first_outage = """
+    machine switch stops in 10s
+    machine nas stops in 1m needs switch
+    battery 10m recharges in 100m
+    cut at 0s
+    restore at 1000s
+    """
+  run(scenario.parse("{first_outage}\n{lines}"), records_messages)
+}
+
+test "a slow message that only passes on a reading doesn't cancel timely word" {
+  relay = "machine pi stops in 5s needs switch\nmachine hub stops in 1s\nreader pi"
+  two_paths =
+    "{relay}\nmachine tv stops in 1m needs switch hub\nmachine ap stops in 1s needs pi hub"
+  outcome = run_recharge("{two_paths}\ndelay 40s from switch to tv at 1500s")
+  expect outcome.starts().last() == (2023, 4)
+}
+
+test "a machine starts on the first fresh reading after a loss, even on a full battery" {
+  outcome = run_recharge("reader switch\nlose to nas at 1500s until 20000s\nlose from nas at 1500s")
+  expect outcome.starts() == [(1400, switch), (20001, nas)]
+}
+
+test "readings end once every machine has begun to start, even if nobody hears of that" {
+  outcome = run_recharge("reader switch\nlose from nas at 1500s\ncut at 10000h", true)
+  expect outcome.starts() == [(1400, switch), (2021, nas)]
+  expect not outcome.events.any(event => 2030 < event.at < 10000 * 3600)
 }
