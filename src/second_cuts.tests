@@ -71,7 +71,7 @@ fn has_heard(events: [Event], id: Int, cut: Int) -> Bool {
 
 // The machines that missed this cut because the reader or a relay went off, which README.md has
 // among its limits. Every other machine has to have heard, or gone off itself.
-fn left_out(setup: Scenario, events: [Event], cut: Int) -> List<Int> {
+pub fn left_out(setup: Scenario, events: [Event], cut: Int) -> List<Int> {
   reached = within_reach(setup, events, cut)
   var missed = List<Int>()
   for id, machine in setup.machines {
