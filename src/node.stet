@@ -142,6 +142,18 @@ pub type Node {
   }
   claim @news.outage is none or @heard.has(@news)
 
+  // Rule 10: no charge counts from before it was switched on, or before an outage that it has heard
+  // of.
+  claim if @phase is :waiting { @charge_since >= @up_since }
+  claim every reading in @heard { reading.outage is none or reading.at < @charge_since }
+  claim every method except [switch_on] { @charge_since >= old @charge_since }
+
+  // It makes up no charge, and a new one stays due until it's sent, or the power is lost.
+  claim every method except [hear, read_charge, learn_charge] { @charge == old @charge }
+  claim every method except [send, lose_power] {
+    @has_new_charge or (not old @has_new_charge and @charge == old @charge)
+  }
+
   claim @room >= 0 and @dependents_time >= 0
   claim every id in @machine.needs { @links.get(id) is some(link) and link.is_dependency }
 
@@ -223,6 +235,7 @@ pub type Node {
   claim every method except [advance, switch_on] { @up_since == old @up_since }
   claim every method except [advance, lose_power] {
     (@phase is :running) == (old @phase is :running)
+      and (if old @phase is :starting(_) or @phase is :starting(_) { @phase == old @phase })
   }
 
 // Whether a new plan gives more time than an old one did, or drops its outage.
@@ -334,9 +347,16 @@ pub fn Node.read_battery(edit self, now: Int, outage: Outage?) {
   if outage != @news.outage or is_time_to_repeat { @learn(now, News { at: now, outage }) }
 }
 
+spec fn newer_charge(held: Charge?, other: Charge?) -> Charge? {
+  first = held else return other
+  if other is some(second) and second.at > first.at { other } else { held }
+}
+
 // Gives the reader the battery's charge, while there's mains power.
 pub fn Node.read_charge(edit self, charge: Charge) {
   require @machine.is_reader
+  claim @charge == (if @phase is :off { old @charge } else { newer_charge(old @charge, charge) })
+  claim identical(self, Node { ..old self, charge: @charge, has_new_charge: @has_new_charge })
 
   if @phase is not :off { @learn_charge(charge) }
 }
@@ -363,6 +383,14 @@ pub fn Node.hear(edit self, now: Int, message: Message) {
       and (if message.timing is :deadline(window) { @room >= window.closes })
   }
 
+  // Rule 10: it keeps the newest charge, and an outage in the sender's plan is one that it has
+  // heard of.
+  claim @charge == old @charge or @charge == message.charge
+  claim if not is_old and old @phase is not :off {
+    @charge == newer_charge(old @charge, message.charge)
+      and (message.plan.outage is none or message.plan.at < @charge_since)
+  }
+
   // Rule 7: a silence counts from when a reading arrives, however old it is by then.
   claim if @news.at > old @news.at { @news_heard_at == now }
 
@@ -378,10 +406,13 @@ pub fn Node.hear(edit self, now: Int, message: Message) {
   claim @room == old @room or (message.timing is :deadline(window) and @room == window.closes)
 
   // Rule 1: the sender becomes a neighbor, and the later of its messages is the one that counts.
+  // The exception is slow word that it's ready, sent only to pass on the charge, which replaces
+  // none.
+  spec is_passed_over = message.is_relay and message.is_ready and now > message.sent + 30
   claim if not is_old and old @phase is not :off {
     @links.get(message.from)?.latest is some(kept)
       and kept == match (old @links).get(message.from)?.latest {
-        some(held) if held.sent > message.sent => held
+        some(held) if held.sent > message.sent or is_passed_over => held
         else => message
       }
   }
@@ -405,8 +436,9 @@ pub fn Node.hear(edit self, now: Int, message: Message) {
   // It has had a link to each dependency from the start, so a new neighbor is a dependent.
   edit link = @links.get_or_insert(message.from, Link { is_dependency: false })
   if message.wants_answer { link.is_owed_message = true }
-  is_overtaken = link.latest is some(latest) and latest.sent > message.sent
-  if not is_overtaken and not is_slow_relay(message, now) {
+  keeps_latest =
+    link.latest is some(latest) and (latest.sent > message.sent or is_slow_relay(message, now))
+  if not keeps_latest {
     link.latest = message
     link.arrived = now
   }
@@ -600,6 +632,16 @@ spec fn gives_leave(link: Link, news: News) -> Bool {
     and link.arrived <= message.sent + 30
 }
 
+// Whether a machine holds a reading, 30 s old at most, of a full battery or enough for its needs.
+spec fn is_charged(node: Node, now: Int) -> Bool {
+  machine = node.machine
+  node.charge is some(charge)
+    and charge.at >= node.charge_since
+    and now <= charge.at + 30
+    and (charge.is_full
+      or charge.left >= machine.start_time + machine.stop_time + node.room + machine.margin)
+}
+
 spec fn is_blind(node: Node, now: Int) -> Bool {
   node.news.outage is not none and now - node.news_heard_at >= 30
 }
@@ -673,9 +715,24 @@ pub fn Node.advance(edit self, now: Int) -> Change? {
       and every id in @machine.needs { @links.get(id) is some(link) and gives_leave(link, @news) }
   }
 
-  // Rule 5: and then it does start, once it holds no deadline.
+  // Rule 10: and only on a fresh reading of enough charge, taken since it was switched on and after
+  // each outage reading that it has heard.
+  claim if old @phase is :waiting and @phase is not :waiting and @machine.waits_for_charge {
+    is_charged(old self, now)
+      and @charge is some(charge)
+      and charge.at >= old @up_since
+      and every reading in @heard { reading.outage is none or reading.at < charge.at }
+  }
+
+  // A start ends just when its time is up. Outage readings count from its beginning.
+  claim if old @phase is :starting(until) {
+    @phase == (if now >= until { Phase.running } else { old @phase }) and @up_since == old @up_since
+  }
+
+  // Rule 5: given all that, it does start, once it holds no deadline.
   claim if old @phase is :waiting and @news.outage is none and @plan.outage is none {
     @phase is :starting(_) | :running
+      or (@machine.waits_for_charge and not is_charged(old self, now))
       or any id, link in @links { @machine.needs.has(id) and not gives_leave(link, @news) }
   }
 
@@ -744,7 +801,7 @@ pub fn Node.send(edit self, now: Int) -> List<Message> {
     }
   }
 
-  // It never says that it's down when it isn't.
+  // Rule 11: it never says that it's down, or running, when it isn't.
   claim every message in result { message.from == @machine.id and message.phase == @phase }
 
   // Rule 5: it says that it's ready only if it's running, and all that it needs said they're ready.
@@ -760,6 +817,14 @@ pub fn Node.send(edit self, now: Int) -> List<Message> {
   }
 
   claim (@news, @plan, @agreed, @phase) == old (@news, @plan, @agreed, @phase)
+
+  // Rule 10: the charge goes out unchanged, and a new one to each neighbor that hasn't shown it.
+  claim every message in result { message.charge == @charge }
+  claim every id, link in old @links {
+    if old @has_new_charge and link.latest?.charge != @charge {
+      result.any(message => message.to == id)
+    }
+  }
 
   // It writes only to neighbors. It tells each of them any change, answers each that has asked,
   // and asks again every 5 s of each that is behind, or whose word a start may hang on.

@@ -320,3 +320,16 @@ test "a reading from before it was switched on, or before an outage that it hear
   web.hear(111, Message { ..ready, charge: Charge { at: 100, left: 596, is_full: false } })
   expect web.may_start(111)
 }
+
+test "that group's machines can wait for charge, and take time to start" {
+  machines = chain().map(node => Machine { ..node.machine, start_time: 5, waits_for_charge: true })
+  var group = Group(machines, [0, 12, 74])
+  expect pass_time(edit group, 20, none) == []
+  group.read_charge(switch_id, 107, false)
+  expect pass_time(edit group, 20, none) == [
+    (switch_id, :began_starting),
+    (switch_id, :started),
+    (nas_id, :began_starting),
+    (nas_id, :started),
+  ]
+}

@@ -7,6 +7,7 @@ pub type Group {
   nodes: List<Node>,       // by id
   power: List<News>,       // the truth for each second so far, the last of which is now
   sent: List<Message>,     // every message so far
+  charges: List<Charge>,   // every reading of the charge so far
   cleared: List<Int>,      // by id: the time of the news on which each machine last started
   enough_room: List<Int>,  // by id: any figures that `is_enough` accepts
 }
@@ -26,6 +27,13 @@ pub type Group {
   claim every node in @nodes {
     every reading in node.heard { is_true(reading, @power) }
   }
+
+  // So is every charge, and it was read on mains power.
+  claim every charge in @charges {
+    0 <= charge.at < @power.size and @power[charge.at].outage is none
+  }
+  claim every message in @sent { was_read(message.charge, @charges) }
+  claim every node in @nodes { was_read(node.charge, @charges) }
 
   // An outage has no break in it.
   claim every at, truth in @power {
@@ -114,6 +122,10 @@ spec fn is_true(reading: News, power: [News]) -> Bool {
   0 <= reading.at < power.size and power[reading.at] == reading
 }
 
+spec fn was_read(held: Charge?, charges: [Charge]) -> Bool {
+  if held is some(charge) { charges.has(charge) } else { true }
+}
+
 // Whether all that a machine holds from its neighbors is among these messages.
 spec fn holds_only(node: Node, sent: [Message]) -> Bool {
   every _, link in node.links {
@@ -133,6 +145,7 @@ pub fn Group.new(
     nodes: machines.map(machine => Node(machine, 0, is_running)),
     power: [News { at: 0, outage: none }],
     sent: [],
+    charges: [],
     cleared: List.filled(machines.size, 0),
     enough_room,
   }
@@ -150,6 +163,15 @@ pub fn Group.tick(edit self, dark: Int?) {
 pub fn Group.read_battery(edit self, id: Id) {
   now = @now()
   if @nodes[id].machine.is_reader { @nodes[id].read_battery(now, @power[now].outage) }
+}
+
+// The battery may show any charge.
+pub fn Group.read_charge(edit self, id: Id, left: Int, is_full: Bool) {
+  charge = Charge { at: @now(), left, is_full }
+  if @nodes[id].machine.is_reader and @power[charge.at].outage is none {
+    @charges.push(charge)
+    @nodes[id].read_charge(charge)
+  }
 }
 
 pub fn Group.switch_on(edit self, id: Id) {
@@ -185,6 +207,17 @@ pub fn Group.advance(edit self, id: Id) -> Change? {
       and @power[@nodes[id].plan.at].outage == outage
   }
 
+  // Rule 10: it begins to start only if the battery really showed enough, in the last 30 s and
+  // since the machine was switched on.
+  claim if old @nodes[id].phase is :waiting
+      and result is not none
+      and @nodes[id].machine.waits_for_charge {
+    @nodes[id].charge is some(charge)
+      and @charges.has(charge)
+      and max(@now() - 30, old @nodes[id].up_since) <= charge.at <= @now()
+      and is_charged(old @nodes[id], @now())
+  }
+
   // Rule 2: it never takes a dependent by surprise with a reading that the dependent has heard.
   // That one is counting on no more battery than this one is.
   claim if result is some(:began_stopping(_)) {
@@ -195,8 +228,8 @@ pub fn Group.advance(edit self, id: Id) -> Change? {
     }
   }
 
-  // Rule 1: a confirmation is still true when it's used, even by a machine that gives up early. No
-  // dependent that it has ever heard from is starting, running or stopping.
+  // Rules 1 and 11: a confirmation is still true when it's used, even by a machine that gives up
+  // early. No dependent that it has ever heard from is starting, running or stopping.
   claim if result is some(:began_stopping(:confirmed | :no_fresh_reading)) {
     every other, _ in @nodes[id].links {
       @nodes[id].machine.needs.has(other) or not is_at_work(@nodes[other].phase)
