@@ -27,7 +27,8 @@ fn Fault.matches(self, message: Message) -> Bool {
 }
 
 // Messages that arrive in the same second are delivered by `number`, the order they were sent in.
-data Flight { arrives: Int, number: Int, message: Message }
+// The message is boxed because moving it through the heap would take most of a long run's time.
+data Flight { arrives: Int, number: Int, message: Box<Message> }
 
 fn is_sooner(a: Flight, b: Flight) -> Bool { (a.arrives, a.number) < (b.arrives, b.number) }
 
@@ -53,7 +54,7 @@ pub fn Network.send(edit self, message: Message) -> ignorable Int? {
     }
   }
 
-  @flights.push(Flight { arrives, number: @sent_count, message }, is_sooner)
+  @flights.push(Flight { arrives, number: @sent_count, message: Box.of(message) }, is_sooner)
   @sent_count += 1
   arrives
 }
@@ -63,5 +64,5 @@ pub fn Network.next_arrival(self) -> Int? { @flights.peek()?.arrives }
 // Takes the next message that has arrived by now.
 pub fn Network.receive(edit self, now: Int) -> Message? {
   if (try @next_arrival()) > now { return none }
-  @flights.pop(is_sooner)?.message
+  (try @flights.pop(is_sooner)).message.value
 }
