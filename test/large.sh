@@ -50,3 +50,25 @@ delay 6h from pi until 5h
 END
 "$PROGRAM" backlog > out
 grep -qF 'web  19:58:22 to 19:58:27' out
+
+# The slowest battery and the slowest start, and then a quiet year on a full battery.
+cat > recharge <<END
+machine nas stops in 1m starts in 100h
+machine web stops in 5s starts in 100h needs nas
+reader web
+battery 100h recharges in 100h
+cut at 0s
+restore at 101h
+cut at 10000h
+END
+"$PROGRAM" recharge > out
+grep -qF 'nas  201:00:01 to 301:00:01  charge 100:00:00' out
+grep -qF 'web  301:00:02 to 401:00:02  charge 100:00:00' out
+grep -qF 'cut at 10000:00:00, charge 100:00:00' out
+
+# The thousand machines again, each with a start time and waiting for charge.
+sed 's/stops in 30s/& starts in 1m/; s/ battery 1h//' tree > stormy
+echo 'battery 1h recharges in 4h' >> stormy
+"$PROGRAM" stormy > out
+test "$(grep -cE '^ +m[0-9]+ +2:[0-9:]+ to 2:[0-9:]+ +charge ' out)" = 999
+test "$(tail -n 1 out)" = 'No unclean stops.'
