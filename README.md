@@ -28,22 +28,80 @@ No unclean stops.
 
 examples/bad-night.txt has three outages, and the last one ends badly. `--timeline` also prints each event, and `--messages` adds each message to that. With no file, the scenario is read from standard input. The exit code is 0 if every stop was clean, 1 if any wasn't, 2 for a scenario that can't be read, and 3 if output was lost.
 
+## A stormy night
+With a `battery` line, the battery recharges between cuts, and each machine waits until there's enough charge to start and stop again. This is examples/stormy-night.txt, and what it prints.
+
+```
+machine switch stops in 10s
+machine nas    stops in 1m  starts in 2m needs switch
+machine web    stops in 15s              needs nas
+machine pi     stops in 20s              needs switch
+reader pi
+battery 10m recharges in 1h40m
+
+cut     at 0s        # This drains the battery.
+restore at 30m
+cut     at 31m       # Nothing has restarted yet, so nothing is harmed.
+restore at 32m
+cut     at 1h9m10s   # The NAS has just begun to start.
+restore at 2h
+```
+```
+Outage 1: cut at 0:00:00, charge 0:10:00, battery empty at 0:10:00, power back at 0:30:00
+  Shutdown order:
+    web     0:08:01 to 0:08:16  deadline 0:08:46  nothing depends on it
+    nas     0:08:17 to 0:09:17  deadline 0:09:48  dependents confirmed
+    pi      0:08:58 to 0:09:18  deadline 0:09:48  nothing depends on it
+    switch  0:09:19 to 0:09:29  deadline 0:10:00  dependents confirmed
+  Restart order: none
+  Unclean stops: none
+
+Outage 2: cut at 0:31:00, charge 0:00:06, battery empty at 0:31:06, power back at 0:32:00
+  Shutdown order: none
+  Restart order:
+    switch  0:38:41             charge 0:00:40
+    pi      0:42:20             charge 0:01:02
+    nas     1:09:02 to 1:11:02  charge 0:03:42
+  Unclean stops: none
+
+Outage 3: cut at 1:09:10, charge 0:03:43, battery empty at 1:12:53, power back at 2:00:00
+  Shutdown order:
+    nas     1:11:02 to 1:12:02  deadline 1:12:41  dependents confirmed
+    pi      1:11:51 to 1:12:11  deadline 1:12:41  nothing depends on it
+    switch  1:12:12 to 1:12:22  deadline 1:12:53  dependents confirmed
+  Restart order:
+    switch  2:06:41             charge 0:00:40
+    pi      2:10:20             charge 0:01:02
+    nas     2:37:02 to 2:39:02  charge 0:03:42
+    web     2:39:03             charge 0:03:54
+  Unclean stops: none
+
+No unclean stops.
+```
+
+**A machine that needs more than a full battery starts at risk.** It starts once the battery is full, and a cut that comes soon after may not leave it time to finish starting and stop cleanly.
+
 ## Scenarios
 Each line is one of these, and `#` begins a comment. Times look like `45s` or `1h30m`.
 
 | Line | Meaning |
 |-|-|
 | `machine web stops in 15s needs db switch` | A machine, how long it takes to stop, and what it depends on, if anything |
+| `machine nas stops in 1m starts in 2m needs switch` | The same, with how long it takes to start. The default is 0s |
 | `reader pi` | The one machine that reads the battery |
 | `margin 1m` | How much earlier than strictly needed a shutdown begins. The default is 30s |
-| `cut at 1m battery 20m` | The power fails, and the battery has 20 minutes left |
+| `battery 10m recharges in 1h40m` | How long a full battery lasts, and how long an empty one takes to fill. It begins full. This line is optional, and may come anywhere |
+| `cut at 1m battery 20m` | The power fails, and the battery has 20 minutes left, even if that's more than full |
+| `cut at 1m` | With a `battery` line, the power fails, and the battery has the charge that it holds then |
 | `estimate at 4m battery 6m` | It turns out to have 6 minutes left |
 | `restore at 30m` | The power returns |
 | `lose 20% from db to nas at 7m until 10m` | Messages sent in that time are lost. Leave out any part, and it covers them all |
 | `delay 25m 50% from nas to media at 6m until 7m` | The same, but they arrive 25 minutes late |
 | `seed 7` | Chooses which messages a percentage strikes |
 
-The `cut`, `estimate` and `restore` lines go in order of time. `stops in`, `margin`, `battery` and `delay` may be 100h at most, and `at` and `until` 10000h at most.
+The `cut`, `estimate` and `restore` lines go in order of time. `stops in`, `starts in`, `margin`, `battery`, `recharges in` and `delay` may be 100h at most, and `at` and `until` 10000h at most. With a `battery` line, both of its times have to be at least 1s, and every machine has to be within 30 links of the reader.
+
+The charge is the time that the battery would last. Once the power is back, it's what was left, plus full × the time since then ÷ the recharge time, rounded down to a second, and full at most.
 
 ## What each machine does
 The rules are in src/node.stet. A machine talks only to those that it needs and those that need it, and repeats its news until it's answered.
@@ -53,43 +111,52 @@ The rules are in src/node.stet. A machine talks only to those that it needs and 
 - **It gives up riding out a cut** when its newest reading is of an outage, and it has heard none newer for 30 s. It then stops as soon as its dependents have confirmed, and if that's sooner than it would have, its reason ends in `, no fresh reading`. Its deadline doesn't move. Lost messages can cause a needless stop this way.
 - **Bad news counts at once, and good news waits.** A better estimate or the power's return relaxes a deadline only when everything beneath the machine has heard it too.
 - **It restarts** once all that it needs say that they and everything beneath them are running, and from then on ignores any outage reading that was taken earlier.
+- **A start can't be called off.** A starting machine talks and sets deadlines as usual, but it confirms nothing, and its dependents can't start. A stop that's due by the end of the start begins in that second.
+- **With a `battery` line, it waits for charge.** It needs a reading that shows a full battery, or enough for its start, its stop, the room that its deadline leaves, and the margin. The reading has to be 30 s old at most, and not from before it was switched on or before an outage that it has heard of. The reader takes one every 5 s from the power's return, while any machine needs them, and each machine passes them on.
 - **It doesn't start on slow word.** A message that took more than 30 s to arrive never lets it start, though it counts for everything else. The machine asks again every 5 s, and if the network stays that slow, it's listed as still waiting.
 
 ## Limits
 Each unclean stop that these cause is reported.
 - **A machine can miss a cut that begins just as the reader or a relay goes off.** The news can't pass a machine that's off, and a machine that has just started ignores a reading from before then. Even with the reader on, its wait of up to 5 s for the next one can be too long for a battery that was just enough.
 - **A machine whose dependents never confirm still counts on its last estimate,** and loses power if that falls unheard.
-- **A machine that hasn't heard of a new cut can still start during it,** on word from dependencies that hadn't heard either. The 30 s apply to each message's own trip. They don't cover word that a running machine passes on, or that was kept while waiting for another dependency.
-- **Every repeat is simulated.** Two machines that go on asking for 10000h take about 6 s, and six take about a minute. `--messages` keeps every message in memory, so it suits shorter runs.
+- **A machine that hasn't heard of a new cut can still start during it,** on word from dependencies that hadn't heard either. The 30 s apply to each message's own trip. They don't cover word that a running machine passes on, or that was kept while waiting for another dependency or for charge. A reading of the charge may be up to 30 s old, too.
+- **Only a start waits for charge.** A machine that rides out one cut meets the next with whatever the battery holds.
+- **Every repeat is simulated.** Two machines that go on asking for 10000h take about 6 s, and six take about a minute. Four that wait that long for a fresh reading take about 9 s, and a thousand that wait on a battery with a 100h recharge about 20 s. `--messages` keeps every message in memory, so it suits shorter runs.
 
 ## What's proved, and what's tested
 **Proved of one machine,** for any messages in any order (src/node.stet):
 - Unless it loses power, it stops only when each dependent that it has heard from has said that it's down for this outage, or its own last safe moment has come, and the reason that it gives is true. It never forgets a dependent.
-- It asks for a turn no later than its last safe moment, and given one at or after that moment, it does begin to stop.
-- Once 30 s have passed since it heard its newest reading, if that's of an outage and its dependents have confirmed, it begins to stop at its next turn. It asks for a turn when the 30 s are up, and only a newer reading starts them again. It says `no fresh reading` only then, and just when its shutdown wasn't yet due. Working out when that's due is only tested.
-- It never stops on a battery reading from before it last started, and a message that brings such a reading as its news changes nothing.
+- While it's running, it asks for a turn no later than its last safe moment, and given one at or after that moment, it does begin to stop.
+- Once 30 s have passed since it heard its newest reading, if that's of an outage and its dependents have confirmed, a running machine begins to stop at its next turn. It asks for a turn when the 30 s are up, and only a newer reading starts them again. It says `no fresh reading` only then, and just when its shutdown wasn't yet due. Working out when that's due is only tested.
+- It never stops on a battery reading from before it last began to start, and a message that brings such a reading as its news changes nothing.
 - It never counts on more battery than the newest reading that it has accepted, or than any other that it has accepted since it was switched on, until its dependencies have said that they're past that one.
 - It keeps the longest duration that it has accepted from a dependent, and the earliest call to begin from a dependency. That it begins in time by them is only tested.
 - It keeps just the most room that a message which it accepted has asked for. Each deadline that it sends allows exactly that, its own stopping time and 2 s. So once deadlines have been sent and heard up a chain, the first machine's deadline leaves time for all the rest to stop before its estimate runs out (src/node_chain.stet).
 - When it next sends, it tells every neighbor of any change, and answers each that has asked, unless it has lost power. While it's on, it asks again within 5 s of a neighbor that's behind, and of a dependency whose word it needs, to start or to say that it's ready, unless it's running and that one is going down. Readings go out with their times unchanged.
 - A reader that's on and is shown the battery takes in any change at once, and renews its word of an outage every 5 s.
-- It starts only when it knows of no outage, and each of its dependencies has said that it's ready, in a message that took 30 s at most. Given a turn then, it does start, unless it still holds a deadline. It says that it's ready itself only while it's running, and its own dependencies' latest messages say that they're ready.
+- It begins to start only when it knows of no outage, and each of its dependencies has said that it's ready, in a message that took 30 s at most. Given a turn then, it does start, unless it still holds a deadline or lacks a reading of the charge that counts. It says that it's ready itself only while it's running, and its own dependencies' latest messages say that they're ready.
+- If it waits for charge, it begins to start only on a reading that's 30 s old at most, and that shows a full battery or its start time, stop time, room and margin together. That reading is from no earlier than when it was switched on, and later than each outage reading that it has accepted since. It keeps the newest reading of the charge, and when it next sends, passes that on unchanged to each neighbor that hasn't shown it.
+- Unless it loses power, a start takes just its start time, and it asks for a turn at the end. All that time its messages say that it's starting, and never that it's ready or down.
 
 **Proved of any group of machines** with no circle of dependencies, whichever messages are lost, delayed, reordered or repeated (src/node_group.stet):
-- A machine stops only for an outage that really was under way at some time since it last started, and by an estimate that the battery gave then.
-- When it stops on confirmations, even if it gave up early, no dependent that it has ever heard from is running or stopping.
+- A machine stops only for an outage that really was under way at some time since it last began to start, and by an estimate that the battery gave then.
+- When it stops on confirmations, even if it gave up early, no dependent that it has ever heard from is starting, running or stopping.
+- A machine that waits for charge begins to start only on a reading that the reader really took, on mains power and in the last 30 s.
 - It stops without them only when that estimate leaves no more time than its own stop and its slowest chain of dependencies take, with 2 s for each confirmation.
 - Short of a restart, it moves to a better estimate, or drops its deadline, only when each of its dependencies has moved on to a newer reading.
 - When it stops by a reading, no dependent that has accepted that reading since being switched on is counting on more battery.
 
-**Where the proofs stop.** They assume one shared clock, and say nothing of times so large that a sum overflows. They don't say that any message arrives, so they don't promise that a stop is clean. The group is a model that calls the real rules. That the simulator calls them in the same way, and gives each turn that's asked for, is only tested.
+**Where the proofs stop.** They assume one shared clock, and say nothing of times so large that a sum overflows. They don't say that any message arrives, so they don't promise that a stop is clean. The group is a model that calls the real rules. That the simulator calls them in the same way, gives each turn that's asked for, and shows the reader the true charge every 5 s while it's needed, is only tested. Of the battery, only the sum for recharging is proved (src/battery.stet).
 
 **Only tested,** on generated basements, against a separate model. The faults strike any machine or single link.
 - Each machine learns of all its dependents and of the final figures, and everything restarts once the outages and faults end. None starts while anything beneath it is down, unless there's been another cut since it was switched on.
 - No machine that has gone 30 s without a newer reading of an outage runs on once its dependents' confirmations have arrived, and none starts without timely word from each dependency.
 - With no faults, no stop is unclean when an estimate rises during a shutdown and later falls, so long as it still leaves 5 minutes, which is ample for these basements.
 - With no faults and enough battery, a shutdown begins just in time for every machine to keep its margin.
+- With start times and a battery that recharges, every start has a fresh, true reading of enough charge for the machine and its slowest chain of dependencies, everything comes back once the outages and faults end, and a stop that's due at the end of a start begins in that second.
+- With no faults, a machine begins to start in the first second that it has both such a reading and word from its dependencies. The test allows up to 15 s after the last machine is switched on, for that news to be agreed, unless the battery had run out.
+- With no faults, a 30 s margin and a battery that's large enough for each machine, a second cut at any point in a restart harms no machine that the news can still reach.
 - Exactly the unclean stops are reported, with what was lost. The printed report and the exit code are compared too, also when the power or a fault never comes right.
-- Once all have heard of a cut in time, no loss or delay makes a stop unclean, unless the estimate falls. That includes a second cut during a shutdown or a restart, with one exception: a machine can miss that cut if the reader or a relay goes off in its first seconds. A test pins each of the two ways that this happens. These runs begin no fault in the first 10 s of a cut.
+- Where starts take no time and there's no `battery` line: once all have heard of a cut in time, no loss or delay makes a stop unclean, unless the estimate falls. That includes a second cut during a shutdown or a restart, with one exception: a machine can miss that cut if the reader or a relay goes off in its first seconds. A test pins each of the two ways that this happens. These runs begin no fault in the first 10 s of a cut.
 
 Reading scenarios, the limits on times and the timeline's wording are tested on fixed cases.

@@ -8,6 +8,8 @@ const basement: [u8] = embed "../examples/basement.txt"
 const basement_report: [u8] = embed "../examples/basement.out"
 const bad_night: [u8] = embed "../examples/bad-night.txt"
 const bad_night_report: [u8] = embed "../examples/bad-night.out"
+const stormy_night: [u8] = embed "../examples/stormy-night.txt"
+const stormy_night_report: [u8] = embed "../examples/stormy-night.out"
 
 const pair = "machine nas stops in 1m\nmachine web stops in 30s needs nas\nreader nas\n"
 
@@ -19,6 +21,8 @@ test "the examples print their reports, and an unclean stop exits with 1" with s
       == CommandResult { stdout: basement_report.utf8_lossy() }
     expect run_command("", input: bad_night)
       == CommandResult { exit_code: 1, stdout: bad_night_report.utf8_lossy() }
+    expect run_command("", input: stormy_night)
+      == CommandResult { stdout: stormy_night_report.utf8_lossy() }
   })
 }
 
