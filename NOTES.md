@@ -36,7 +36,7 @@
 - A stop can't be called off. If the power returns meanwhile, the machine finishes and then restarts.
 - A machine that's switched on takes that as news that the power is back, and passes it on. Until it begins to start, it has nothing to lose, and counts as down.
 - A start is listed under the outage in which it began, with the charge at its beginning. One that takes no time has no `begins to start` in the timeline.
-- The 30 s that a message may take count from its own sending to its arrival, so they begin again when a running machine passes word on. Timely word keeps while a machine waits for another dependency, until a later message from the same sender replaces it. If that one was slow, the machine asks again.
+- The 30 s that a message may take count from its own sending to its arrival, so they begin again when a running machine passes word on. Timely word keeps while a machine waits for another dependency or for charge, until a later message from the same sender replaces it. If that one was slow, the machine asks again.
 - The first reading of the charge is taken in the second that the power returns. A reading from the second in which a machine was switched on counts for it.
 - A machine needs readings of the charge while it's waiting, and may soon if it's stopping or still holds a deadline. The simulator leaves out the readings at all other times. The reader isn't told by messages, since those could be lost.
 - A machine goes by its newest reading of the charge, and passes each newer one on, whatever it's doing. A lost one isn't repeated, though every message carries its sender's newest.

@@ -135,7 +135,7 @@ Each unclean stop that these cause is reported.
 - When it next sends, it tells every neighbor of any change, and answers each that has asked, unless it has lost power. While it's on, it asks again within 5 s of a neighbor that's behind, and of a dependency whose word it needs, to start or to say that it's ready, unless it's running and that one is going down. Readings go out with their times unchanged.
 - A reader that's on and is shown the battery takes in any change at once, and renews its word of an outage every 5 s.
 - It begins to start only when it knows of no outage, and each of its dependencies has said that it's ready, in a message that took 30 s at most. Given a turn then, it does start, unless it still holds a deadline or lacks a reading of the charge that counts. It says that it's ready itself only while it's running, and its own dependencies' latest messages say that they're ready.
-- If it waits for charge, it begins to start only on a reading that's 30 s old at most, and that shows a full battery or its start time, stop time, room and margin together. That reading is from no earlier than when it was switched on, and later than each outage reading that it has accepted since. It keeps the newest reading of the charge, and when it next sends, passes that on unchanged to each neighbor that hasn't shown it.
+- If it waits for charge, it begins to start only on a reading that's 30 s old at most, and that shows a full battery or its start time, stop time, room and margin together. That reading is from no earlier than when it was switched on, and later than each outage reading that it has accepted since. While it's on, it keeps the newest reading of the charge, and when it next sends, passes that on unchanged to each neighbor that hasn't shown it.
 - Unless it loses power, a start takes just its start time, and it asks for a turn at the end. All that time its messages say that it's starting, and never that it's ready or down.
 
 **Proved of any group of machines** with no circle of dependencies, whichever messages are lost, delayed, reordered or repeated (src/node_group.stet):

@@ -38,9 +38,8 @@ pub data Outage { began: Int, dark: Int }
 // The state of the power at one time. With no outage, the mains was on.
 pub data News { at: Int, outage: Outage? }
 
-// A reading of the battery on mains power: how long it would last from then. This is kept apart
-// from News, since a start waits for news to be agreed, and a new reading every 5 s would hold that
-// up.
+// A reading of the battery on mains power: how long it would last from then. It isn't News,
+// since a start waits for news to be agreed, and a new reading every 5 s would hold that up.
 pub data Charge { at: Int, left: Int, is_full: Bool }
 
 // When a dependent should begin to stop, and when it must be off. Both count back from dark, so
@@ -142,15 +141,14 @@ pub type Node {
   }
   claim @news.outage is none or @heard.has(@news)
 
-  // Rule 10: no charge counts from before it was switched on, or before an outage that it has heard
-  // of.
+  // Rule 10: no charge counts from before it was switched on, or before a known outage.
   claim if @phase is :waiting { @charge_since >= @up_since }
   claim every reading in @heard { reading.outage is none or reading.at < @charge_since }
   claim every method except [switch_on] { @charge_since >= old @charge_since }
 
   // It makes up no charge, and a new one stays due until it's sent, or the power is lost.
-  claim every method except [hear, read_charge, learn_charge] { @charge == old @charge }
-  claim every method except [send, lose_power] {
+  claim every method except [hear, read_charge, learn_charge, switch_on] { @charge == old @charge }
+  claim every method except [send, lose_power, switch_on] {
     @has_new_charge or (not old @has_new_charge and @charge == old @charge)
   }
 
@@ -279,6 +277,7 @@ pub fn Node.switch_on(edit self, now: Int) {
   require @phase is :off, now >= @news.at
   claim @phase is :waiting and @up_since == now
   claim every _, link in @links { link.latest is none }
+  claim @charge == (if old @charge is some(held) and held.at >= now { old @charge } else { none })
 
   @phase = :waiting
   @up_since = now
@@ -286,6 +285,9 @@ pub fn Node.switch_on(edit self, now: Int) {
   @news_heard_at = now
   @plan = @news
   @charge_since = now
+
+  // A reader that has just finished a stop would read this second's charge again.
+  if @charge is some(held) and held.at < now { @charge = none }
   @unsettled = []
   @heard = proof_only([])
   for _, edit link in @links { link.latest = none }
@@ -383,8 +385,7 @@ pub fn Node.hear(edit self, now: Int, message: Message) {
       and (if message.timing is :deadline(window) { @room >= window.closes })
   }
 
-  // Rule 10: it keeps the newest charge, and an outage in the sender's plan is one that it has
-  // heard of.
+  // Rule 10: it keeps the newest charge, and an outage in the sender's plan counts as known.
   claim @charge == old @charge or @charge == message.charge
   claim if not is_old and old @phase is not :off {
     @charge == newer_charge(old @charge, message.charge)
@@ -406,8 +407,7 @@ pub fn Node.hear(edit self, now: Int, message: Message) {
   claim @room == old @room or (message.timing is :deadline(window) and @room == window.closes)
 
   // Rule 1: the sender becomes a neighbor, and the later of its messages is the one that counts.
-  // The exception is slow word that it's ready, sent only to pass on the charge, which replaces
-  // none.
+  // The exception is slow word that it's ready, if that was sent only to pass on the charge.
   spec is_passed_over = message.is_relay and message.is_ready and now > message.sent + 30
   claim if not is_old and old @phase is not :off {
     @links.get(message.from)?.latest is some(kept)

@@ -499,3 +499,12 @@ test "readings end once every machine has begun to start, even if nobody hears o
   expect outcome.starts() == [(1400, switch), (2021, nas)]
   expect not outcome.events.any(event => 2030 < event.at < 10000 * 3600)
 }
+
+test "a restarted machine passes on no charge from before it was switched on" {
+  outcome = run_recharge("reader switch\ncut at 3000s\nrestore at 4000s", true)
+  for event in outcome.events.filter(event => event.at >= 4000) {
+    if event.what is :sent(message, _) and message.charge is some(charge) {
+      expect charge.at >= 4000
+    }
+  }
+}
