@@ -1,7 +1,7 @@
 # Notes
 
 ## Open questions
-- Should a stop that fell due during a start still happen if its cause has gone by the time the start ends? For now it doesn't. If the power is back, the estimate is better or the silence is over, the machine decides as a running one would.
+- What should `rides out` do on a machine whose dependents are still at work? The ticket says that the machine begins to stop when its time is up, but rule 1 forbids that, and the ticket moves no deadline or shutdown. So for now it waits until they've confirmed, and doesn't ask them to stop. To get a NAS off the battery early, give `rides out` to all that depend on it too.
 
 ## Rules that must always hold
 1. A machine stops only after its dependents confirm, or its own last safe moment arrives.
@@ -11,28 +11,31 @@
 5. A machine restarts only after all that it needs, even indirectly, have said that they're running, and everything comes back once power, timely messages, charge and fresh readings do.
 6. Every unclean stop is reported, and no clean one is called unclean.
 7. A machine whose dependents have confirmed never rides out a cut for more than 30 s without hearing a newer reading, except to finish a start.
-8. Giving up early never stops a machine under a dependent that's still at work, or for an outage from before it started.
+8. Giving up early, for silence or by `rides out`, never stops a machine under a dependent that's still at work, or for an outage from before it started.
 9. No machine starts on word that took more than 30 s to reach it.
 10. With a battery line, no machine begins to start without a reading, 30 s old at most, of enough charge or a full battery, whatever is lost or delayed.
 11. A starting machine is never taken for down, or for running.
+12. `rides out` never stops a machine before that much time has passed since the cut in its newest reading began, and never while that reading is of mains power.
+13. Once that time has passed, a running machine begins to stop as soon as its dependents have confirmed.
 
 ## Other rules
 - The machines share a clock, as with NTP. That's how they tell old news from new, and how long a message took.
 - The battery's outlets switch on whatever is off as soon as there's mains power, even if the battery never ran out.
-- Machines ride out a short cut. While fresh readings come, they run until the battery has only what the shutdown needs, plus a margin.
+- Machines ride out a short cut. While fresh readings come, they run until the battery has only what the shutdown needs, plus a margin, or their `rides out` time is up.
 - If the battery is too short for everyone, the storage is saved first. Each machine keeps its own last safe moment, and what runs on it stops uncleanly.
 - News keeps to the dependency links, so it can't pass a machine that's off.
 - A machine ignores a reading of an outage from before it began to start, even if that outage is still going on, and waits for the next.
 - Every machine is running when a scenario begins, and has already exchanged durations and deadlines.
 - A message takes 1 s, and an unanswered one is repeated every 5 s. The reader also reads a draining battery every 5 s. Delays that strike the same message add up.
 - A deadline is 2 s before a dependency's last safe moment, to leave time for the confirmation. That is sent only once, as the machine goes off.
-- A dependent has confirmed only if its deadline came from the same outage as the machine's own. One that stops by a deadline left over from an earlier cut doesn't count, even for giving up early.
+- A dependent has confirmed only if its deadline came from the same outage as the machine's own. One that goes off with a deadline left over from an earlier cut doesn't count, even for giving up early.
 - The switch is a dependency like any other. Only a message's sender and receiver have to be on.
 - The battery runs out just when the scenario's latest estimate says, whether or not the reader was on to see it. A stop that ends in that second is clean, and a start that ends in it has ended.
 - A stop is unclean if the machine is starting, running or stopping when the battery runs out, or while something that it needs, even indirectly, isn't running. A dependency is lost as soon as it begins to stop.
 - A stop that ends in the second when a dependency's begins is clean, and is listed first.
 - When a shutdown begins, the reader holds on until its own chain has to stop, so that the estimate stays fresh.
 - A newer reading ends a silence, even in its thirtieth second. A repeat of the same reading, or an older one, doesn't. A machine whose newest reading is of mains power never gives up early, though it may still hold a deadline.
+- A stop that fell due during a start doesn't happen if its cause has gone by the time the start ends. The machine decides then as a running one would, by `rides out` too.
 - A stop can't be called off. If the power returns meanwhile, the machine finishes and then restarts.
 - A machine that's switched on takes that as news that the power is back, and passes it on. Until it begins to start, it has nothing to lose, and counts as down.
 - A start is listed under the outage in which it began, with the charge at its beginning. One that takes no time has no `begins to start` in the timeline.

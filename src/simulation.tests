@@ -428,7 +428,6 @@ test "so does one whose last safe moment has passed, and the dependency doesn't 
     == [(742, nas, :dependency(switch), :stopping), (752, nas, :power, :stopping)]
 }
 
-// NOTES.md has this as an open question.
 test "a stop that's no longer due when the start ends doesn't begin" {
   lines = each(
     "cut at 602s battery 150s\nrestore at 700s",
