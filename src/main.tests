@@ -661,3 +661,30 @@ test "with a battery line, a machine with no path to the reader is refused" with
       == refusal("no path of 30 links or fewer takes the charge to printer")
   })
 }
+
+test "`rides out` is refused on the reader" with scenarios {
+  input = """
+    machine switch stops in 10s
+    machine watcher stops in 20s rides out 2m needs switch
+    reader watcher
+    cut at 0s battery 20m
+    """
+  with_tool(() => {
+    expect run_command("", input: input)
+      == refusal(`watcher reads the battery, so it can't have "rides out"`)
+  })
+}
+
+test "`rides out` is refused above 100h" with scenarios {
+  input = """
+    machine switch stops in 10s
+    machine nas stops in 1m needs switch
+    machine media stops in 30s rides out 100h1s needs nas
+    reader switch
+    cut at 0s battery 20m
+    """
+  with_tool(() => {
+    expect run_command("", input: input)
+      == refusal(`line 3: expected a time such as 45s or 1h30m (100h at most), but found "100h1s"`)
+  })
+}

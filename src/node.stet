@@ -26,7 +26,8 @@ pub data Machine {
   id: Id,
   stop_time: Size,
   start_time: Size = 0,
-  margin: Size,  // how much earlier than strictly needed a shutdown begins
+  ride_out_time: Size? = none,  // how long a cut may last before it stops, whatever battery is left
+  margin: Size,                 // how much earlier than strictly needed a shutdown begins
   needs: List<Id>,
   is_reader: Bool,  // whether it can read the battery
   waits_for_charge: Bool = false,

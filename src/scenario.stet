@@ -161,6 +161,7 @@ fn Draft.read_machine(edit self, edit line: Line) {
   line.keyword("stops")
   stop_time = line.span_after("in")
   start_time = if line.accept("starts") { line.span_after("in") } else { 0 }
+  ride_out_time: Size? = if line.accept("rides") { line.span_after("out") } else { none }
   var needs = Set<Id>()
   if line.accept("needs") {
     needs.add(line.machine(@ids))
@@ -172,6 +173,7 @@ fn Draft.read_machine(edit self, edit line: Line) {
     id,
     stop_time,
     start_time,
+    ride_out_time,
     needs: needs.keys(),
     margin: 0,
     is_reader: false,
@@ -272,6 +274,11 @@ fn Draft.finish(take self) -> Scenario {
   reader = @reader else fail Mistake {
     line: none,
     message: "no machine reads the battery: add a line such as \"reader nas\"",
+  }
+
+  if @machines[reader].ride_out_time is not none {
+    message = "{names[reader]} reads the battery, so it can't have \"rides out\""
+    fail Mistake { line: none, message }
   }
 
   needs = graph.Graph.of(@machines, (edges, machine) => edges.add_all(machine.needs))

@@ -33,6 +33,23 @@ test "a start time comes between the stop time and the needs" {
   expect mistake_in("machine tv stops in 1s starts 2m") == `6: expected "in", but found "2m"`
 }
 
+test "`rides out` comes after any start time, and before the needs" {
+  start = each("", "starts in 5s")
+  tv = parse("{basement}\nmachine tv stops in 1s {start} rides out 2m needs nas").machines[3]
+  expect tv.ride_out_time == 120 and tv.needs == [1]
+  expect mistake_in("machine tv stops in 1s rides 2m") == `6: expected "out", but found "2m"`
+  expect mistake_in("machine tv stops in 1s rides out 2m starts in 5s")
+    == `6: expected the end of the line, but found "starts"`
+}
+
+test "the reader can't have `rides out`, whichever line comes first" {
+  machine = "machine pi stops in 1s rides out {each("0s", "100h")}"
+  expect parse(each("reader pi\n{machine}", "{machine}\nreader pi")) fails Mistake {
+    line: none,
+    message: `pi reads the battery, so it can't have "rides out"`,
+  }
+}
+
 test "a battery's time counts from the line that gives it" {
   power = "cut at 1m battery 10m\nestimate at 2m battery 1m\nrestore at 1h\ncut at 2h battery 0s"
   expect parse("{basement}\n{power}").power == [
@@ -120,6 +137,7 @@ test "each time has a limit, which a longer one's mistake gives" {
   (line, hours) = each(
     ("machine tv stops in TIME", 100),
     ("machine tv stops in 1s starts in TIME", 100),
+    ("machine tv stops in 1s rides out TIME", 100),
     ("margin TIME", 100),
     ("cut at 0s battery TIME", 100),
     ("cut at 0s battery 1m\nestimate at 1s battery TIME", 100),
