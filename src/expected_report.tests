@@ -27,6 +27,7 @@ fn stop_line(setup: Scenario, event: Event) -> Text? {
   is_needed = setup.machines.any(other => other.needs.has(id))
   why = match (reason, is_needed) {
     (:last_safe_moment, _) => "last safe moment"
+    (:long_cut, _) => "cut lasted too long"
     (:confirmed, true) => "dependents confirmed"
     (:confirmed, false) => "nothing depends on it"
     (:no_fresh_reading, true) => "dependents confirmed, no fresh reading"

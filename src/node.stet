@@ -61,6 +61,7 @@ pub type Phase =
 pub type StopReason =
   | confirmed
   | no_fresh_reading  // its dependents have confirmed, and it gave up before the shutdown was due
+  | long_cut          // the same, but for no other reason than that its `ride_out_time` is up
   | last_safe_moment
 
 // A machine that needs no time to start goes straight from waiting to `started`.
@@ -611,11 +612,15 @@ fn Node.gives_up_at(self) -> Int? {
   if @news.outage is none { none } else { @news_heard_at + max_silence }
 }
 
+// When the cut in its newest reading will have lasted too long. Its plan may be of an earlier one.
+fn Node.ride_ends_at(self) -> Int? { (try @news.outage).began + (try @machine.ride_out_time) }
+
 fn Node.reason_to_stop(self, now: Int) -> StopReason? {
   outage = try @plan.outage
   is_confirmed = @links.all((_, link) => link.is_dependency or link.has_confirmed(outage))
   if is_confirmed and now >= outage.dark - @lead() { return :confirmed }
   if is_confirmed and @gives_up_at() is some(moment) and now >= moment { return :no_fresh_reading }
+  if is_confirmed and @ride_ends_at() is some(moment) and now >= moment { return :long_cut }
   if now >= (try @last_safe_moment()) { :last_safe_moment } else { none }
 }
 
@@ -666,7 +671,7 @@ pub fn Node.advance(edit self, now: Int) -> Change? {
   claim if result is some(:began_stopping(reason)) and @plan.outage is some(outage) {
     match reason {
       :last_safe_moment => now + @machine.stop_time + @room >= outage.dark
-      :confirmed | :no_fresh_reading => every id, link in @links {
+      :confirmed | :no_fresh_reading | :long_cut => every id, link in @links {
         @machine.needs.has(id) or says_down_for(link.latest, outage.began)
       }
     }
@@ -927,6 +932,7 @@ pub fn Node.next_wake(self, now: Int) -> Int? {
   if @machine.is_reader and @news.outage is not none { wakes.push(@news.at + repeat_time) }
   if @plan.outage is some(outage) { wakes.push(outage.dark - @lead()) }
   if @gives_up_at() is some(moment) { wakes.push(moment) }
+  if @ride_ends_at() is some(moment) { wakes.push(moment) }
   if @last_safe_moment() is some(moment) { wakes.push(moment) }
   wakes.filter(wake => wake > now).min()
 }

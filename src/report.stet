@@ -74,6 +74,7 @@ fn reason_text(scenario: Scenario, id: Id, reason: StopReason) -> Text {
     :confirmed if scenario.machines.any(other => other.needs.has(id)) => "dependents confirmed"
     :confirmed => "nothing depends on it"
     :no_fresh_reading => "{reason_text(scenario, id, :confirmed)}, no fresh reading"
+    :long_cut => "cut lasted too long"
   }
 }
 
