@@ -139,6 +139,22 @@ pub fn stormy(seed: Int, text: Str) -> Text {
   with_start_times(seed, "{changed}battery {1 + dice.below(200)}s recharges in {recharge_time}s")
 }
 
+// Gives `rides out` to most of a scenario's machines. Any start times have to be there already.
+pub fn with_ride_outs(seed: Int, text: Str) -> Text {
+  var dice = random.new(seed + (1 << 40)), changed = ""
+  for line in text.lines() {
+    (before, needs) = line.cut_text(" needs")
+    changed.add(before)
+    if line.words().list() is ["machine", name, ..] and not text.contains("reader {name}\n") {
+      if dice.below(4) > 0 { changed.add(" rides out {pause(edit dice) - 1}s") }
+    }
+
+    changed.add(if needs is some(names) { " needs{names}\n" } else { "\n" })
+  }
+
+  changed
+}
+
 test "faults strike every machine, and single links in both directions" {
   var senders = Set<Text>(), receivers = Set<Text>(), is_sent_down = Set<Bool>()
   for seed in 0..300 {

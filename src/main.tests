@@ -90,6 +90,10 @@ test "so do they when the battery has to recharge" (seed: u32) with scenarios {
   with_tool(() => check_report(basements.stormy(seed, basements.open_ended(seed)), ""))
 }
 
+test "so do they when machines stop early in a long cut" (seed: u32) with scenarios {
+  with_tool(() => check_report(basements.with_ride_outs(seed, basements.open_ended(seed)), ""))
+}
+
 fn refusal(message: Str) -> CommandResult {
   CommandResult { exit_code: 2, stderr: "before-dark: {message}\n" }
 }

@@ -102,6 +102,13 @@ fn is_blind(setup: Scenario, machine: Seen, id: Int, now: Int) -> Bool {
     and now - machine.newest_came >= 30
 }
 
+// Whether the cut in a machine's newest reading began as long ago as the machine rides out.
+fn is_time_up(setup: Scenario, machine: Seen, id: Int, now: Int) -> Bool {
+  setup.machines[id].ride_out_time is some(limit)
+    and machine.newest?.outage is some(outage)
+    and now - outage.began >= limit
+}
+
 fn have_dependents_confirmed(setup: Scenario, machine: Seen, id: Int) -> Bool {
   setup.machines.filter(other => other.needs.has(id)).all(other => {
     message = machine.latest.get(other.id) else return false
@@ -199,6 +206,11 @@ fn observe(setup: Scenario, events: [Event], edit seen: List<Seen>, event: Event
       // Rule 7: it gives up only when it's blind.
       if reason == :no_fresh_reading { expect is_blind(setup, seen[id], id, now) }
 
+      // Rule 12. If it's blind too, that's the reason.
+      if reason == :long_cut {
+        expect is_time_up(setup, seen[id], id, now) and not is_blind(setup, seen[id], id, now)
+      }
+
       // Rules 2 and 3: the deadline comes from an estimate that was current after its last start.
       expect was_estimate(setup, deadline + time_after(setup, id), seen[id].since, now)
       seen[id] = Seen { ..seen[id], state: :stopping, since: now }
@@ -271,6 +283,11 @@ fn end_second(setup: Scenario, edit seen: List<Seen>, now: Int) -> List<Harm> {
 
     // Rule 7.
     if seen[id].state == :running and is_blind(setup, seen[id], id, now) {
+      expect not have_dependents_confirmed(setup, seen[id], id)
+    }
+
+    // Rule 13.
+    if seen[id].state == :running and is_time_up(setup, seen[id], id, now) {
       expect not have_dependents_confirmed(setup, seen[id], id)
     }
 
