@@ -652,6 +652,13 @@ spec fn is_blind(node: Node, now: Int) -> Bool {
   node.news.outage is not none and now - node.news_heard_at >= 30
 }
 
+// Whether a machine has `rides out`, and the cut in its newest reading began that long ago.
+spec fn is_time_up(node: Node, now: Int) -> Bool {
+  node.machine.ride_out_time is some(limit)
+    and node.news.outage is some(outage)
+    and now - outage.began >= limit
+}
+
 // Moves to the next phase if it's time to. A machine can move several times in one second, as when
 // a stop is due at the end of its start, so call this until it returns none.
 pub fn Node.advance(edit self, now: Int) -> Change? {
@@ -677,14 +684,18 @@ pub fn Node.advance(edit self, now: Int) -> Change? {
     }
   }
 
-  // Rules 7 and 8: it stops before a shutdown is due only if it's blind, and says so just then.
+  // Rules 7, 8 and 12: it stops before a shutdown is due only if it's blind, or else its time is
+  // up, and says which just then.
   claim if result is some(:began_stopping(reason)) and @plan.outage is some(outage) {
-    (reason is :no_fresh_reading) == (now < outage.dark - @lead())
+    (reason is :no_fresh_reading | :long_cut) == (now < outage.dark - @lead())
       and (if reason is :no_fresh_reading { is_blind(self, now) and @news.at >= @up_since })
+      and (if reason is :long_cut {
+        is_time_up(self, now) and not is_blind(self, now) and @news.at >= @up_since
+      })
   }
 
-  // Rule 7: once it's blind and its dependents have confirmed, it does stop.
-  claim if old @phase is :running and is_blind(old self, now) {
+  // Rules 7 and 13: once either is so and its dependents have confirmed, it does stop.
+  claim if old @phase is :running and (is_blind(old self, now) or is_time_up(old self, now)) {
     @plan.outage is some(outage)
       and (@phase is :stopping(_) or any id, link in @links {
         not @machine.needs.has(id) and not says_down_for(link.latest, outage.began)
@@ -911,6 +922,11 @@ pub fn Node.next_wake(self, now: Int) -> Int? {
   // Rule 7: nor through the moment when it gives up on a cut.
   claim if @phase is :running and @news.outage is not none {
     wakes_by(result, now, @news_heard_at + 30)
+  }
+
+  // Rule 13: nor through the moment when that cut has lasted too long.
+  claim if @phase is :running and @news.outage is some(outage) {
+    if @machine.ride_out_time is some(limit) { wakes_by(result, now, outage.began + limit) }
   }
 
   // Nor through a reading or a repeat that's due.
