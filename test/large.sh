@@ -72,3 +72,21 @@ echo 'battery 1h recharges in 4h' >> stormy
 "$PROGRAM" stormy > out
 test "$(grep -cE '^ +m[0-9]+ +2:[0-9:]+ to 2:[0-9:]+ +charge ' out)" = 999
 test "$(tail -n 1 out)" = 'No unclean stops.'
+
+# The longest ride, in a cut that a new estimate makes last that long.
+cat > ride <<END
+machine nas stops in 1m
+machine web stops in 5s rides out 100h needs nas
+reader nas
+cut at 9900h battery 100h
+estimate at 9999h battery 100h
+END
+"$PROGRAM" ride > out
+grep -qE '^ +web +10000:00:00 to 10000:00:05 .* cut lasted too long$' out
+
+# The thousand machines with no losses. All stop early but the reader and the nine that it needs.
+sed '/^lose/d; /^machine m1000 /!s/stops in [0-9]*s/& rides out 2m/' tree > early
+"$PROGRAM" early > out
+test "$(grep -c 'cut lasted too long' out)" = 990
+test "$(grep -cE '^ +m[0-9]+ +2:[0-9:]+$' out)" = 1000
+test "$(tail -n 1 out)" = 'No unclean stops.'
