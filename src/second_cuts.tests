@@ -83,16 +83,26 @@ pub fn left_out(setup: Scenario, events: [Event], cut: Int) -> List<Int> {
   missed
 }
 
+fn check_no_harm_in_reach(text: Str) {
+  setup = scenario.parse(text)
+  events = simulation.run(setup, records_messages: true).events
+  var excused = Set<Int>()
+  for event in events {
+    if event.what is :cut(_) { excused.extend(left_out(setup, events, event.at)) }
+    is_harm = event.what is :unclean(id, _, _) and not excused.has(id)
+    expect not is_harm
+  }
+}
+
 test "a second cut harms no machine that the news can still reach" (batch: u16) {
   for index in 0..10 {
-    setup = scenario.parse(close_outages(Int(batch) * 10 + index))
-    events = simulation.run(setup, records_messages: true).events
-    var excused = Set<Int>()
-    for event in events {
-      if event.what is :cut(_) { excused.extend(left_out(setup, events, event.at)) }
-      is_harm = event.what is :unclean(id, _, _) and not excused.has(id)
-      expect not is_harm
-    }
+    check_no_harm_in_reach(close_outages(Int(batch) * 10 + index))
+  }
+}
+
+test "nor does it when machines stop early in a long cut" (batch: u16) {
+  for seed in Int(batch) * 10..Int(batch) * 10 + 10 {
+    check_no_harm_in_reach(basements.with_ride_outs(seed, close_outages(seed)))
   }
 }
 
