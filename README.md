@@ -81,6 +81,34 @@ No unclean stops.
 
 **A machine that needs more than a full battery starts at risk.** It starts once the battery is full, and a cut that comes soon after may not leave it time to finish starting and stop cleanly.
 
+## A long cut
+With `rides out`, a hungry machine runs through a flicker, and then gets off the battery.
+
+```
+machine switch stops in 10s
+machine nas stops in 1m needs switch
+machine media stops in 30s rides out 2m needs nas
+reader switch
+cut at 1m battery 20m
+restore at 30m
+```
+```
+Outage 1: cut at 0:01:00, battery empty at 0:21:00, power back at 0:30:00
+  Shutdown order:
+    media   0:03:00 to 0:03:30  deadline 0:19:46  cut lasted too long
+    nas     0:18:46 to 0:19:46  deadline 0:20:48  dependents confirmed
+    switch  0:19:47 to 0:19:57  deadline 0:21:00  dependents confirmed
+  Restart order:
+    switch  0:30:00
+    nas     0:30:01
+    media   0:30:02
+  Unclean stops: none
+
+No unclean stops.
+```
+
+**A machine with `rides out` still waits for its dependents,** and doesn't ask them to stop. To get a NAS off the battery early, give `rides out` to everything that depends on it too.
+
 ## Scenarios
 Each line is one of these, and `#` begins a comment. Times look like `45s` or `1h30m`.
 
@@ -88,6 +116,7 @@ Each line is one of these, and `#` begins a comment. Times look like `45s` or `1
 |-|-|
 | `machine web stops in 15s needs db switch` | A machine, how long it takes to stop, and what it depends on, if anything |
 | `machine nas stops in 1m starts in 2m needs switch` | The same, with how long it takes to start. The default is 0s |
+| `machine media stops in 30s starts in 1m rides out 2m needs nas` | The same, with how long a cut may last before it stops, however much battery is left. `starts in` may be left out. The reader can't have `rides out` |
 | `reader pi` | The one machine that reads the battery |
 | `margin 1m` | How much earlier than strictly needed a shutdown begins. The default is 30s |
 | `battery 10m recharges in 1h40m` | How long a full battery lasts, and how long an empty one takes to fill. It begins full. This line is optional, and may come anywhere |
@@ -99,7 +128,7 @@ Each line is one of these, and `#` begins a comment. Times look like `45s` or `1
 | `delay 25m 50% from nas to media at 6m until 7m` | The same, but they arrive 25 minutes late |
 | `seed 7` | Chooses which messages a percentage strikes |
 
-The `cut`, `estimate` and `restore` lines go in order of time. `stops in`, `starts in`, `margin`, `battery`, `recharges in` and `delay` may be 100h at most, and `at` and `until` 10000h at most. With a `battery` line, both of its times have to be at least 1s, and every machine has to be within 30 links of the reader.
+The `cut`, `estimate` and `restore` lines go in order of time. `stops in`, `starts in`, `rides out`, `margin`, `battery`, `recharges in` and `delay` may be 100h at most, and `at` and `until` 10000h at most. With a `battery` line, both of its times have to be at least 1s, and every machine has to be within 30 links of the reader.
 
 The charge is the time that the battery would last. Once the power is back, it's what was left, plus full × the time since then ÷ the recharge time, rounded down to a second, and full at most.
 
@@ -109,6 +138,7 @@ The rules are in src/node.stet. A machine talks only to those that it needs and 
 - **Deadlines go up.** It tells its dependents when to begin, and when they must be off to leave time for it and all that it needs.
 - **It stops** when the shutdown has begun and its dependents have confirmed, or else at its last safe moment, which is its deadline less its own stopping time.
 - **It gives up riding out a cut** when its newest reading is of an outage, and it has heard none newer for 30 s. It then stops as soon as its dependents have confirmed, and if that's sooner than it would have, its reason ends in `, no fresh reading`. Its deadline doesn't move. Lost messages can cause a needless stop this way.
+- **With `rides out`, it stops early in a long cut.** Once the cut in its newest reading has lasted that long, counted from when the power failed, it stops as soon as its dependents have confirmed. The reason is `cut lasted too long`, unless it would have begun in that second anyway. Each cut counts afresh, a new estimate doesn't restart the count, and a newer reading of mains power ends it. No deadline moves, and it restarts like any other.
 - **Bad news counts at once, and good news waits.** A better estimate or the power's return relaxes a deadline only when everything beneath the machine has heard it too.
 - **It restarts** once all that it needs say that they and everything beneath them are running, and from then on ignores any outage reading that was taken earlier.
 - **A start can't be called off.** A starting machine talks and sets deadlines as usual, but it confirms nothing, and its dependents can't start. A stop that's due by the end of the start begins in that second.
@@ -118,7 +148,8 @@ The rules are in src/node.stet. A machine talks only to those that it needs and 
 ## Limits
 Each unclean stop that these cause is reported.
 - **A machine can miss a cut that begins just as the reader or a relay goes off.** The news can't pass a machine that's off, and a machine that has just started ignores a reading from before then. Even with the reader on, its wait of up to 5 s for the next one can be too long for a battery that was just enough.
-- **A machine whose dependents never confirm still counts on its last estimate,** and loses power if that falls unheard.
+- **`rides out` on a relay cuts off the machines that hear only through it.** They give up on the cut 30 s after their last reading. And since even a short cut can stop that relay, it's likelier to go off just as the next begins.
+- **A machine whose dependents never confirm still counts on its last estimate,** even with `rides out`, and loses power if that falls unheard.
 - **A machine that hasn't heard of a new cut can still start during it,** on word from dependencies that hadn't heard either. The 30 s apply to each message's own trip. They don't cover word that a running machine passes on, or that was kept while waiting for another dependency or for charge. A reading of the charge may be up to 30 s old, too.
 - **Only a start waits for charge.** A machine that rides out one cut meets the next with whatever the battery holds.
 - **Every repeat is simulated.** Two machines that go on asking for 10000h take about 6 s, and six take about a minute. Four that wait that long for a fresh reading take about 9 s, and a thousand that wait on a battery with a 100h recharge about 20 s. `--messages` keeps every message in memory, so it suits shorter runs.
@@ -128,6 +159,7 @@ Each unclean stop that these cause is reported.
 - Unless it loses power, it stops only when each dependent that it has heard from has said that it's down for this outage, or its own last safe moment has come, and the reason that it gives is true. It never forgets a dependent.
 - While it's running, it asks for a turn no later than its last safe moment, and given one at or after that moment, it does begin to stop.
 - Once 30 s have passed since it heard its newest reading, if that's of an outage and its dependents have confirmed, a running machine begins to stop at its next turn. It asks for a turn when the 30 s are up, and only a newer reading starts them again. It says `no fresh reading` only then, and just when its shutdown wasn't yet due. Working out when that's due is only tested.
+- It says `cut lasted too long` only if it has `rides out`, its newest reading is of a cut that began at least that long ago, and neither a due shutdown nor a silence would have stopped it. While it's running, it asks for a turn when that time is up, and from then on, given a turn when its dependents have confirmed, it does begin to stop.
 - It never stops on a battery reading from before it last began to start, and a message that brings such a reading as its news changes nothing.
 - It never counts on more battery than the newest reading that it has accepted, or than any other that it has accepted since it was switched on, until its dependencies have said that they're past that one.
 - It keeps the longest duration that it has accepted from a dependent, and the earliest call to begin from a dependency. That it begins in time by them is only tested.
@@ -140,7 +172,8 @@ Each unclean stop that these cause is reported.
 
 **Proved of any group of machines** with no circle of dependencies, whichever messages are lost, delayed, reordered or repeated (src/node_group.stet):
 - A machine stops only for an outage that really was under way at some time since it last began to start, and by an estimate that the battery gave then.
-- When it stops on confirmations, even if it gave up early, no dependent that it has ever heard from is starting, running or stopping.
+- `rides out` stops it only if the power really failed at least that long ago, and stayed off until the machine's newest reading.
+- When it stops on confirmations, even early for a silence or a long cut, no dependent that it has ever heard from is starting, running or stopping.
 - A machine that waits for charge begins to start only on a reading that the reader really took, on mains power and in the last 30 s.
 - It stops without them only when that estimate leaves no more time than its own stop and its slowest chain of dependencies take, with 2 s for each confirmation.
 - Short of a restart, it moves to a better estimate, or drops its deadline, only when each of its dependencies has moved on to a newer reading.
@@ -148,7 +181,7 @@ Each unclean stop that these cause is reported.
 
 **Where the proofs stop.** They assume one shared clock, and say nothing of times so large that a sum overflows. They don't say that any message arrives, so they don't promise that a stop is clean. The group is a model that calls the real rules. That the simulator calls them in the same way, gives each turn that's asked for, and shows the reader the true charge every 5 s while it's needed, is only tested. Of the battery, only the sum for recharging is proved (src/battery.stet).
 
-**Only tested,** on generated basements, against a separate model. The faults strike any machine or single link.
+**Only tested,** on generated basements, against a separate model. The faults strike any machine or single link. Only the last item's runs have `rides out`.
 - Each machine learns of all its dependents and of the final figures, and everything restarts once the outages and faults end. None starts while anything beneath it is down, unless there's been another cut since it was switched on.
 - No machine that has gone 30 s without a newer reading of an outage runs on once its dependents' confirmations have arrived, and none starts without timely word from each dependency.
 - With no faults, no stop is unclean when an estimate rises during a shutdown and later falls, so long as it still leaves 5 minutes, which is ample for these basements.
@@ -158,5 +191,6 @@ Each unclean stop that these cause is reported.
 - With no faults, a 30 s margin and a battery that's large enough for each machine, a second cut at any point in a restart harms no machine that the news can still reach.
 - Exactly the unclean stops are reported, with what was lost. The printed report and the exit code are compared too, also when the power or a fault never comes right.
 - Where starts take no time and there's no `battery` line: once all have heard of a cut in time, no loss or delay makes a stop unclean, unless the estimate falls. That includes a second cut during a shutdown or a restart, with one exception: a machine can miss that cut if the reader or a relay goes off in its first seconds. A test pins each of the two ways that this happens. These runs begin no fault in the first 10 s of a cut.
+- With `rides out`, an early stop begins in the first second that it may, everything restarts once the outages and faults end, and the report is exact. Until the first early stop, every event and message is what it would have been without `rides out`. With no faults and enough battery, one cut harms no machine and gives each its usual deadline. A second cut harms no machine that the news can still reach, where starts take no time.
 
 Reading scenarios, the limits on times and the timeline's wording are tested on fixed cases.
