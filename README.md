@@ -155,31 +155,50 @@ Each unclean stop that these cause is reported.
 - **Every repeat is simulated.** Two machines that go on asking for 10000h take about 6 s, and six take about a minute. Four that wait that long for a fresh reading take about 9 s, and a thousand that wait on a battery with a 100h recharge about 20 s. `--messages` keeps every message in memory, so it suits shorter runs.
 
 ## What's proved, and what's tested
-**Proved of one machine,** for any messages in any order (src/node.stet):
+A machine acts only when the simulator gives it a *turn*. Its *room* is how long before the battery runs out it has to be off, so that all that it needs can stop after it. It's *ready* when its dependents can start on it.
+
+**Proved of one machine,** for any messages in any order (src/node.stet).
+
+Stopping:
 - Unless it loses power, it stops only when each dependent that it has heard from has said that it's down for this outage, or its own last safe moment has come, and the reason that it gives is true. It never forgets a dependent.
 - While it's running, it asks for a turn no later than its last safe moment, and given one at or after that moment, it does begin to stop.
-- Once 30 s have passed since it heard its newest reading, if that's of an outage and its dependents have confirmed, a running machine begins to stop at its next turn. It asks for a turn when the 30 s are up, and only a newer reading starts them again. It says `no fresh reading` only then, and just when its shutdown wasn't yet due. Working out when that's due is only tested.
-- It says `cut lasted too long` only if it has `rides out`, its newest reading is of a cut that began at least that long ago, and neither a due shutdown nor a silence would have stopped it. While it's running, it asks for a turn when that time is up, and from then on, given a turn when its dependents have confirmed, it does begin to stop.
+- If its newest reading is of a cut, and it hears none newer for 30 s, a running machine asks for a turn, and begins to stop at the first one in which its dependents have confirmed. It says `no fresh reading` only after such a silence, and only if its shutdown wasn't yet due.
+- With `rides out`, it does the same once the cut in its newest reading began that long ago. It says `cut lasted too long` only then, and only if neither a due shutdown nor a silence would have stopped it.
 - It never stops on a battery reading from before it last began to start, and a message that brings such a reading as its news changes nothing.
-- It never counts on more battery than the newest reading that it has accepted, or than any other that it has accepted since it was switched on, until its dependencies have said that they're past that one.
-- It keeps the longest duration that it has accepted from a dependent, and the earliest call to begin from a dependency. That it begins in time by them is only tested.
-- It keeps just the most room that a message which it accepted has asked for. Each deadline that it sends allows exactly that, its own stopping time and 2 s. So once deadlines have been sent and heard up a chain, the first machine's deadline leaves time for all the rest to stop before its estimate runs out (src/node_chain.stet).
-- When it next sends, it tells every neighbor of any change, and answers each that has asked, unless it has lost power. While it's on, it asks again within 5 s of a neighbor that's behind, and of a dependency whose word it needs, to start or to say that it's ready, unless it's running and that one is going down. Readings go out with their times unchanged.
-- A reader that's on and is shown the battery takes in any change at once, and renews its word of an outage every 5 s.
-- It begins to start only when it knows of no outage, and each of its dependencies has said that it's ready, in a message that took 30 s at most. Given a turn then, it does start, unless it still holds a deadline or lacks a reading of the charge that counts. It says that it's ready itself only while it's running, and its own dependencies' latest messages say that they're ready.
-- If it waits for charge, it begins to start only on a reading that's 30 s old at most, and that shows a full battery or its start time, stop time, room and margin together. That reading is from no earlier than when it was switched on, and later than each outage reading that it has accepted since. While it's on, it keeps the newest reading of the charge, and when it next sends, passes that on unchanged to each neighbor that hasn't shown it.
+
+Deadlines:
+- It never counts on more battery than its newest reading gives. It also heeds any worse reading that it has accepted since it was switched on, until its dependencies have said that they have a newer one.
+- Its room is exactly the most that any message which it accepted has asked for. Each deadline that it sends allows exactly that, its own stopping time and 2 s. So once deadlines have been sent and heard up a chain, the top machine's deadline leaves time for all the rest to stop before its estimate runs out (src/node_chain.stet).
+- It allows at least the longest duration that it has accepted from a dependent, and at least as long for the shutdown as any dependency has asked for.
+
+Starting:
+- It begins to start only when it knows of no outage, and each of its dependencies has said that it's ready and has caught up with this machine's news of the power, in a message that took 30 s at most. Given a turn then, it does start, unless it still holds a deadline or is waiting for charge.
+- It says that it's ready only while it's running, and its own dependencies' latest messages say that they're ready.
+- If it waits for charge, it begins to start only on a reading that's 30 s old at most, and that shows a full battery or its start time, stop time, room and margin together. That reading is from no earlier than when it was switched on, and later than each outage reading that it has accepted since.
 - Unless it loses power, a start takes just its start time, and it asks for a turn at the end. All that time its messages say that it's starting, and never that it's ready or down.
+
+Talking:
+- When it next sends, it answers each neighbor that has asked, and tells them all of a start, a stop, or a change in its news of the power, its duration or its deadline, unless it has lost power. A running machine that becomes ready, or stops being so, may not say so until it's asked.
+- While it's on, it repeats its news within 5 s to a neighbor that hasn't caught up.
+- With no cut in its news, it also asks again within 5 s of a dependency that hasn't said that it's ready. That isn't promised while it's starting, or while it's running and the last that it heard from that dependency was "stopping" or "off".
+- It passes readings on unchanged. While it's on, it keeps the newest reading of the charge, and sends that to each neighbor that hasn't shown that it has it.
+- A reader that's on and is shown the battery takes in any change at once, and renews its word of an outage every 5 s.
 
 **Proved of any group of machines** with no circle of dependencies, whichever messages are lost, delayed, reordered or repeated (src/node_group.stet):
 - A machine stops only for an outage that really was under way at some time since it last began to start, and by an estimate that the battery gave then.
-- `rides out` stops it only if the power really failed at least that long ago, and stayed off until the machine's newest reading.
 - When it stops on confirmations, even early for a silence or a long cut, no dependent that it has ever heard from is starting, running or stopping.
+- It stops without confirmations only when the estimate that it goes by leaves no more time than its own stop and its slowest chain of dependencies take, with 2 s for each confirmation.
+- `rides out` stops it only if the power really failed at least that long ago, and stayed off until the machine's newest reading was taken. The power may have come back since.
 - A machine that waits for charge begins to start only on a reading that the reader really took, on mains power and in the last 30 s.
-- It stops without them only when that estimate leaves no more time than its own stop and its slowest chain of dependencies take, with 2 s for each confirmation.
-- Short of a restart, it moves to a better estimate, or drops its deadline, only when each of its dependencies has moved on to a newer reading.
+- Short of a restart, a machine moves to a better estimate, or drops its deadline, only when each of its dependencies has moved on to a newer reading.
 - When it stops by a reading, no dependent that has accepted that reading since being switched on is counting on more battery.
 
-**Where the proofs stop.** They assume one shared clock, and say nothing of times so large that a sum overflows. They don't say that any message arrives, so they don't promise that a stop is clean. The group is a model that calls the real rules. That the simulator calls them in the same way, gives each turn that's asked for, and shows the reader the true charge every 5 s while it's needed, is only tested. Of the battery, only the sum for recharging is proved (src/battery.stet).
+**Where the proofs stop**
+- They don't say that any message arrives, so they don't promise that a stop is clean.
+- They don't promise that machines come back, even once every message arrives. That a machine ever drops its deadline, or says that it's ready, is only tested. REVIEWS.md has a case in which one never restarts.
+- When a shutdown is due is only tested: both that it begins in time, and that machines ride out the cut until then.
+- They assume one shared clock, and say nothing of times so large that a sum overflows.
+- The group is a model that calls the real rules. That the simulator sets each machine up as the scenario says, calls the rules in the same way, gives each turn that's asked for, shows the reader the true charge every 5 s while it's needed, and prints what happened, is only tested. Of the battery, only the sum for recharging is proved (src/battery.stet).
 
 **Only tested,** on generated basements, against a separate model. The faults strike any machine or single link. Only the last item's runs have `rides out`.
 - Each machine learns of all its dependents and of the final figures, and everything restarts once the outages and faults end. None starts while anything beneath it is down, unless there's been another cut since it was switched on.
