@@ -892,3 +892,78 @@ test "the timeline says that a cut lasted too long" with scenarios {
     expect timeline.contains("0:01:00  tv   begins to stop: cut lasted too long\n")
   })
 }
+
+fn expect_unclean_run(input: Str, expected: Str) {
+  with_tool(() => {
+    expect run_command("", input: input) == CommandResult { exit_code: 1, stdout: expected }
+  })
+}
+
+test "a lost message to a starting machine holds up no restart above it" with scenarios {
+  input = """
+    machine nas stops in 1m
+    machine db stops in 10s starts in 5m needs nas
+    machine web stops in 5s needs db
+    reader nas
+    cut at 0s battery 10m
+    restore at 20m
+    cut at 21m battery 2m
+    restore at 23m
+    lose from nas to db at 23m1s until 23m2s
+    """
+  expected = """
+    Outage 1: cut at 0:00:00, battery empty at 0:10:00, power back at 0:20:00
+      Shutdown order:
+        web  0:08:11 to 0:08:16  deadline 0:08:46  nothing depends on it
+        db   0:08:17 to 0:08:27  deadline 0:08:58  dependents confirmed
+        nas  0:08:28 to 0:09:28  deadline 0:10:00  dependents confirmed
+      Restart order:
+        nas  0:20:00
+        db   0:20:01 to 0:25:01
+      Unclean stops: none
+
+    Outage 2: cut at 0:21:00, power back at 0:23:00
+      Shutdown order:
+        nas  0:22:00 to 0:23:00  deadline 0:23:00  last safe moment
+      Restart order:
+        nas  0:23:01
+        web  0:25:02
+      Unclean stops:
+        db  0:22:00  lost nas while still starting
+
+    Stopped uncleanly: db
+
+    """
+  expect_unclean_run(input, expected)
+}
+
+test "nor does one to a machine that ran through the outage" with scenarios {
+  input = """
+    machine nas stops in 1m
+    machine db stops in 10s needs nas
+    machine app stops in 5s starts in 5m needs nas
+    machine web stops in 5s needs db app
+    reader nas
+    cut at 0s battery 10m
+    restore at 10m
+    lose to db until 10m
+    lose from nas to db at 10m1s until 10m2s
+    """
+  expected = """
+    Outage 1: cut at 0:00:00, power back at 0:10:00
+      Shutdown order:
+        web  0:08:11 to 0:08:16  deadline 0:08:46  nothing depends on it
+        app  0:08:17 to 0:08:22  deadline 0:08:58  dependents confirmed
+        nas  0:09:00 to 0:10:00  deadline 0:10:00  last safe moment
+      Restart order:
+        nas  0:10:01
+        app  0:10:02 to 0:15:02
+        web  0:15:03
+      Unclean stops:
+        db  0:09:00  lost nas while running, with no word of the outage
+
+    Stopped uncleanly: db
+
+    """
+  expect_unclean_run(input, expected)
+}
