@@ -1,6 +1,7 @@
 // Makes up scenarios. Their times are short and close together, so that events collide.
 import random { Rng }
 import ./scenario
+import ./simulation
 
 // Up to six machines, each linked to an earlier one. They're declared in any order.
 pub fn machines(edit dice: Rng) -> Text {
@@ -104,6 +105,40 @@ pub fn open_ended(seed: Int) -> Text {
   }
 
   if dice.below(5) == 0 { text.add("machine tv stops in 1s\n") }
+  text
+}
+
+// A second after `now` in which one of these machines would start or stop, or the one before that.
+// It's often the last, such as the end of a shutdown.
+fn busy_moment(edit dice: Rng, text: Str, now: Int) -> Int {
+  events = simulation.run(scenario.parse(text)).events.filter(event => {
+    event.at > now + 1 and event.what is :began_stopping(_, _, _) | :stopped(_) | :started(_)
+  })
+
+  chosen = if dice.below(2) == 0 { events.last() } else { dice.choice(events) }
+  event = chosen else return now + pause(edit dice)
+  if dice.below(4) == 0 { event.at - 1 } else { event.at }
+}
+
+// Up to three outages, in which the power changes just as some machine starts or stops. One machine
+// hears nothing of each. All of them end, and so do the faults.
+pub fn aimed_scenario(seed: Int) -> Text {
+  var dice = random.new(seed)
+  drawn = machines(edit dice)
+
+  // The reader is often one that needs nothing, since it then sees the whole shutdown.
+  setup: Text = if dice.below(2) == 0 { drawn } else { drawn.cut_text("reader").0 + "reader m0\n" }
+  names = scenario.parse(setup).names
+  var text = if dice.below(3) == 0 { setup } else { with_start_times(seed, setup) }, cut = 0
+  for _ in 0..1 + dice.below(3) {
+    deaf = dice.choice(names) else panic("there's a machine")
+    text.add("cut at {cut}s battery {dice.below(100)}s\n")
+    loss = "lose to {deaf} at {cut}s"
+    restore = busy_moment(edit dice, text + loss, cut)
+    text.add("{loss} until {restore}s\nrestore at {restore}s\n")
+    cut = busy_moment(edit dice, text, restore)
+  }
+
   text
 }
 

@@ -794,14 +794,12 @@ spec fn is_behind(link: Link, news: News) -> Bool {
   (if link.is_dependency { latest.agreed } else { latest.news.at }) < news.at
 }
 
-// Whether a start may hang on this dependency's word: the machine's own, or if it's running, one
-// above it. A dependency that's going down isn't awaited, since it comes back with newer news.
+// Whether a start may hang on this dependency's word: the machine's own, or one above it.
 spec fn is_awaited(link: Link, phase: Phase, news: News) -> Bool {
   link.is_dependency and news.outage is none and match phase {
     :waiting => not gives_leave(link, news)
-    :running =>
-      link.latest is some(held) and held.phase is not :stopping(_) | :off and not held.is_ready
-    :starting(_) | :stopping(_) | :off => false
+    :starting(_) | :running => link.latest?.is_ready != true
+    :stopping(_) | :off => false
   }
 }
 
@@ -821,11 +819,11 @@ pub fn Node.send(edit self, now: Int) -> List<Message> {
   // Rule 11: it never says that it's down, or running, when it isn't.
   claim every message in result { message.from == @machine.id and message.phase == @phase }
 
-  // Rule 5: it says that it's ready only if it's running, and all that it needs said they're ready.
+  // Rule 5: it says that it's ready just when it's running, and all it needs said they're ready.
   claim every message in result {
-    if message.is_ready {
-      @phase is :running and every id in @machine.needs { @links.get(id)?.latest?.is_ready == true }
-    }
+    message.is_ready
+      == (@phase is :running
+        and every id in @machine.needs { @links.get(id)?.latest?.is_ready == true })
   }
 
   // Rule 3: it passes on each reading with the time that it was taken, and sending changes none.
@@ -939,6 +937,10 @@ pub fn Node.next_wake(self, now: Int) -> Int? {
       wakes_by(result, now, max(@repeat_at, now + 1))
     }
   }
+
+  // Rule 5: whatever was lost, a running machine that knows of no cut doesn't fall silent for good
+  // while its dependents can't start on it.
+  claim if @phase is :running and @news.outage is none and result is none { @is_ready() }
 
   if @phase is :off { return none }
   var wakes = List<Int>()
