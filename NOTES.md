@@ -8,7 +8,7 @@
 2. A machine's deadline leaves room for everything that must stop after it, by each reading that it has heard and that they may still act on.
 3. A message from an earlier outage never shuts down a restarted machine.
 4. A machine that has heard of the outage never waits past its last safe moment, whatever else is lost. If it's starting then, it begins to stop in the second that its start ends.
-5. A machine restarts only after all that it needs, even indirectly, have said that they're running, and everything comes back once power, timely messages, charge and fresh readings do.
+5. A machine restarts only after all that it needs, even indirectly, have said that they're running, and everything comes back once power, timely messages, charge and fresh readings do, whatever was lost before.
 6. Every unclean stop is reported, and no clean one is called unclean.
 7. A machine whose dependents have confirmed never rides out a cut for more than 30 s without hearing a newer reading, except to finish a start.
 8. Giving up early, for silence or by `rides out`, never stops a machine under a dependent that's still at work, or for an outage from before it started.
@@ -45,7 +45,7 @@
 - A machine goes by its newest reading of the charge, and passes each newer one on, whatever it's doing. A lost one isn't repeated, though every message carries its sender's newest.
 - A slow message that only passes on a reading doesn't cancel timely word that its sender is ready.
 - A battery that was given more than full holds just full once the power is back.
-- With the power on, a machine that kept running asks every 5 s of a dependency that's on but not ready, so that those above it can start.
+- While it knows of no cut, a machine that's starting or running asks every 5 s of a dependency that hasn't said that it's ready, so that those above it can start.
 - A machine's disk keeps its neighbors and their durations through a restart, but nothing about the power.
 - A circle of dependencies is refused, and so is a fault between two machines that never talk. Without a battery line, a machine with no link to the reader is allowed, and never hears of a cut.
 - The limits on times apply to each line, so delays that add up can pass 100h. Two changes to the power can't share a second.

@@ -783,9 +783,9 @@ fn Node.wants_answer(self, link: Link) -> Bool {
   if @news.outage is not none { return false }
   if @phase is :waiting { return not link.is_ready(@news) }
 
-  // Slow word can hold up a start long after the news is agreed. A machine that kept running has to
-  // learn of that start, for the sake of any that are waiting above it.
-  @phase is :running and latest.phase is :waiting | :starting(_) | :running and not latest.is_ready
+  // A dependency can become ready long after the news is agreed, and doesn't repeat that unasked.
+  // This machine has to learn of it, for the sake of any that are waiting above.
+  @phase is :starting(_) | :running and not latest.is_ready
 }
 
 // Whether a neighbor has yet to show that it has this news, and for a dependency, all beneath it.
