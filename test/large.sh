@@ -90,3 +90,16 @@ sed '/^lose/d; /^machine m1000 /!s/stops in [0-9]*s/& rides out 2m/' tree > earl
 test "$(grep -c 'cut lasted too long' out)" = 990
 test "$(grep -cE '^ +m[0-9]+ +2:[0-9:]+$' out)" = 1000
 test "$(tail -n 1 out)" = 'No unclean stops.'
+
+# The web server's news takes over an hour to go down this chain and be agreed.
+awk 'BEGIN {
+  print "machine m1 stops in 0s"
+  for (i = 2; i <= 2000; i++) print "machine m" i " stops in 0s needs m" i - 1
+  print "machine web stops in 1m rides out 0s needs m2000"
+  print "reader m2000"
+  print "cut at 0s battery 10h"
+  print "restore at 10s"
+  print "lose from web at 30s until 20h"
+}' > deep
+"$PROGRAM" deep > out
+grep -qE '^ +web +21:06:4[0-9]$' out
