@@ -7,7 +7,7 @@ import ./scenario { Scenario }
 const long_ago = -(1 << 40)
 
 // How long to go on if endless faults keep the machines from settling.
-const patience = 3600
+const default_patience = 3600
 
 // What a machine had taken from it before it was off.
 pub type Loss = power | dependency(Id)
@@ -256,7 +256,7 @@ fn last_moment(scenario: Scenario) -> Int {
 }
 
 // The longest that machines which are getting somewhere can go without showing it.
-fn longest_lull(scenario: Scenario) -> Int {
+fn longest_lull(scenario: Scenario, patience: Int) -> Int {
   slowest =
     scenario.machines.map(machine => max(machine.start_time, machine.stop_time)).max() else 0
   delays = scenario.faults.sum(fault => if fault.effect is :delay(delay) { Int(delay) } else { 0 })
@@ -268,9 +268,13 @@ fn World.finish(take self) -> Run {
   Run { still_waiting: waiting.map(node => node.machine.id), events: @events }
 }
 
-pub fn run(scenario: Scenario, records_messages: Bool = false) -> Run {
+pub fn run(
+  scenario: Scenario,
+  records_messages: Bool = false,
+  patience: Int = default_patience,
+) -> Run {
   script_end = last_moment(scenario)
-  lull = longest_lull(scenario)
+  lull = longest_lull(scenario, patience)
   var world = World(scenario, records_messages), now = long_ago
   while now <= max(script_end, world.last_progress) + lull {
     world.tick(scenario, now)
