@@ -260,7 +260,11 @@ fn longest_lull(scenario: Scenario, patience: Int) -> Int {
   slowest =
     scenario.machines.map(machine => max(machine.start_time, machine.stop_time)).max() else 0
   delays = scenario.faults.sum(fault => if fault.effect is :delay(delay) { Int(delay) } else { 0 })
-  slowest + 2 * delays + patience
+
+  // Word may have to cross every machine. If all faults end, allowing for that costs nothing, since
+  // the run is over once the machines fall silent.
+  is_endless = scenario.faults.any(fault => fault.until is none)
+  slowest + 2 * delays + (if is_endless { patience } else { patience * scenario.machines.size })
 }
 
 fn World.finish(take self) -> Run {
