@@ -53,6 +53,10 @@ fn start_line(setup: Scenario, event: Event) -> Text? {
 }
 
 fn harm_line(setup: Scenario, harm: rules.Harm) -> Text {
+  if harm.loss is :still_missing(id) {
+    return "{setup.names[harm.id]} {time(harm.at)} began to stop without {setup.names[id]}"
+  }
+
   lost: Text = if harm.loss is :dependency(id) { setup.names[id] } else { "power" }
   doing = match harm.activity {
     :starting => "still starting"

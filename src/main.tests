@@ -94,6 +94,11 @@ test "so do they when machines stop early in a long cut" (seed: u32) with scenar
   with_tool(() => check_report(basements.with_ride_outs(seed, basements.open_ended(seed)), ""))
 }
 
+test "so do they when the power changes just as a machine starts or stops" (seed: u32)
+    with scenarios {
+  with_tool(() => check_report(basements.aimed_scenario(seed), "--timeline"))
+}
+
 fn refusal(message: Str) -> CommandResult {
   CommandResult { exit_code: 2, stderr: "before-dark: {message}\n" }
 }

@@ -79,7 +79,6 @@ fn reason_text(scenario: Scenario, id: Id, reason: StopReason) -> Text {
 }
 
 fn harm_text(scenario: Scenario, loss: Loss, activity: Activity) -> Text {
-  lost = if loss is :dependency(id) { scenario.names[id][..] } else { "power" }
   doing = match activity {
     :starting => "still starting"
     :unaware => "running, with no word of the outage"
@@ -87,7 +86,11 @@ fn harm_text(scenario: Scenario, loss: Loss, activity: Activity) -> Text {
     :stopping => "still stopping"
   }
 
-  "lost {lost} while {doing}"
+  match loss {
+    :power => "lost power while {doing}"
+    :dependency(id) => "lost {scenario.names[id]} while {doing}"
+    :still_missing(id) => "began to stop without {scenario.names[id]}"
+  }
 }
 
 fn span_text(began: Int, ended: Int?) -> Text { "{clock(began)} to {ended.map(clock) else "dark"}" }

@@ -54,6 +54,32 @@ fn first_lacking(setup: Scenario, seen: [Seen], id: Int) -> Int? {
   none
 }
 
+// All that a machine needs, directly or through others, in the order that `first_lacking` tries.
+pub fn beneath(setup: Scenario, id: Int) -> List<Int> {
+  setup.machines[id].needs.flat_map(need => [Int(need)] + beneath(setup, need))
+}
+
+pub fn begins_to_stop(second: [Event], id: Int) -> Bool {
+  second.any(event => event.what is :began_stopping(other, _, _) and other == id)
+}
+
+// Why a machine that has lacked something since an earlier outage is listed again in this second.
+fn further_loss(setup: Scenario, seen: [Seen], second: [Event], id: Int) -> Loss? {
+  needs = beneath(setup, id)
+  if is_at_work(seen[id])
+      and needs.filter(need => begins_to_stop(second, need)).min() is some(need) {
+    return :dependency(need)
+  }
+
+  // A stop that takes no time is over before any other that begins in its second.
+  if not begins_to_stop(second, id) { return none }
+  :still_missing(try needs.first_where(need => {
+    was_running =
+      begins_to_stop(second, need) and not second.any(event => event.what == :started(need))
+    seen[need].state != :running and not was_running
+  }))
+}
+
 fn outage_at(setup: Scenario, now: Int) -> Outage? {
   setup.power.last_where(change => change.at <= now)?.outage
 }
@@ -270,8 +296,15 @@ fn activity(setup: Scenario, machine: Seen, id: Int, now: Int) -> Activity {
   }
 }
 
-// The harm that's done as this second ends.
-fn end_second(setup: Scenario, edit seen: List<Seen>, now: Int) -> List<Harm> {
+// The harm that's done as this second ends. `unlisted` has the machines that have lacked something
+// since before the latest cut, and haven't been listed under it.
+fn end_second(
+  setup: Scenario,
+  edit seen: List<Seen>,
+  edit unlisted: Set<Int>,
+  second: [Event],
+  now: Int,
+) -> List<Harm> {
   var losses = List<(Int, Loss)>()
   for id in setup.start_order {
     if seen[id].state == :starting { expect now < seen[id].since + setup.machines[id].start_time }
@@ -293,6 +326,12 @@ fn end_second(setup: Scenario, edit seen: List<Seen>, now: Int) -> List<Harm> {
 
     lacking = if is_at_work(seen[id]) { first_lacking(setup, seen, id) } else { none }
     if lacking is some(need) and not seen[id].is_stranded { losses.push((id, :dependency(need))) }
+    if unlisted.has(id) {
+      further = further_loss(setup, seen, second, id)
+      if further is some(loss) { losses.push((id, loss)) }
+      if further is not none or lacking is none { _ = unlisted.swap_remove(id) }
+    }
+
     seen[id].is_stranded = lacking is not none
   }
 
@@ -302,7 +341,13 @@ fn end_second(setup: Scenario, edit seen: List<Seen>, now: Int) -> List<Harm> {
   }
 
   harms = losses.map(((id, loss)) => {
-    Harm { at: now, id, loss, activity: activity(setup, seen[id], id, now) }
+    doing: Activity = if loss is :still_missing(_) {
+      :stopping
+    } else {
+      activity(setup, seen[id], id, now)
+    }
+
+    Harm { at: now, id, loss, activity: doing }
   })
 
   if is_dark {
@@ -316,12 +361,19 @@ fn end_second(setup: Scenario, edit seen: List<Seen>, now: Int) -> List<Harm> {
 pub fn watch(setup: Scenario, events: [Event]) -> Findings {
   var seen = List.filled(setup.machines.size, Seen {}), harms = List<Harm>(), next = 0
   last_dark = setup.power.last()?.outage?.dark else 0
-  var arrivals = Map<Int, List<Message>>()
+  var arrivals = Map<Int, List<Message>>(), unlisted = Set<Int>()
   for now in 0..=max(events.last()?.at else 0, last_dark) {
     for message in arrivals.swap_remove(now) else [] {
       receive(edit seen[message.to], message, now)
     }
 
+    if outage_at(setup, now)?.began == now {
+      for id, machine in seen {
+        if machine.is_stranded { unlisted.add(id) }
+      }
+    }
+
+    first = next
     var reported = List<Harm>()
     while events.get(next) is some(event) and event.at == now {
       observe(setup, events, edit seen, event)
@@ -337,7 +389,7 @@ pub fn watch(setup: Scenario, events: [Event]) -> Findings {
     }
 
     // Rule 6.
-    found = end_second(setup, edit seen, now)
+    found = end_second(setup, edit seen, edit unlisted, events[first..next], now)
     expect reported == found
     harms.append(found)
   }

@@ -10,7 +10,10 @@ const long_ago = -(1 << 40)
 const default_patience = 3600
 
 // What a machine had taken from it before it was off.
-pub type Loss = power | dependency(Id)
+pub type Loss =
+  | power
+  | dependency(Id)
+  | still_missing(Id)  // it began to stop, and hadn't had all it needs since an earlier outage
 
 // What it was doing then. An unaware machine was running, and hadn't heard of the outage.
 pub type Activity = starting | unaware | running | stopping
