@@ -9,7 +9,7 @@
 3. A message from an earlier outage never shuts down a restarted machine.
 4. A machine that has heard of the outage never waits past its last safe moment, whatever else is lost. If it's starting then, it begins to stop in the second that its start ends.
 5. A machine restarts only after all that it needs, even indirectly, have said that they're running, and everything comes back once power, timely messages, charge and fresh readings do, whatever was lost before.
-6. Every unclean stop is reported, and no clean one is called unclean.
+6. Every unclean stop is reported, and no clean one is called unclean. An earlier outage's harm never hides one.
 7. A machine whose dependents have confirmed never rides out a cut for more than 30 s without hearing a newer reading, except to finish a start.
 8. Giving up early, for silence or by `rides out`, never stops a machine under a dependent that's still at work, or for an outage from before it started.
 9. No machine starts on word that took more than 30 s to reach it.
@@ -32,7 +32,8 @@
 - The switch is a dependency like any other. Only a message's sender and receiver have to be on.
 - The battery runs out just when the scenario's latest estimate says, whether or not the reader was on to see it. A stop that ends in that second is clean, and a start that ends in it has ended.
 - A stop is unclean if the machine is starting, running or stopping when the battery runs out, or while something that it needs, even indirectly, isn't running. A dependency is lost as soon as it begins to stop.
-- A stop that ends in the second when a dependency's begins is clean, and is listed first.
+- A stop that ends in the second when a dependency's begins is clean, and is listed first. So if a machine that's still without something stops in no time in that second, its line is `began to stop without`, and names what was missing before.
+- A machine that begins to stop in the second when the last thing that it lacked finishes starting isn't without it, unless that one begins to stop in the same second.
 - When a shutdown begins, the reader holds on until its own chain has to stop, so that the estimate stays fresh.
 - A newer reading ends a silence, even in its thirtieth second. A repeat of the same reading, or an older one, doesn't. A machine whose newest reading is of mains power never gives up early, though it may still hold a deadline.
 - A stop that fell due during a start doesn't happen if its cause has gone by the time the start ends. The machine decides then as a running one would, by `rides out` too.

@@ -28,6 +28,13 @@ No unclean stops.
 
 examples/bad-night.txt has three outages, and the last one ends badly. `--timeline` also prints each event, and `--messages` adds each message to that. With no file, the scenario is read from standard input. The exit code is 0 if every stop was clean, 1 if any wasn't, 2 for a scenario that can't be read, and 3 if output was lost.
 
+## Unclean stops
+A machine is listed when it loses power, or something that it needs, even indirectly. One line covers its further losses in that outage, until it has all that it needs again, and lost power has its own line.
+
+A machine that's still without something when a new cut begins is listed again under that outage, at the first of these moments. In one second the first form wins, and if neither comes, it isn't listed again.
+- Something that it needs begins to stop under it: `lost db while running`. If several do, the line names the first in the scenario.
+- It begins to stop while still without something, even if its stop takes no time: `began to stop without nas`.
+
 ## A stormy night
 With a `battery` line, the battery recharges between cuts, and each machine waits until there's enough charge to start and stop again. This is examples/stormy-night.txt, and what it prints.
 

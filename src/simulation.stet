@@ -47,10 +47,16 @@ pub fn Run.harmed(self) -> List<Id> {
   Set.of(ids).keys()
 }
 
+// A machine is stranded while it's at work without something that it needs.
+type Stranding =
+  | not_stranded
+  | listed        // under this outage, which covers its further losses
+  | carried_over  // from an earlier outage, and not yet listed under this one
+
 type World {
   nodes: List<Node>,
-  wakes: List<Int?>,        // when each node next needs a turn
-  is_stranded: List<Bool>,  // whether each machine is at work without something that it needs
+  wakes: List<Int?>,  // when each node next needs a turn
+  strandings: List<Stranding>,
   network: Network,
   outage: Outage? = none,  // the truth, which the nodes may not know
   power_changes_done: Size = 0,
@@ -64,7 +70,7 @@ fn World.new(scenario: Scenario, records_messages: Bool) -> World {
   World {
     nodes: scenario.machines.map(machine => Node(machine, long_ago, is_running: true)),
     wakes: List.filled(scenario.machines.size, some(long_ago)),
-    is_stranded: List.filled(scenario.machines.size, false),
+    strandings: List.filled(scenario.machines.size, Stranding.not_stranded),
     network: Network(scenario.faults, scenario.seed),
     records_messages,
   }
@@ -88,7 +94,7 @@ fn World.tick(edit self, scenario: Scenario, now: Int) {
     if @is_due(id, now) { @take_turn(id, now) }
   }
 
-  if @events.size > events_before_turns { @find_stranded(scenario, now) }
+  if @events.size > events_before_turns { @find_stranded(scenario, now, events_before_turns) }
   if @outage?.dark == now { @black_out(now) }
 }
 
@@ -101,6 +107,12 @@ fn World.change_power(edit self, scenario: Scenario, now: Int) {
     some(Outage { began, dark }) => if began == now { :cut(dark) } else { :revised(dark) }
     none => :restored
   })
+
+  if change.outage?.began == now {
+    for edit stranding in @strandings {
+      if stranding is :listed { stranding = :carried_over }
+    }
+  }
 
   for id in 0..@nodes.size { @switch_on_if_off(id, now) }
 }
@@ -209,20 +221,74 @@ fn World.activity(self, id: Id) -> Activity? {
   }
 }
 
-// Records each machine that has just lost something that it needs, directly or through others. A
-// dependency is lost as soon as it begins to stop.
-fn World.find_stranded(edit self, scenario: Scenario, now: Int) {
-  var missing: List<Id?> = List.filled(@nodes.size, none)
+// What a machine did in one second.
+data Moves { started: Bool = false, began_stopping: Bool = false }
+
+fn World.moves_since(self, first_event: Size) -> List<Moves> {
+  var moves = List.filled(@nodes.size, Moves {})
+  for event in @events[first_event..] {
+    if event.what is :started(id) { moves[id].started = true }
+    if event.what is :began_stopping(id, _, _) { moves[id].began_stopping = true }
+  }
+
+  moves
+}
+
+// What a machine lacks as a second ends, directly or through others.
+data Lack {
+  missing: Id? = none,        // the first of its needs that isn't running
+  still_missing: Id? = none,  // the first that wasn't running when the second began, either
+  just_lost: Id? = none,      // the first in the scenario that began to stop in this second
+}
+
+fn World.lack(self, needs: [Id], lacks: [Lack], moves: [Moves]) -> Lack {
+  var lack = Lack {}
+  for need in needs {
+    is_missing = @nodes[need].phase is not :running
+    was_running = moves[need].began_stopping and not moves[need].started
+    if is_missing { lack.missing = lack.missing else need }
+    if is_missing and not was_running { lack.still_missing = lack.still_missing else need }
+    if moves[need].began_stopping { lack.just_lost = least(lack.just_lost, need) }
+
+    lack.missing = lack.missing else lacks[need].missing
+    lack.still_missing = lack.still_missing else lacks[need].still_missing
+    lack.just_lost = least(lack.just_lost, lacks[need].just_lost)
+  }
+
+  lack
+}
+
+// What to list a machine for in this second, if anything. It has no activity if it's down by now.
+fn new_harm(
+  stranding: Stranding,
+  lack: Lack,
+  moves: Moves,
+  activity: Activity?,
+) -> (Loss, Activity)? {
+  match stranding {
+    :not_stranded => (:dependency(try lack.missing), try activity)
+    :listed => none
+    :carried_over if lack.just_lost is some(lost) and activity is some(doing) =>
+      (:dependency(lost), doing)
+    :carried_over if moves.began_stopping => (:still_missing(try lack.still_missing), :stopping)
+    :carried_over => none
+  }
+}
+
+// Records each machine that this second's events have harmed. A dependency is lost as soon as it
+// begins to stop.
+fn World.find_stranded(edit self, scenario: Scenario, now: Int, first_event: Size) {
+  moves = @moves_since(first_event)
+  var lacks = List.filled(@nodes.size, Lack {})
   for id in scenario.start_order {
-    for need in scenario.machines[id].needs {
-      lost = if @nodes[need].phase is :running { missing[need] } else { need }
-      missing[id] = missing[id] else lost
+    lacks[id] = @lack(scenario.machines[id].needs, lacks, moves)
+    activity = @activity(id)
+    if new_harm(@strandings[id], lacks[id], moves[id], activity) is some((loss, doing)) {
+      @record(now, :unclean(id, loss, doing))
+      @strandings[id] = :listed
     }
 
-    was_stranded = replace(edit @is_stranded[id], false)
-    (some(activity), some(lost)) = (@activity(id), missing[id]) else continue
-    @is_stranded[id] = true
-    if not was_stranded { @record(now, :unclean(id, :dependency(lost), activity)) }
+    if activity is none or lacks[id].missing is none { @strandings[id] = :not_stranded }
   }
 }
 
@@ -232,21 +298,21 @@ fn World.black_out(edit self, now: Int) {
     if @activity(id) is some(activity) { @record(now, :unclean(id, :power, activity)) }
     @nodes[id].lose_power()
     @wakes[id] = none
-    @is_stranded[id] = false
+    @strandings[id] = :not_stranded
   }
 }
 
 // The next second in which anything can happen.
 fn World.next_moment(self, scenario: Scenario, now: Int) -> Int? {
   var next: Int? = none
-  for wake in @wakes { next = sooner(next, wake) }
-  if @outage is some(outage) and outage.dark > now { next = sooner(next, outage.dark) }
-  next = sooner(next, scenario.power.get(@power_changes_done)?.at)
-  next = sooner(next, @next_charge_reading(scenario, now + 1))
-  sooner(next, @network.next_arrival())
+  for wake in @wakes { next = least(next, wake) }
+  if @outage is some(outage) and outage.dark > now { next = least(next, outage.dark) }
+  next = least(next, scenario.power.get(@power_changes_done)?.at)
+  next = least(next, @next_charge_reading(scenario, now + 1))
+  least(next, @network.next_arrival())
 }
 
-fn sooner(a: Int?, b: Int?) -> Int? {
+fn least<T: Ordered + Copy>(a: T?, b: T?) -> T? {
   if a is some(first) and b is some(second) { min(first, second) } else { a else b }
 }
 

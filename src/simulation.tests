@@ -575,3 +575,47 @@ test "a machine whose readings came through one that stopped early gives up on t
   expect outcome.stops() == [(120, web, :long_cut), (152, nas, :no_fresh_reading)]
   expect outcome.unclean() == [] and outcome.still_waiting == []
 }
+
+// The web server misses the first outage, and runs on while the NAS takes from 591 to 891 to start.
+fn run_stranded(web_stop: Str, lines: Str) -> List<(Int, Id, Loss, Activity)> {
+  first_outage = """
+    machine switch stops in 10s
+    machine nas stops in 1m starts in 5m needs switch
+    machine web stops in {web_stop} needs db nas
+    machine db stops in 20s needs switch
+    reader switch
+    cut at 0s battery 10m
+    restore at 9m
+    lose to web until 10m
+    """
+  harms = run(scenario.parse("{first_outage}\n{lines}")).unclean()
+  expect harms[0] == (528, web, :dependency(nas), :unaware)
+  harms[1..].filter(harm => harm.1 == web)
+}
+
+test "a stranded machine's stop is listed under the next outage, even if it takes no time" {
+  expect run_stranded(each("0s", "15s"), "cut at 700s battery 100s\nrestore at 710s")
+    == [(702, web, :still_missing(nas), :stopping)]
+}
+
+test "it isn't if the machine has all that it needs by then" {
+  expect run_stranded(each("0s", "15s"), "cut at 700s battery 1h") == []
+}
+
+// The web server first hears of the second cut at 768, which is the database's last safe moment.
+test "a dependency that stops in the same second is named, unless the machine is off by then" {
+  db = 3
+  lines = """
+    cut at 700s battery 100s
+    restore at 789s
+    delay 66s to web at 700s until 790s
+    """
+  expect run_stranded("15s", lines) == [(768, web, :dependency(db), :stopping)]
+  expect run_stranded("0s", lines) == [(768, web, :still_missing(nas), :stopping)]
+}
+
+test "a stranded machine is listed for what it needs through others, and for lost power" {
+  lines = "cut at 700s battery 5s\nlose to web at 700s"
+  expect run_stranded("15s", lines)
+    == [(700, web, :dependency(switch), :unaware), (705, web, :power, :unaware)]
+}
