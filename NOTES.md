@@ -1,7 +1,7 @@
 # Notes
 
 ## Open questions
-- What should `rides out` do on a machine whose dependents are still at work? The ticket says that the machine begins to stop when its time is up, but rule 1 forbids that, and the ticket moves no deadline or shutdown. So for now it waits until they've confirmed, and doesn't ask them to stop. To get a NAS off the battery early, give `rides out` to all that depend on it too.
+None, beyond those that REVIEWS.md puts to the owner.
 
 ## Rules that must always hold
 1. A machine stops only after its dependents confirm, or its own last safe moment arrives.
@@ -16,7 +16,8 @@
 10. With a battery line, no machine begins to start without a reading, 30 s old at most, of enough charge or a full battery, whatever is lost or delayed.
 11. A starting machine is never taken for down, or for running.
 12. `rides out` never stops a machine before that much time has passed since the cut in its newest reading began, and never while that reading is of mains power.
-13. Once that time has passed, a running machine begins to stop as soon as its dependents have confirmed.
+13. Once that time has passed, a running machine begins to stop as soon as its dependents have confirmed. It doesn't ask them to stop.
+14. A warning never changes the report or the exit code. It depends on the setup alone, not on cuts or faults, and a refused scenario gets none.
 
 ## Other rules
 - The machines share a clock, as with NTP. That's how they tell old news from new, and how long a message took.
@@ -51,3 +52,4 @@
 - A circle of dependencies is refused, and so is a fault between two machines that never talk. Without a battery line, a machine with no link to the reader is allowed, and never hears of a cut.
 - The limits on times apply to each line, so delays that add up can pass 100h. Two changes to the power can't share a second.
 - If an endless fault keeps machines from restarting, the run ends after at least an hour with no progress and no more charge to come, and lists them as still waiting. That alone doesn't change the exit code.
+- Warnings are printed before the run begins, and one that can't be written is dropped.
