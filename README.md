@@ -116,6 +116,16 @@ No unclean stops.
 
 **A machine with `rides out` still waits for its dependents,** and doesn't ask them to stop. To get a NAS off the battery early, give `rides out` to everything that depends on it too.
 
+## Warnings
+An unsafe setup draws a line on standard error for each of these risks, in this order, with its machines in the scenario's order. Warnings depend on the setup alone, not on cuts or faults, and never change the report or the exit code. A refused scenario gets none.
+
+    before-dark: warning: needs more than a full battery: nas, web
+
+| Warning | The machines that it names |
+|-|-|
+| `no link to the reader` | Those that no chain of links joins to the reader, so that they never hear of a cut. With a `battery` line, that's refused |
+| `needs more than a full battery` | With a `battery` line, those whose start, stop, room for their dependencies and margin together exceed a full battery. Exactly full is fine |
+
 ## Scenarios
 Each line is one of these, and `#` begins a comment. Times look like `45s` or `1h30m`.
 

@@ -8,6 +8,7 @@ import system
 import ./report
 import ./scenario
 import ./simulation
+import ./warnings
 
 // Simulates home servers that share a backup battery through power cuts, and prints the order in
 // which they stop and restart. Reads standard input if no scenario is named.
@@ -35,6 +36,8 @@ fn main() -> u8 {
     place = if mistake.line is some(line) { "line {line}: " } else { "" }
     return report_error(2, place + mistake.message)
   }
+
+  for warning in warnings.find(setup) { io.print_error("before-dark: warning: {warning}") }
 
   run = simulation.run(setup, records_messages: options.messages)
   io.with_stdout(add => {

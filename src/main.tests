@@ -2,6 +2,7 @@
 import server/scenarios { CommandResult, run_command }
 import ./basements
 import ./expected_report
+import ./expected_warnings
 import ./rules
 
 const basement: [u8] = embed "../examples/basement.txt"
@@ -63,7 +64,8 @@ fn check_report(text: Str, flag: Str) {
   events = simulation.run(setup, records_messages: true).events
   findings = rules.watch(setup, events)
   result = run_command(flag, input: text)
-  expect result.exit_code == (if findings.harms.is_empty() { 0 } else { 1 }) and result.stderr == ""
+  expect result.exit_code == (if findings.harms.is_empty() { 0 } else { 1 })
+  expect result.stderr == expected_warnings.text(setup)
 
   // A timeline ends at the first blank line.
   lines = result.stdout.lines().map(line => line.words().list().join(" "))
@@ -162,10 +164,19 @@ test "--messages shows durations going one way and deadlines the other" with sce
   })
 }
 
-fn expect_clean_run(input: Str, expected: Str) {
+fn expect_run(exit_code: u8, input: Str, expected: Str, warning: Str?) {
+  stderr: Text = if warning is some(words) { "before-dark: warning: {words}\n" } else { "" }
   with_tool(() => {
-    expect run_command("", input: input) == CommandResult { stdout: expected }
+    expect run_command("", input: input) == CommandResult { exit_code, stdout: expected, stderr }
   })
+}
+
+fn expect_clean_run(input: Str, expected: Str, warning: Str? = none) {
+  expect_run(0, input, expected, warning)
+}
+
+fn expect_unclean_run(input: Str, expected: Str, warning: Str? = none) {
+  expect_run(1, input, expected, warning)
 }
 
 test "machines give up on a cut once the reader is off" with scenarios {
@@ -537,7 +548,7 @@ test "a machine that needs more than a full battery starts once it's full" with 
     No unclean stops.
 
     """
-  expect_clean_run(input, expected)
+  expect_clean_run(input, expected, warning: "needs more than a full battery: nas")
 }
 
 test "the battery recharges from what the last estimate left" with scenarios {
@@ -898,12 +909,6 @@ test "the timeline says that a cut lasted too long" with scenarios {
   })
 }
 
-fn expect_unclean_run(input: Str, expected: Str) {
-  with_tool(() => {
-    expect run_command("", input: input) == CommandResult { exit_code: 1, stdout: expected }
-  })
-}
-
 test "a lost message to a starting machine holds up no restart above it" with scenarios {
   input = """
     machine nas stops in 1m
@@ -1089,4 +1094,53 @@ test "it isn't listed for an outage that takes nothing more, and is listed once 
 
     """
   expect_unclean_run(input, expected)
+}
+
+test "a machine with no link to the reader draws a warning" with scenarios {
+  input = """
+    machine nas stops in 1m
+    machine tv stops in 5s rides out 0s
+    reader nas
+    cut at 0s battery 10m
+    restore at 1m
+    """
+  expected = """
+    Outage 1: cut at 0:00:00, power back at 0:01:00
+      Shutdown order: none
+      Restart order: none
+      Unclean stops: none
+
+    No unclean stops.
+
+    """
+  expect_clean_run(input, expected, warning: "no link to the reader: tv")
+}
+
+test "so does one that needs a second more than a full battery" with scenarios {
+  input = """
+    machine switch stops in 10s
+    machine nas stops in 1m starts in 3m19s needs switch
+    machine web stops in 1m starts in 3m18s needs switch
+    reader switch
+    battery 5m recharges in 10m
+    cut at 0s
+    restore at 10s
+    """
+  expected = """
+    Outage 1: cut at 0:00:00, charge 0:05:00, power back at 0:00:10
+      Shutdown order: none
+      Restart order: none
+      Unclean stops: none
+
+    No unclean stops.
+
+    """
+  expect_clean_run(input, expected, warning: "needs more than a full battery: nas")
+}
+
+test "a refused scenario gets no warning" with scenarios {
+  with_tool(() => {
+    expect run_command("", input: "{pair}machine tv stops in 5s\nrestore at 1m")
+      == refusal("line 5: the power hasn't been cut")
+  })
 }

@@ -33,6 +33,9 @@ pub data Machine {
   waits_for_charge: Bool = false,
 }
 
+// The charge that it takes to start and stop again, with this much room for its dependencies.
+pub fn Machine.charge_needed(self, room: Int) -> Int { @start_time + @stop_time + room + @margin }
+
 // An outage is known by when it began. `dark` is an estimate, which may be revised.
 pub data Outage { began: Int, dark: Int }
 
@@ -588,10 +591,9 @@ fn Link.has_confirmed(self, outage: Outage) -> Bool {
 // Whether it has a fresh reading of enough charge to start and stop again, should the power fail.
 fn Node.has_charge(self, now: Int) -> Bool {
   charge = @charge else return false
-  needed = @machine.start_time + @machine.stop_time + @room + @machine.margin
   charge.at >= @charge_since
     and now - charge.at <= max_charge_age
-    and (charge.is_full or charge.left >= needed)
+    and (charge.is_full or charge.left >= @machine.charge_needed(@room))
 }
 
 fn Node.may_start(self, now: Int) -> Bool {

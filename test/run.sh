@@ -31,6 +31,21 @@ echo 'lose to web' >> scenario
 expect_exit 1 "$PROGRAM" scenario
 expect_text out 'Stopped uncleanly: web'
 
+# A warning changes neither the report nor the exit code, even if it can't be written.
+printf 'machine nas stops in 1m\nmachine tv stops in 5s\nreader nas\n' > unlinked
+expect_exit 0 "$PROGRAM" unlinked
+expect_text err 'before-dark: warning: no link to the reader: tv'
+"$PROGRAM" unlinked > closed 2>&-
+cmp out closed
+
+# Nobody reads this pipe by the time that the warning is written.
+mkfifo pipe
+: < pipe &
+exec 3> pipe
+wait
+"$PROGRAM" unlinked > broken 2>&3
+cmp out broken
+
 expect_exit 2 "$PROGRAM" missing
 expect_text err 'no such file or folder'
 
