@@ -123,6 +123,7 @@ An unsafe setup draws a line on standard error for each of these risks, in this 
 
 | Warning | The machines that it names |
 |-|-|
+| `may be cut off by rides out` | Those that are linked to the reader, but only by chains that pass through some other machine with `rides out`. One that the machine or the reader needs, even indirectly, doesn't count, since it waits for them |
 | `no link to the reader` | Those that no chain of links joins to the reader, so that they never hear of a cut. With a `battery` line, that's refused |
 | `needs more than a full battery` | With a `battery` line, those whose start, stop, room for their dependencies and margin together exceed a full battery. Exactly full is fine |
 

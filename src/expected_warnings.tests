@@ -12,6 +12,17 @@ fn chains_to_reader(setup: Scenario, chain: [Int]) -> List<List<Int>> {
     .flat_map(next => chains_to_reader(setup, chain + [Int(next.id)]))
 }
 
+fn may_be_cut_off(setup: Scenario, id: Int) -> Bool {
+  reader = setup.machines.find_where(machine => machine.is_reader) else panic("there's a reader")
+  waiting = rules.beneath(setup, id) + rules.beneath(setup, reader)
+  chains = chains_to_reader(setup, [id])
+  not chains.is_empty() and chains.all(chain => {
+    chain[1..].any(
+      other => setup.machines[other].ride_out_time is not none and not waiting.has(other)
+    )
+  })
+}
+
 fn needs_more_than_full(setup: Scenario, id: Int) -> Bool {
   machine = setup.machines[id]
   needed = machine.start_time + machine.stop_time + rules.time_after(setup, id) + machine.margin
@@ -29,6 +40,7 @@ fn line(setup: Scenario, words: Str, is_named: fn(Int) -> Bool) -> Text {
 
 // All that's printed on standard error.
 pub fn text(setup: Scenario) -> Text {
-  line(setup, "no link to the reader", id => chains_to_reader(setup, [id]).is_empty())
+  line(setup, "may be cut off by rides out", id => may_be_cut_off(setup, id))
+    + line(setup, "no link to the reader", id => chains_to_reader(setup, [id]).is_empty())
     + line(setup, "needs more than a full battery", id => needs_more_than_full(setup, id))
 }

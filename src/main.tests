@@ -1144,3 +1144,33 @@ test "a refused scenario gets no warning" with scenarios {
       == refusal("line 5: the power hasn't been cut")
   })
 }
+
+test "a machine that hears only through one with `rides out` draws a warning" with scenarios {
+  input = """
+    machine pi stops in 10s
+    machine nas stops in 1m
+    machine media stops in 30s rides out 2m needs pi nas
+    reader pi
+    cut at 0s battery 20m
+    restore at 2m10s
+    cut at 2m30s battery 20m
+    """
+  expected = """
+    Outage 1: cut at 0:00:00, power back at 0:02:10
+      Shutdown order:
+        media  0:02:00 to 0:02:30  deadline 0:18:58  cut lasted too long
+      Restart order: none
+      Unclean stops: none
+
+    Outage 2: cut at 0:02:30, battery empty at 0:22:30
+      Shutdown order:
+        pi  0:22:20 to 0:22:30  deadline 0:22:30  last safe moment
+      Restart order: none
+      Unclean stops:
+        nas  0:22:30  lost power while running, with no word of the outage
+
+    Stopped uncleanly: nas
+
+    """
+  expect_unclean_run(input, expected, warning: "may be cut off by rides out: nas")
+}

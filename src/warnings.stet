@@ -4,7 +4,7 @@ import ./node { Id }
 import ./scenario { Scenario }
 
 // Each machine's neighbors, which are those that it needs and those that need it.
-fn links(scenario: Scenario) -> Graph {
+fn link_graph(scenario: Scenario) -> Graph {
   var neighbors = List.filled(scenario.machines.size, List<Int>())
   for machine in scenario.machines {
     for need in machine.needs {
@@ -20,9 +20,31 @@ fn reader(scenario: Scenario) -> Id {
   scenario.machines.find_where(machine => machine.is_reader) else panic("a scenario has a reader")
 }
 
-// There are none of these with a battery line, since that scenario is refused.
-fn unlinked(scenario: Scenario) -> List<Bool> {
-  links(scenario).reached([reader(scenario)]).map(is_linked => not is_linked)
+// The machines that news can reach from the reader when those with `rides out` have stopped early.
+// One that's beneath a machine in `running` waits for that machine, so it still passes news on.
+fn reached_in_long_cut(
+  scenario: Scenario,
+  links: Graph,
+  needs: Graph,
+  running: [Int],
+) -> List<Bool> {
+  is_waiting = needs.reached(running)
+  links.reached_along([reader(scenario)], (relay, _) => {
+    scenario.machines[relay].ride_out_time is none or is_waiting[relay]
+  })
+}
+
+fn may_be_cut_off(scenario: Scenario, links: Graph, is_linked: [Bool]) -> List<Bool> {
+  needs = Graph.of(scenario.machines, (edges, machine) => edges.add_all(machine.needs))
+  reader_id = reader(scenario)
+
+  // This one search clears most machines, and only the rest need their own.
+  is_safe = reached_in_long_cut(scenario, links, needs, [reader_id])
+  List.filled_by(scenario.machines.size, id => {
+    is_linked[id]
+      and not is_safe[id]
+      and not reached_in_long_cut(scenario, links, needs, [reader_id, id])[id]
+  })
 }
 
 // The room that each machine's deadline leaves for its slowest chain of dependencies.
@@ -53,6 +75,11 @@ fn warning(scenario: Scenario, risk: Str, is_at_risk: [Bool]) -> List<Text> {
 
 // A line for each risk, which names the machines that run it.
 pub fn find(scenario: Scenario) -> List<Text> {
-  warning(scenario, "no link to the reader", unlinked(scenario))
+  links = link_graph(scenario)
+
+  // With a battery line, a scenario that leaves any machine unlinked has been refused.
+  is_linked = links.reached([reader(scenario)])
+  warning(scenario, "may be cut off by rides out", may_be_cut_off(scenario, links, is_linked))
+    + warning(scenario, "no link to the reader", is_linked.map(linked => not linked))
     + warning(scenario, "needs more than a full battery", needs_more_than_full(scenario))
 }

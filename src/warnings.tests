@@ -1,3 +1,8 @@
+import random
+import ./basements
+import ./expected_warnings
+import ./simulation
+
 fn warnings_of(text: Str) -> List<Text> { find(scenario.parse(text)) }
 
 test "machines with no link to the reader are named in the scenario's order" {
@@ -26,4 +31,81 @@ test "a machine's need counts its slowest chain of dependencies, and exactly ful
   expect warnings_of("{setup}\nbattery 89s recharges in 1h") == ["{risk}: web"]
   expect warnings_of("{setup}\nbattery 19s recharges in 1h") == ["{risk}: web, nas, switch"]
   expect warnings_of("{setup}\ncut at 0s battery 1s") == []
+}
+
+// The NAS hears of the power only through the media server.
+const relay = """
+  machine pi stops in 10s
+  machine nas stops in 1m
+  machine media stops in 30s rides out 2m needs pi nas
+  """
+
+test "a machine may be cut off if every chain to the reader has `rides out` on it" {
+  cut_off = "may be cut off by rides out"
+  expect warnings_of("{relay}\nreader pi") == ["{cut_off}: nas"]
+  expect warnings_of("{relay}\nreader pi\nmachine db stops in 1s needs pi nas") == []
+  expect warnings_of("{relay}\nreader pi\nmachine db stops in 1s rides out 1h needs pi nas")
+    == ["{cut_off}: nas"]
+  expect warnings_of("{relay}\nreader pi\nmachine db stops in 1s rides out 1h needs nas")
+    == ["{cut_off}: nas, db"]
+}
+
+test "a relay doesn't count if the machine or the reader needs it, even indirectly" {
+  above = "{relay}\nmachine app stops in 1s needs media\nmachine web stops in 1s needs app"
+  expect warnings_of("{above}\nreader pi") == ["may be cut off by rides out: nas"]
+  expect warnings_of("{above}\nreader web") == []
+}
+
+test "warnings come in a fixed order, and an unlinked machine isn't called cut off" {
+  expect warnings_of("machine tv stops in 1s\n{relay}\nreader pi")
+    == ["may be cut off by rides out: nas", "no link to the reader: tv"]
+  expect warnings_of("{relay}\nreader pi\nbattery 2m recharges in 1h")
+    == ["may be cut off by rides out: nas", "needs more than a full battery: media"]
+}
+
+// Up to eight machines with few links, so that news often has to pass through a dependent.
+fn sparse_basement(seed: Int) -> Text {
+  var dice = random.new(seed), lines = List<Text>()
+  count = 1 + dice.below(8)
+  for id in 0..count {
+    needs: Text = if id == 0 or dice.below(3) == 0 {
+      ""
+    } else {
+      " needs m{dice.below(id)} m{dice.below(id)}"
+    }
+
+    lines.push("machine m{id} stops in {dice.below(10)}s{needs}\n")
+  }
+
+  dice.shuffle(edit lines)
+  basements.with_ride_outs(seed, "{lines.join("")}reader m{dice.below(count)}\n")
+}
+
+test "the warnings are those of a model that tries every chain" (batch: u16) {
+  for seed in Int(batch) * 20..Int(batch) * 20 + 20 {
+    setup = scenario.parse(sparse_basement(seed))
+    lines = find(setup).map(line => "before-dark: warning: {line}\n")
+    expect lines.join("") == expected_warnings.text(setup)
+  }
+}
+
+// The harm that goes unmentioned. No shutdown is due in this cut, and no message is lost.
+test "a machine that goes without readings in a long cut has been warned of" (batch: u16) {
+  for seed in Int(batch) * 20..Int(batch) * 20 + 20 {
+    setup = scenario.parse("{sparse_basement(seed)}cut at 0s battery 1h\nrestore at 10m")
+    named = find(setup).flat_map(line => line.replace(",", "").words().map(word => "{word}"))
+    events = simulation.run(setup).events
+    for id, name in setup.names {
+      has_heard = events.any(event => event.what is :deadline_set(other, _) and other == id)
+      gave_up = events.any(
+        event => event.what is :began_stopping(other, :no_fresh_reading, _) and other == id
+      )
+      if gave_up or not has_heard { expect named.has(name) }
+    }
+  }
+}
+
+test "many of these basements have a machine that may be cut off" {
+  found = List.filled_by(200, seed => warnings_of(sparse_basement(seed)).join(""))
+  expect found.count(lines => lines.contains("cut off")) >= 20
 }

@@ -103,3 +103,15 @@ awk 'BEGIN {
 }' > deep
 "$PROGRAM" deep > out
 grep -qE '^ +web +21:06:4[0-9]$' out
+
+# Ten thousand machines with `rides out`, of which all but the reader's neighbor may be cut off.
+awk 'BEGIN {
+  print "machine pi stops in 1s"
+  print "machine m1 stops in 1s rides out 2m needs pi m2"
+  print "machine m2 stops in 1s rides out 2m"
+  for (i = 3; i <= 10000; i++) print "machine m" i " stops in 1s rides out 2m needs m" int(i / 2) + 1
+  print "reader pi"
+}' > cut_off
+"$PROGRAM" cut_off > out 2> err
+test "$(wc -l < err)" -eq 1
+test "$(tr ',' '\n' < err | wc -l)" -eq 9999
