@@ -28,7 +28,10 @@ fn reached_in_long_cut(
   needs: Graph,
   running: [Int],
 ) -> List<Bool> {
+  // allow(slow-guard): a search starts from two machines at most.
   is_waiting = needs.reached(running)
+
+  // allow(slow-guard): this one starts from the reader alone.
   links.reached_along([reader(scenario)], (relay, _) => {
     scenario.machines[relay].ride_out_time is none or is_waiting[relay]
   })
@@ -78,6 +81,7 @@ pub fn find(scenario: Scenario) -> List<Text> {
   links = link_graph(scenario)
 
   // With a battery line, a scenario that leaves any machine unlinked has been refused.
+  // allow(slow-guard): the search starts from the reader alone.
   is_linked = links.reached([reader(scenario)])
   warning(scenario, "may be cut off by rides out", may_be_cut_off(scenario, links, is_linked))
     + warning(scenario, "no link to the reader", is_linked.map(linked => not linked))
