@@ -374,7 +374,7 @@ pub fn Node.needs_charge_readings(self) -> Bool {
 }
 
 // Whether this is word of an outage from before the machine last came up. That outage may be over,
-// and if it isn't, the reader will soon say so again, unless it has gone off (see README.md).
+// and if it isn't, the reader should soon say so again. README.md's limits say when that fails.
 pub fn Node.is_stale(self, news: News) -> Bool { news.outage is not none and news.at < @up_since }
 
 // Takes in a message, which may be late, repeated or out of order.

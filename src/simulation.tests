@@ -313,6 +313,23 @@ test "a machine is reported if the reading that it has to wait for comes too lat
     == [(136, web, :dependency(nas), :stopping)]
 }
 
+// So is this. The NAS never hears that the flicker is over, and its word is from before the start.
+test "a machine is reported if it starts in a flicker, and ignores its dependency's deadline" {
+  flicker = """
+    machine switch stops in 10s
+    machine nas stops in 1m needs switch
+    machine web stops in 15s needs nas
+    reader switch
+    cut at 0s battery 10m
+    restore at 20m
+    cut at 20m1s battery 5m
+    restore at 20m3s
+    lose from switch at 20m3s until 25m
+    """
+  expect run(scenario.parse(flicker)).unclean() == [(1429, web, :dependency(nas), :running)]
+  expect run(scenario.parse(flicker.replace("20m1s", "20m2s"))).unclean() == []
+}
+
 test "a machine that has only slow answers asks every 5 s, and starts on the first timely one" {
   outage = "cut at 0s battery 1000s\nrestore at 2000s\ndelay 30s to web at 2000s until 2100s"
   outcome = run(scenario.parse("{basement}\n{outage}"), records_messages: true)
