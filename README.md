@@ -86,7 +86,7 @@ Outage 3: cut at 1:09:10, charge 0:03:43, battery empty at 1:12:53, power back a
 No unclean stops.
 ```
 
-**A machine that needs more than a full battery starts at risk.** It starts once the battery is full, and a cut that comes soon after may not leave it time to finish starting and stop cleanly.
+**A machine that needs more than a full battery starts at risk.** It starts once the battery is full, and a cut that comes soon after may not leave it time to finish starting and stop cleanly. A warning names it.
 
 ## A long cut
 With `rides out`, a hungry machine runs through a flicker, and then gets off the battery.
@@ -192,14 +192,14 @@ Deadlines:
 
 Starting:
 - It begins to start only when it knows of no outage, and each of its dependencies has said that it's ready and has caught up with this machine's news of the power, in a message that took 30 s at most. Given a turn then, it does start, unless it still holds a deadline or is waiting for charge.
-- It says that it's ready only while it's running, and its own dependencies' latest messages say that they're ready.
+- Its messages say that it's ready just when it's running, and its own dependencies' latest messages say that they're ready.
 - If it waits for charge, it begins to start only on a reading that's 30 s old at most, and that shows a full battery or its start time, stop time, room and margin together. That reading is from no earlier than when it was switched on, and later than each outage reading that it has accepted since.
 - Unless it loses power, a start takes just its start time, and it asks for a turn at the end. All that time its messages say that it's starting, and never that it's ready or down.
 
 Talking:
 - When it next sends, it answers each neighbor that has asked, and tells them all of a start, a stop, or a change in its news of the power, its duration or its deadline, unless it has lost power. A running machine that becomes ready, or stops being so, may not say so until it's asked.
 - While it's on, it repeats its news within 5 s to a neighbor that hasn't caught up.
-- With no cut in its news, it also asks again within 5 s of a dependency that hasn't said that it's ready. That isn't promised while it's starting, or while it's running and the last that it heard from that dependency was "stopping" or "off".
+- With no cut in its news, it also asks again within 5 s of a dependency that hasn't said that it's ready. That holds while it's waiting, starting or running, whatever it last heard. So a running machine that isn't ready, and knows of no cut, always asks for another turn.
 - It passes readings on unchanged. While it's on, it keeps the newest reading of the charge, and sends that to each neighbor that hasn't shown that it has it.
 - A reader that's on and is shown the battery takes in any change at once, and renews its word of an outage every 5 s.
 
@@ -214,21 +214,23 @@ Talking:
 
 **Where the proofs stop**
 - They don't say that any message arrives, so they don't promise that a stop is clean.
-- They don't promise that machines come back, even once every message arrives. That a machine ever drops its deadline, or says that it's ready, is only tested. REVIEWS.md has a case in which one never restarts.
+- They say that a machine keeps asking and answering, but not that this brings every machine back. That a machine ever drops its deadline or becomes ready, and that the run lasts until it does, are only tested.
 - When a shutdown is due is only tested: both that it begins in time, and that machines ride out the cut until then.
 - They assume one shared clock, and say nothing of times so large that a sum overflows.
 - The group is a model that calls the real rules. That the simulator sets each machine up as the scenario says, calls the rules in the same way, gives each turn that's asked for, shows the reader the true charge every 5 s while it's needed, and prints what happened, is only tested. Of the battery, only the sum for recharging is proved (src/battery.stet).
 
-**Only tested,** on generated basements, against a separate model. The faults strike any machine or single link. Only the last item's runs have `rides out`.
+**Only tested,** on generated basements, against a separate model. The faults strike any machine or single link. Only the last two items' runs have `rides out`.
 - Each machine learns of all its dependents and of the final figures, and everything restarts once the outages and faults end. None starts while anything beneath it is down, unless there's been another cut since it was switched on.
+- Where the power changes just as a machine starts or stops, every machine comes back whichever one message of the last restart is lost, or if that link then stays broken for a minute.
 - No machine that has gone 30 s without a newer reading of an outage runs on once its dependents' confirmations have arrived, and none starts without timely word from each dependency.
 - With no faults, no stop is unclean when an estimate rises during a shutdown and later falls, so long as it still leaves 5 minutes, which is ample for these basements.
 - With no faults and enough battery, a shutdown begins just in time for every machine to keep its margin.
 - With start times and a battery that recharges, every start has a fresh, true reading of enough charge for the machine and its slowest chain of dependencies, everything comes back once the outages and faults end, and a stop that's due at the end of a start begins in that second.
 - With no faults, a machine begins to start in the first second that it has both such a reading and word from its dependencies. The test allows up to 15 s after the last machine is switched on, for that news to be agreed, unless the battery had run out.
 - With no faults, a 30 s margin and a battery that's large enough for each machine, a second cut at any point in a restart harms no machine that the news can still reach.
-- Exactly the unclean stops are reported, with what was lost. The printed report and the exit code are compared too, also when the power or a fault never comes right.
+- Exactly the unclean stops are reported, with what was lost, and each outage lists its own whatever an earlier one did. The printed report and the exit code are compared too, also when the power or a fault never comes right.
 - Where starts take no time and there's no `battery` line: once all have heard of a cut in time, no loss or delay makes a stop unclean, unless the estimate falls. That includes a second cut during a shutdown or a restart, with one exception: a machine can miss that cut if the reader or a relay goes off in its first seconds. A test pins each of the two ways that this happens. These runs begin no fault in the first 10 s of a cut.
 - With `rides out`, an early stop begins in the first second that it may, everything restarts once the outages and faults end, and the report is exact. Until the first early stop, every event and message is what it would have been without `rides out`. With no faults and enough battery, one cut harms no machine and gives each its usual deadline. A second cut harms no machine that the news can still reach, where starts take no time.
+- The warnings name just the machines that they should, and leave the report and the exit code as they'd be without them. In a long cut with no faults, each machine that goes without readings has been named in one.
 
 Reading scenarios, the limits on times and the timeline's wording are tested on fixed cases.

@@ -1,4 +1,5 @@
 # Reviews
+Both bugs below have since been fixed. Of the first review's questions, items 1 and 6 now draw warnings, and item 2 is settled: a machine with `rides out` waits for its dependents, and doesn't ask them to stop. The second review's item 2 stays, and is among README.md's limits. The other questions are still open.
 
 ## 2027-01-08, at ca5de19
 One bug was found.
