@@ -1,7 +1,8 @@
 # Notes
 
 ## Open questions
-None, beyond those that REVIEWS.md puts to the owner.
+- Which line does a machine get if it's still without something from an earlier outage, and stops in no time, in the second when another dependency begins to stop? The first form wins in one second, but a stop that ends in that second counts as over first, so nothing stops under it. For now the line is `began to stop without`, and names what was missing before.
+- REVIEWS.md has the reviewers' questions.
 
 ## Rules that must always hold
 1. A machine stops only after its dependents confirm, or its own last safe moment arrives.
@@ -33,7 +34,7 @@ None, beyond those that REVIEWS.md puts to the owner.
 - The switch is a dependency like any other. Only a message's sender and receiver have to be on.
 - The battery runs out just when the scenario's latest estimate says, whether or not the reader was on to see it. A stop that ends in that second is clean, and a start that ends in it has ended.
 - A stop is unclean if the machine is starting, running or stopping when the battery runs out, or while something that it needs, even indirectly, isn't running. A dependency is lost as soon as it begins to stop.
-- A stop that ends in the second when a dependency's begins is clean, and is listed first. So if a machine that's still without something stops in no time in that second, its line is `began to stop without`, and names what was missing before.
+- A stop that ends in the second when a dependency's begins is clean, and is listed first.
 - A machine that begins to stop in the second when the last thing that it lacked finishes starting isn't without it, unless that one begins to stop in the same second.
 - When a shutdown begins, the reader holds on until its own chain has to stop, so that the estimate stays fresh.
 - A newer reading ends a silence, even in its thirtieth second. A repeat of the same reading, or an older one, doesn't. A machine whose newest reading is of mains power never gives up early, though it may still hold a deadline.

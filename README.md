@@ -166,7 +166,7 @@ The rules are in src/node.stet. A machine talks only to those that it needs and 
 ## Limits
 Each unclean stop that these cause is reported.
 - **A machine can miss a cut that begins just as the reader or a relay goes off.** The news can't pass a machine that's off, and a machine that has just started ignores a reading from before then. Even with the reader on, its wait of up to 5 s for the next one can be too long for a battery that was just enough.
-- **A machine that starts just after a flicker begins can ignore its dependency's deadline for minutes,** with the reader and every relay on. If the dependency doesn't hear that the power is back, it keeps its deadline, by a reading from before that machine's start. The machine ignores all its messages as old word until it has newer news, however long that takes. So the dependency can stop under it, on mains power, though nothing between the two is lost.
+- **A machine that starts just after a flicker begins can ignore its dependency's deadline for minutes,** with the reader and every relay on. If the dependency doesn't hear that the power is back, it keeps its deadline, by a reading from before that machine's start. The machine ignores that dependency's messages as old word until they bring newer news, however long that takes. So the dependency can stop under it, on mains power, though nothing between the two is lost.
 - **`rides out` on a relay cuts off the machines that hear only through it.** They give up on the cut 30 s after their last reading. And since even a short cut can stop that relay, it's likelier to go off just as the next begins, and then they can lose power. A warning names them.
 - **A machine whose dependents never confirm still counts on its last estimate,** even with `rides out`, and loses power if that falls unheard.
 - **A machine that hasn't heard of a new cut can still start during it,** on word from dependencies that hadn't heard either. The 30 s apply to each message's own trip. They don't cover word that a running machine passes on, or that was kept while waiting for another dependency or for charge. A reading of the charge may be up to 30 s old, too.

@@ -109,7 +109,8 @@ awk 'BEGIN {
   print "machine pi stops in 1s"
   print "machine m1 stops in 1s rides out 2m needs pi m2"
   print "machine m2 stops in 1s rides out 2m"
-  for (i = 3; i <= 10000; i++) print "machine m" i " stops in 1s rides out 2m needs m" int(i / 2) + 1
+  for (i = 3; i <= 10000; i++)
+    print "machine m" i " stops in 1s rides out 2m needs m" (int(i / 2) + 1)
   print "reader pi"
 }' > cut_off
 "$PROGRAM" cut_off > out 2> err
