@@ -146,7 +146,7 @@ pub type Node {
   }
   claim @news.outage is none or @heard.has(@news)
 
-  // Rule 10: no charge counts from before it was switched on, or before a known outage.
+  // Rule 8: no charge counts from before it was switched on, or before a known outage.
   claim if @phase is :waiting { @charge_since >= @up_since }
   claim every reading in @heard { reading.outage is none or reading.at < @charge_since }
   claim every method except [switch_on] { @charge_since >= old @charge_since }
@@ -186,7 +186,7 @@ pub type Node {
     every id: Id { @links.get(id)?.latest == (old @links).get(id)?.latest }
   }
 
-  // Rule 9: nothing else changes when it says that message arrived.
+  // Rule 5: nothing else changes when it says that message arrived.
   claim every method except [hear] {
     every id: Id { @links.get(id)?.arrived == (old @links).get(id)?.arrived }
   }
@@ -390,7 +390,7 @@ pub fn Node.hear(edit self, now: Int, message: Message) {
       and (if message.timing is :deadline(window) { @room >= window.closes })
   }
 
-  // Rule 10: it keeps the newest charge, and an outage in the sender's plan counts as known.
+  // Rule 8: it keeps the newest charge, and an outage in the sender's plan counts as known.
   claim @charge == old @charge or @charge == message.charge
   claim if not is_old and old @phase is not :off {
     @charge == newer_charge(old @charge, message.charge)
@@ -686,7 +686,7 @@ pub fn Node.advance(edit self, now: Int) -> Change? {
     }
   }
 
-  // Rules 7, 8 and 12: it stops before a shutdown is due only if it's blind, or else its time is
+  // Rules 3, 7 and 9: it stops before a shutdown is due only if it's blind, or else its time is
   // up, and says which just then.
   claim if result is some(:began_stopping(reason)) and @plan.outage is some(outage) {
     (reason is :no_fresh_reading | :long_cut) == (now < outage.dark - @lead())
@@ -696,7 +696,7 @@ pub fn Node.advance(edit self, now: Int) -> Change? {
       })
   }
 
-  // Rules 7 and 13: once either is so and its dependents have confirmed, it does stop.
+  // Rules 7 and 9: once either is so and its dependents have confirmed, it does stop.
   claim if old @phase is :running and (is_blind(old self, now) or is_time_up(old self, now)) {
     @plan.outage is some(outage)
       and (@phase is :stopping(_) or any id, link in @links {
@@ -726,15 +726,15 @@ pub fn Node.advance(edit self, now: Int) -> Change? {
     }
   }
 
-  // Rules 5 and 9: it starts only if it knows of no outage, and all that it needs have said in time
-  // that they're ready.
+  // Rule 5: it starts only if it knows of no outage, and all that it needs have said in time that
+  // they're ready.
   claim if old @phase is :waiting and @phase is not :waiting {
     @up_since == now
       and @news.outage is none
       and every id in @machine.needs { @links.get(id) is some(link) and gives_leave(link, @news) }
   }
 
-  // Rule 10: and only on a fresh reading of enough charge, taken since it was switched on and after
+  // Rule 8: and only on a fresh reading of enough charge, taken since it was switched on and after
   // each outage reading that it has heard.
   claim if old @phase is :waiting and @phase is not :waiting and @machine.waits_for_charge {
     is_charged(old self, now)
@@ -818,7 +818,7 @@ pub fn Node.send(edit self, now: Int) -> List<Message> {
     }
   }
 
-  // Rule 11: it never says that it's down, or running, when it isn't.
+  // Rules 1 and 5: it never says that it's down, or running, when it isn't.
   claim every message in result { message.from == @machine.id and message.phase == @phase }
 
   // Rule 5: it says that it's ready just when it's running, and all it needs said they're ready.
@@ -835,7 +835,7 @@ pub fn Node.send(edit self, now: Int) -> List<Message> {
 
   claim (@news, @plan, @agreed, @phase) == old (@news, @plan, @agreed, @phase)
 
-  // Rule 10: the charge goes out unchanged, and a new one to each neighbor that hasn't shown it.
+  // Rule 8: the charge goes out unchanged, and a new one to each neighbor that hasn't shown it.
   claim every message in result { message.charge == @charge }
   claim every id, link in old @links {
     if old @has_new_charge and link.latest?.charge != @charge {
@@ -924,7 +924,7 @@ pub fn Node.next_wake(self, now: Int) -> Int? {
     wakes_by(result, now, @news_heard_at + 30)
   }
 
-  // Rule 13: nor through the moment when that cut has lasted too long.
+  // Rule 9: nor through the moment when that cut has lasted too long.
   claim if @phase is :running and @news.outage is some(outage) {
     if @machine.ride_out_time is some(limit) { wakes_by(result, now, outage.began + limit) }
   }

@@ -207,7 +207,7 @@ pub fn Group.advance(edit self, id: Id) -> Change? {
       and @power[@nodes[id].plan.at].outage == outage
   }
 
-  // Rules 3 and 12: `rides out` stops it only if the power really failed that long ago, and stayed
+  // Rules 3 and 9: `rides out` stops it only if the power really failed that long ago, and stayed
   // off until its newest reading, which is from since it last started.
   claim if result is some(:began_stopping(:long_cut)) {
     @nodes[id].machine.ride_out_time is some(limit)
@@ -217,7 +217,7 @@ pub fn Group.advance(edit self, id: Id) -> Change? {
       and every at in outage.began..@nodes[id].news.at + 1 { @power[at].outage is not none }
   }
 
-  // Rule 10: it begins to start only if the battery really showed enough, in the last 30 s and
+  // Rule 8: it begins to start only if the battery really showed enough, in the last 30 s and
   // since the machine was switched on.
   claim if old @nodes[id].phase is :waiting
       and result is not none
@@ -238,8 +238,8 @@ pub fn Group.advance(edit self, id: Id) -> Change? {
     }
   }
 
-  // Rules 1 and 11: a confirmation is still true when it's used, even by a machine that gives up
-  // early. No dependent that it has ever heard from is starting, running or stopping.
+  // Rule 1: a confirmation is still true when it's used, even by a machine that gives up early.
+  // No dependent that it has ever heard from is starting, running or stopping.
   claim if result is some(:began_stopping(:confirmed | :no_fresh_reading | :long_cut)) {
     every other, _ in @nodes[id].links {
       @nodes[id].machine.needs.has(other) or not is_at_work(@nodes[other].phase)

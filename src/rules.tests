@@ -195,7 +195,7 @@ fn was_told_charge(setup: Scenario, events: [Event], id: Int, since: Int, now: I
   readings.any(at => at >= earliest and shows_enough(setup, id, at))
 }
 
-// Checks the beginning of a start, by rules 5, 9 and 10.
+// Checks the beginning of a start, by rules 5 and 8.
 fn check_start(setup: Scenario, events: [Event], seen: [Seen], id: Int, now: Int) {
   expect seen[id].state == :waiting
   for need in setup.machines[id].needs {
@@ -232,7 +232,7 @@ fn observe(setup: Scenario, events: [Event], edit seen: List<Seen>, event: Event
       // Rule 7: it gives up only when it's blind.
       if reason == :no_fresh_reading { expect is_blind(setup, seen[id], id, now) }
 
-      // Rule 12. If it's blind too, that's the reason.
+      // Rule 9. If it's blind too, that's the reason.
       if reason == :long_cut {
         expect is_time_up(setup, seen[id], id, now) and not is_blind(setup, seen[id], id, now)
       }
@@ -273,7 +273,7 @@ fn observe(setup: Scenario, events: [Event], edit seen: List<Seen>, event: Event
         expect is_reading_time(setup, charge.at) and charge.left == charge_at(setup, charge.at)
       }
 
-      // Rule 11.
+      // Rules 1 and 5.
       expect (message.phase is :starting(_)) == (seen[message.from].state == :starting)
       if message.is_ready { expect seen[message.from].state == :running }
 
@@ -319,7 +319,7 @@ fn end_second(
       expect not have_dependents_confirmed(setup, seen[id], id)
     }
 
-    // Rule 13.
+    // Rule 9.
     if seen[id].state == :running and is_time_up(setup, seen[id], id, now) {
       expect not have_dependents_confirmed(setup, seen[id], id)
     }
