@@ -4,6 +4,7 @@ import ./basements
 import ./expected_report
 import ./expected_warnings
 import ./rules
+import ./setups { media_basement, pair, stormy_basement }
 
 const basement: [u8] = embed "../examples/basement.txt"
 const basement_report: [u8] = embed "../examples/basement.out"
@@ -12,19 +13,35 @@ const bad_night_report: [u8] = embed "../examples/bad-night.out"
 const stormy_night: [u8] = embed "../examples/stormy-night.txt"
 const stormy_night_report: [u8] = embed "../examples/stormy-night.out"
 
-const pair = "machine nas stops in 1m\nmachine web stops in 30s needs nas\nreader nas\n"
+// Runs the command with these arguments, and this on its standard input.
+pub fn result_of(arguments: Str, input: [u8]) -> CommandResult {
+  var result = CommandResult {}
+  scenarios.run(main, autostart: false, () => { result = run_command(arguments, input: input) })
+  result
+}
 
-fn with_tool(scene: fn()) { scenarios.run(main, autostart: false, scene) }
+fn expect_run(exit_code: u8, input: [u8], expected: Str, warning: Str?) {
+  stderr: Text = if warning is some(words) { "before-dark: warning: {words}\n" } else { "" }
+  expect result_of("", input) == CommandResult { exit_code, stdout: expected, stderr }
+}
+
+pub fn expect_clean_run(input: [u8], expected: Str, warning: Str? = none) {
+  expect_run(0, input, expected, warning)
+}
+
+pub fn expect_unclean_run(input: [u8], expected: Str, warning: Str? = none) {
+  expect_run(1, input, expected, warning)
+}
+
+pub fn expect_refusal(input: [u8], message: Str, arguments: Str = "") {
+  expect result_of(arguments, input)
+    == CommandResult { exit_code: 2, stderr: "before-dark: {message}\n" }
+}
 
 test "the examples print their reports, and an unclean stop exits with 1" with scenarios {
-  with_tool(() => {
-    expect run_command("", input: basement)
-      == CommandResult { stdout: basement_report.utf8_lossy() }
-    expect run_command("", input: bad_night)
-      == CommandResult { exit_code: 1, stdout: bad_night_report.utf8_lossy() }
-    expect run_command("", input: stormy_night)
-      == CommandResult { stdout: stormy_night_report.utf8_lossy() }
-  })
+  expect_clean_run(basement, basement_report.utf8_lossy())
+  expect_unclean_run(bad_night, bad_night_report.utf8_lossy())
+  expect_clean_run(stormy_night, stormy_night_report.utf8_lossy())
 }
 
 test "a stop that the battery cuts short, and a machine that can't come back" with scenarios {
@@ -44,18 +61,14 @@ test "a stop that the battery cuts short, and a machine that can't come back" wi
     Stopped uncleanly: web, nas
 
     """
-  with_tool(() => {
-    expect run_command("", input: pair + outage) == CommandResult { exit_code: 1, stdout: expected }
-  })
+  expect_unclean_run(pair + outage, expected)
 }
 
 test "a stop that ends after the next cut belongs to the outage that began it" with scenarios {
   outages = "cut at 0s battery 122s\nrestore at 10s\ncut at 20s battery 1h"
-  with_tool(() => {
-    lines = run_command("", input: pair + outages).stdout.lines().map(line => "{line}")
-    expect lines[2] == "    web  0:00:01 to 0:00:31  deadline 0:01:00  nothing depends on it"
-    expect lines[6].starts_with("Outage 2")
-  })
+  lines = result_of("", pair + outages).stdout.lines().map(line => "{line}")
+  expect lines[2] == "    web  0:00:01 to 0:00:31  deadline 0:01:00  nothing depends on it"
+  expect lines[6].starts_with("Outage 2")
 }
 
 // Rule 6, in what a user reads.
@@ -63,7 +76,7 @@ fn check_report(text: Str, flag: Str) {
   setup = scenario.parse(text)
   events = simulation.run(setup, records_messages: true).events
   findings = rules.watch(setup, events)
-  result = run_command(flag, input: text)
+  result = result_of(flag, text)
   expect result.exit_code == (if findings.harms.is_empty() { 0 } else { 1 })
   expect result.stderr == expected_warnings.text(setup)
 
@@ -76,44 +89,32 @@ fn check_report(text: Str, flag: Str) {
 }
 
 test "the report and the exit code show just what an observer saw" (seed: u32) with scenarios {
-  with_tool(() => {
-    for flag in ["", "--timeline"] { check_report(basements.open_ended(seed), flag) }
-    check_report(basements.any_scenario(seed), "--messages")
-  })
+  for flag in ["", "--timeline"] { check_report(basements.open_ended(seed), flag) }
+  check_report(basements.any_scenario(seed), "--messages")
 }
 
 test "so do they when starts take time" (seed: u32) with scenarios {
-  with_tool(() => {
-    check_report(basements.with_start_times(seed, basements.open_ended(seed)), "--timeline")
-  })
+  check_report(basements.with_start_times(seed, basements.open_ended(seed)), "--timeline")
 }
 
 test "so do they when the battery has to recharge" (seed: u32) with scenarios {
-  with_tool(() => check_report(basements.stormy(seed, basements.open_ended(seed)), ""))
+  check_report(basements.stormy(seed, basements.open_ended(seed)), "")
 }
 
 test "so do they when machines stop early in a long cut" (seed: u32) with scenarios {
-  with_tool(() => check_report(basements.with_ride_outs(seed, basements.open_ended(seed)), ""))
+  check_report(basements.with_ride_outs(seed, basements.open_ended(seed)), "")
 }
 
 test "so do they when the power changes just as a machine starts or stops" (seed: u32)
     with scenarios {
-  with_tool(() => check_report(basements.aimed_scenario(seed), "--timeline"))
-}
-
-fn refusal(message: Str) -> CommandResult {
-  CommandResult { exit_code: 2, stderr: "before-dark: {message}\n" }
+  check_report(basements.aimed_scenario(seed), "--timeline")
 }
 
 test "a scenario that can't be read exits with 2" with scenarios {
-  with_tool(() => {
-    expect run_command("x") == refusal(`"x": no such file or folder`)
-    expect run_command("", input: [0xff]) == refusal("the scenario isn't UTF-8 text")
-    expect run_command("", input: "{pair}restore at 1m")
-      == refusal("line 4: the power hasn't been cut")
-    expect run_command("")
-      == refusal(`no machine reads the battery: add a line such as "reader nas"`)
-  })
+  expect_refusal("", `"x": no such file or folder`, arguments: "x")
+  expect_refusal([0xff], "the scenario isn't UTF-8 text")
+  expect_refusal("{pair}restore at 1m", "line 4: the power hasn't been cut")
+  expect_refusal("", `no machine reads the battery: add a line such as "reader nas"`)
 }
 
 test "a damaged scenario is run or refused" (position: u16, new_byte: u8?) {
@@ -142,41 +143,22 @@ test "--timeline prints each event before the summary" with scenarios {
 
     """
   input = pair + "cut at 0s battery 10m\nestimate at 1m battery 2m\nrestore at 70s"
-  with_tool(() => {
-    summary = run_command("", input: input).stdout
-    expect run_command("--timeline", input: input).stdout == "{expected}\n{summary}"
-  })
+  summary = result_of("", input).stdout
+  expect result_of("--timeline", input).stdout == "{expected}\n{summary}"
 }
 
 test "--messages shows durations going one way and deadlines the other" with scenarios {
   faults = "lose from web until 2s\ndelay 20m to web at 5s until 6s"
-  with_tool(() => {
-    input = "{pair}cut at 0s battery 10m\nrestore at 15m\n{faults}"
-    lines = run_command("--messages", input: input).stdout
-    for line in [
-      "0:00:01  web  -> nas: running, dark at 0:10:00, I take 30s with my dependents (lost)\n",
-      "0:00:05  nas  -> web: running, dark at 0:10:00, be off by 0:08:58 (delayed to 0:20:06)\n",
-      "0:15:00  nas  -> web: running, power on, be off 62s before dark\n",
-      "0:20:06  web  ignores old word from nas of the cut at 0:00:00\n",
-    ] {
-      expect lines.contains(line)
-    }
-  })
-}
-
-fn expect_run(exit_code: u8, input: Str, expected: Str, warning: Str?) {
-  stderr: Text = if warning is some(words) { "before-dark: warning: {words}\n" } else { "" }
-  with_tool(() => {
-    expect run_command("", input: input) == CommandResult { exit_code, stdout: expected, stderr }
-  })
-}
-
-fn expect_clean_run(input: Str, expected: Str, warning: Str? = none) {
-  expect_run(0, input, expected, warning)
-}
-
-fn expect_unclean_run(input: Str, expected: Str, warning: Str? = none) {
-  expect_run(1, input, expected, warning)
+  input = "{pair}cut at 0s battery 10m\nrestore at 15m\n{faults}"
+  lines = result_of("--messages", input).stdout
+  for line in [
+    "0:00:01  web  -> nas: running, dark at 0:10:00, I take 30s with my dependents (lost)\n",
+    "0:00:05  nas  -> web: running, dark at 0:10:00, be off by 0:08:58 (delayed to 0:20:06)\n",
+    "0:15:00  nas  -> web: running, power on, be off 62s before dark\n",
+    "0:20:06  web  ignores old word from nas of the cut at 0:00:00\n",
+  ] {
+    expect lines.contains(line)
+  }
 }
 
 test "machines give up on a cut once the reader is off" with scenarios {
@@ -256,12 +238,10 @@ test "a newer reading in the thirtieth second is in time, and one a second later
 }
 
 test "the timeline says when a machine gives up" with scenarios {
-  with_tool(() => {
-    lines = run_command("--timeline", input: basement).stdout
-    expect lines.contains(
-      "0:06:28  media   begins to stop: nothing depends on it, no fresh reading\n"
-    )
-  })
+  lines = result_of("--timeline", basement).stdout
+  expect lines.contains(
+    "0:06:28  media   begins to stop: nothing depends on it, no fresh reading\n"
+  )
 }
 
 test "a machine that has given up still waits for its dependents to confirm" with scenarios {
@@ -379,10 +359,10 @@ test "a time over its limit exits with 2" with scenarios {
     cut at 0s battery 10m
     delay 360001s to web
     """
-  with_tool(() => {
-    expect run_command("", input: input)
-      == refusal(`line 5: expected a time such as 45s or 1h30m (100h at most), but found "360001s"`)
-  })
+  expect_refusal(
+    input,
+    `line 5: expected a time such as 45s or 1h30m (100h at most), but found "360001s"`,
+  )
 }
 
 test "a start takes its time, and the battery can cut it short" with scenarios {
@@ -415,20 +395,16 @@ test "a start takes its time, and the battery can cut it short" with scenarios {
     Stopped uncleanly: nas
 
     """
-  with_tool(() => {
-    expect run_command("", input: input) == CommandResult { exit_code: 1, stdout: expected }
-  })
+  expect_unclean_run(input, expected)
 }
 
 test "the timeline says when a start begins, if it takes time" with scenarios {
   input = pair.replace("in 1m", "in 1m starts in 2m") + "cut at 0s battery 5m\nrestore at 10m"
-  with_tool(() => {
-    lines = run_command("--timeline", input: input).stdout
-    expect lines.contains(
-      "0:10:00  nas  begins to start\n0:12:00  nas  is running\n0:12:01  web  is running\n"
-    )
-    expect run_command("--messages", input: input).stdout.contains("-> web: starting, power on")
-  })
+  lines = result_of("--timeline", input).stdout
+  expect lines.contains(
+    "0:10:00  nas  begins to start\n0:12:00  nas  is running\n0:12:01  web  is running\n"
+  )
+  expect result_of("--messages", input).stdout.contains("-> web: starting, power on")
 }
 
 test "with a battery line, each heading and each restart gives the charge" with scenarios {
@@ -441,22 +417,14 @@ test "with a battery line, each heading and each restart gives the charge" with 
     cut at 2m
     restore at 3m
     """
-  with_tool(() => {
-    lines = run_command("", input: input).stdout.lines().map(line => "{line}")
-    expect lines[0] == "Outage 1: cut at 0:00:00, charge 0:01:35, power back at 0:00:10"
-    expect lines[4] == "    nas  0:01:06  charge 0:02:21"
-    expect lines[7] == "Outage 2: cut at 0:02:00, charge 0:03:15, power back at 0:03:00"
-  })
+  lines = result_of("", input).stdout.lines().map(line => "{line}")
+  expect lines[0] == "Outage 1: cut at 0:00:00, charge 0:01:35, power back at 0:00:10"
+  expect lines[4] == "    nas  0:01:06  charge 0:02:21"
+  expect lines[7] == "Outage 2: cut at 0:02:00, charge 0:03:15, power back at 0:03:00"
 }
 
 test "machines wait for charge, so a second cut on a flat battery harms none" with scenarios {
-  input = """
-    machine switch stops in 10s
-    machine nas stops in 1m starts in 2m needs switch
-    machine web stops in 15s needs nas
-    machine pi stops in 20s needs switch
-    reader pi
-    battery 10m recharges in 1h40m
+  input = stormy_basement + """
     cut at 0s
     restore at 30m
     cut at 31m
@@ -488,13 +456,7 @@ test "machines wait for charge, so a second cut on a flat battery harms none" wi
 }
 
 test "a machine that has just enough charge finishes its start, and stops in time" with scenarios {
-  input = """
-    machine switch stops in 10s
-    machine nas stops in 1m starts in 2m needs switch
-    machine web stops in 15s needs nas
-    machine pi stops in 20s needs switch
-    reader pi
-    battery 10m recharges in 1h40m
+  input = stormy_basement + """
     cut at 0s
     restore at 30m
     cut at 1h7m10s
@@ -592,13 +554,7 @@ test "the battery recharges from what the last estimate left" with scenarios {
 }
 
 test "a reading that's 30 s old starts a machine, and an older one never does" with scenarios {
-  input = """
-    machine switch stops in 10s
-    machine nas stops in 1m starts in 2m needs switch
-    machine web stops in 15s needs nas
-    machine pi stops in 20s needs switch
-    reader pi
-    battery 10m recharges in 1h40m
+  input = stormy_basement + """
     cut at 0s
     restore at 30m
     delay 29s from pi to switch at 30m
@@ -623,13 +579,7 @@ test "a reading that's 30 s old starts a machine, and an older one never does" w
 }
 
 test "machines that are waiting for charge confirm a shutdown" with scenarios {
-  input = """
-    machine switch stops in 10s
-    machine nas stops in 1m starts in 2m needs switch
-    machine web stops in 15s needs nas
-    machine pi stops in 20s needs switch
-    reader pi
-    battery 10m recharges in 1h40m
+  input = stormy_basement + """
     cut at 0s
     restore at 30m
     cut at 45m
@@ -661,11 +611,9 @@ test "machines that are waiting for charge confirm a shutdown" with scenarios {
 
 test "--messages shows the readings of the charge" with scenarios {
   input = "{pair}battery 10m recharges in 100m\ncut at 0s\nrestore at 15m"
-  with_tool(() => {
-    expect run_command("--messages", input: input).stdout.contains(
-      "0:15:10  nas  -> web: waiting, power on, charge 0:00:01 at 0:15:10, be off 62s before dark\n"
-    )
-  })
+  expect result_of("--messages", input).stdout.contains(
+    "0:15:10  nas  -> web: waiting, power on, charge 0:00:01 at 0:15:10, be off 62s before dark\n"
+  )
 }
 
 test "with a battery line, a machine with no path to the reader is refused" with scenarios {
@@ -676,10 +624,7 @@ test "with a battery line, a machine with no path to the reader is refused" with
     battery 10m recharges in 2h
     cut at 0s
     """
-  with_tool(() => {
-    expect run_command("", input: input)
-      == refusal("no path of 30 links or fewer takes the charge to printer")
-  })
+  expect_refusal(input, "no path of 30 links or fewer takes the charge to printer")
 }
 
 test "`rides out` is refused on the reader" with scenarios {
@@ -689,10 +634,7 @@ test "`rides out` is refused on the reader" with scenarios {
     reader watcher
     cut at 0s battery 20m
     """
-  with_tool(() => {
-    expect run_command("", input: input)
-      == refusal(`watcher reads the battery, so it can't have "rides out"`)
-  })
+  expect_refusal(input, `watcher reads the battery, so it can't have "rides out"`)
 }
 
 test "`rides out` is refused above 100h" with scenarios {
@@ -703,18 +645,14 @@ test "`rides out` is refused above 100h" with scenarios {
     reader switch
     cut at 0s battery 20m
     """
-  with_tool(() => {
-    expect run_command("", input: input)
-      == refusal(`line 3: expected a time such as 45s or 1h30m (100h at most), but found "100h1s"`)
-  })
+  expect_refusal(
+    input,
+    `line 3: expected a time such as 45s or 1h30m (100h at most), but found "100h1s"`,
+  )
 }
 
 test "a machine stops once a cut has lasted too long, and no deadline moves" with scenarios {
-  input = """
-    machine switch stops in 10s
-    machine nas stops in 1m needs switch
-    machine media stops in 30s rides out 2m needs nas
-    reader switch
+  input = media_basement + """
     cut at 1m battery 20m
     restore at 30m
     """
@@ -737,11 +675,7 @@ test "a machine stops once a cut has lasted too long, and no deadline moves" wit
 }
 
 test "each cut counts afresh, by the newest reading in that second" with scenarios {
-  input = """
-    machine switch stops in 10s
-    machine nas stops in 1m needs switch
-    machine media stops in 30s rides out 2m needs nas
-    reader switch
+  input = media_basement + """
     cut at 0s battery 20m
     restore at 1m30s
     cut at 2m battery 20m
@@ -774,11 +708,7 @@ test "each cut counts afresh, by the newest reading in that second" with scenari
 }
 
 test "a machine that hears of a cut after its time is up begins then" with scenarios {
-  input = """
-    machine switch stops in 10s
-    machine nas stops in 1m needs switch
-    machine media stops in 30s rides out 2m needs nas
-    reader switch
+  input = media_basement + """
     cut at 0s battery 20m
     restore at 10m
     lose to media until 5m
@@ -798,11 +728,7 @@ test "a machine that hears of a cut after its time is up begins then" with scena
 }
 
 test "the old reason stands if the machine would have stopped anyway" with scenarios {
-  input = """
-    machine switch stops in 10s
-    machine nas stops in 1m needs switch
-    machine media stops in 30s rides out 2m needs nas
-    reader switch
+  input = media_basement + """
     cut at 0s battery 4m14s
     restore at 5m
     cut at 10m battery 20m
@@ -903,10 +829,8 @@ test "a new estimate doesn't restart the count, and 0s stops a machine at once" 
 
 test "the timeline says that a cut lasted too long" with scenarios {
   input = "{pair}machine tv stops in 5s rides out 1m needs nas\ncut at 0s battery 10m"
-  with_tool(() => {
-    timeline = run_command("--timeline", input: input).stdout
-    expect timeline.contains("0:01:00  tv   begins to stop: cut lasted too long\n")
-  })
+  timeline = result_of("--timeline", input).stdout
+  expect timeline.contains("0:01:00  tv   begins to stop: cut lasted too long\n")
 }
 
 test "a lost message to a starting machine holds up no restart above it" with scenarios {
@@ -1139,10 +1063,7 @@ test "so does one that needs a second more than a full battery" with scenarios {
 }
 
 test "a refused scenario gets no warning" with scenarios {
-  with_tool(() => {
-    expect run_command("", input: "{pair}machine tv stops in 5s\nrestore at 1m")
-      == refusal("line 5: the power hasn't been cut")
-  })
+  expect_refusal("{pair}machine tv stops in 5s\nrestore at 1m", "line 5: the power hasn't been cut")
 }
 
 test "a machine that hears only through one with `rides out` draws a warning" with scenarios {
