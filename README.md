@@ -164,10 +164,13 @@ The rules are in src/node.stet. A machine talks only to those that it needs and 
 - **It doesn't start on slow word.** A message that took more than 30 s to arrive never lets it start, though it counts for everything else. The machine asks again every 5 s, and if the network stays that slow, it's listed as still waiting.
 
 ## Limits
-Each unclean stop that these cause is reported.
+These things can still go wrong. Each unclean stop that they cause is reported.
+- **On a short battery, a switch can stop under the NAS.** Each machine keeps its own last safe moment, so those that need nothing are saved first. With 65 s of battery, a switch that takes 10 s begins to stop while a NAS that takes a minute is still stopping, and it's the NAS that's harmed.
+- **Small delays can add up to keep a machine off for good.** With a `battery` line, a reading of the charge has to be 30 s old at most, and it ages on every link from the reader. If each message is delayed by 15 s, a machine that's two links away never restarts, even on a full battery. It's listed as still waiting, and that alone doesn't change the exit code.
+- **A reader that sees mains power can still shut down.** It keeps its deadline until everything that it needs has said that it knows the power is back. If those answers are lost, a flicker of 2 s can stop it minutes later, and it stays off until they get through.
 - **A machine can miss a cut that begins just as the reader or a relay goes off.** The news can't pass a machine that's off, and a machine that has just started ignores a reading from before then. Even with the reader on, its wait of up to 5 s for the next one can be too long for a battery that was just enough.
 - **A machine that starts just after a flicker begins can ignore its dependency's deadline for minutes,** with the reader and every relay on. If the dependency doesn't hear that the power is back, it keeps its deadline, by a reading from before that machine's start. The machine ignores that dependency's messages as old word until they bring newer news, however long that takes. So the dependency can stop under it, on mains power, though nothing between the two is lost.
-- **`rides out` on a relay cuts off the machines that hear only through it.** They give up on the cut 30 s after their last reading. And since even a short cut can stop that relay, it's likelier to go off just as the next begins, and then they can lose power. A warning names them.
+- **`rides out` on a relay cuts off the machines that hear only through it.** They give up on the cut 30 s after their last reading. And since even a short cut can stop that relay, it's likelier to go off just as the next begins, and then they can lose power. So can one that loses every message of a cut until the relay has stopped. A warning names them.
 - **A machine whose dependents never confirm still counts on its last estimate,** even with `rides out`, and loses power if that falls unheard.
 - **A machine that hasn't heard of a new cut can still start during it,** on word from dependencies that hadn't heard either. The 30 s apply to each message's own trip. They don't cover word that a running machine passes on, or that was kept while waiting for another dependency or for charge. A reading of the charge may be up to 30 s old, too.
 - **Only a start waits for charge.** A machine that rides out one cut meets the next with whatever the battery holds.

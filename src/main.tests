@@ -44,6 +44,46 @@ test "the examples print their reports, and an unclean stop exits with 1" with s
   expect_clean_run(stormy_night, stormy_night_report.utf8_lossy())
 }
 
+test "a scenario is read from the file that's named" with scenarios {
+  input = """
+    machine nas stops in 1m
+    machine web stops in 15s needs nas
+    reader nas
+    cut at 0s battery 3m
+    restore at 5m
+    """
+  expected = """
+    0:00:00       POWER CUT: the battery should last until 0:03:00
+    0:00:00  nas  sets its deadline to 0:03:00
+    0:00:01  web  sets its deadline to 0:01:58
+    0:01:13  web  begins to stop: nothing depends on it
+    0:01:28  web  is off
+    0:01:29  nas  begins to stop: dependents confirmed
+    0:02:29  nas  is off
+    0:03:00       BATTERY EMPTY
+    0:05:00       POWER BACK
+    0:05:00  nas  is switched on
+    0:05:00  web  is switched on
+    0:05:00  nas  is running
+    0:05:01  web  is running
+
+    Outage 1: cut at 0:00:00, battery empty at 0:03:00, power back at 0:05:00
+      Shutdown order:
+        web  0:01:13 to 0:01:28  deadline 0:01:58  nothing depends on it
+        nas  0:01:29 to 0:02:29  deadline 0:03:00  dependents confirmed
+      Restart order:
+        nas  0:05:00
+        web  0:05:01
+      Unclean stops: none
+
+    No unclean stops.
+
+    """
+  scenarios.run(main, autostart: false, files: [("home/night.txt", input)], () => {
+    expect run_command("--timeline home/night.txt") == CommandResult { stdout: expected }
+  })
+}
+
 test "a stop that the battery cuts short, and a machine that can't come back" with scenarios {
   outage = "cut at 0s battery 45s\nrestore at 5m\nlose to web"
   expected = """
@@ -117,6 +157,16 @@ test "a scenario that can't be read exits with 2" with scenarios {
   expect_refusal("", `no machine reads the battery: add a line such as "reader nas"`)
 }
 
+test "a circle of dependencies is refused" with scenarios {
+  input = """
+    machine nas stops in 1m needs dns
+    machine dns stops in 5s needs nas
+    reader nas
+    cut at 0s battery 10m
+    """
+  expect_refusal(input, "no order can work, since nas needs dns needs nas")
+}
+
 test "a damaged scenario is run or refused" (position: u16, new_byte: u8?) {
   var input = copy basement
   index = Int(position) % input.size
@@ -159,6 +209,38 @@ test "--messages shows durations going one way and deadlines the other" with sce
   ] {
     expect lines.contains(line)
   }
+}
+
+test "--messages prints every message of a flicker" with scenarios {
+  input = """
+    machine nas stops in 1m
+    machine web stops in 15s needs nas
+    reader nas
+    cut at 0s battery 10m
+    restore at 3s
+    lose from web until 2s
+    """
+  expected = """
+    0:00:00       POWER CUT: the battery should last until 0:10:00
+    0:00:00  nas  sets its deadline to 0:10:00
+    0:00:00  nas  -> web: running, dark at 0:10:00, be off by 0:08:58
+    0:00:01  web  sets its deadline to 0:08:58
+    0:00:01  web  -> nas: running, dark at 0:10:00, I take 15s with my dependents (lost)
+    0:00:03       POWER BACK
+    0:00:03  nas  drops its deadline
+    0:00:03  nas  -> web: running, power on, be off 62s before dark
+    0:00:04  web  drops its deadline
+    0:00:04  web  -> nas: running, power on, I take 15s with my dependents
+
+    Outage 1: cut at 0:00:00, power back at 0:00:03
+      Shutdown order: none
+      Restart order: none
+      Unclean stops: none
+
+    No unclean stops.
+
+    """
+  expect result_of("--messages", input) == CommandResult { stdout: expected }
 }
 
 test "machines give up on a cut once the reader is off" with scenarios {
@@ -1013,6 +1095,84 @@ test "it isn't listed for an outage that takes nothing more, and is listed once 
         db     0:14:51
       Unclean stops:
         web  0:14:28  lost db while running, with no word of the outage
+
+    Stopped uncleanly: web
+
+    """
+  expect_unclean_run(input, expected)
+}
+
+test "of two dependencies that stop together, the first in the scenario is named" with scenarios {
+  input = """
+    machine switch stops in 10s
+    machine nas stops in 1m starts in 10m needs switch
+    machine cache stops in 20s needs switch
+    machine db stops in 20s needs switch
+    machine web stops in 15s needs nas db cache
+    reader switch
+    cut at 0s battery 10m
+    restore at 9m
+    cut at 13m battery 2m
+    restore at 14m40s
+    lose to web
+    """
+  expected = """
+    Outage 1: cut at 0:00:00, power back at 0:09:00
+      Shutdown order:
+        nas  0:08:48 to 0:09:48  deadline 0:09:48  last safe moment
+      Restart order:
+        nas  0:09:51 to 0:19:51
+      Unclean stops:
+        web  0:08:48  lost nas while running, with no word of the outage
+
+    Outage 2: cut at 0:13:00, power back at 0:14:40
+      Shutdown order:
+        cache  0:14:28 to 0:14:48  deadline 0:14:48  last safe moment
+        db     0:14:28 to 0:14:48  deadline 0:14:48  last safe moment
+      Restart order:
+        cache  0:14:51
+        db     0:14:51
+      Unclean stops:
+        web  0:14:28  lost cache while running, with no word of the outage
+
+    Stopped uncleanly: web
+
+    """
+  expect_unclean_run(input, expected)
+}
+
+test "a stop that takes no time is over before a dependency's begins" with scenarios {
+  input = """
+    machine switch stops in 10s
+    machine nas stops in 1m starts in 5m needs switch
+    machine web stops in 0s needs db nas
+    machine db stops in 20s needs switch
+    reader switch
+    cut at 0s battery 10m
+    restore at 9m
+    cut at 11m40s battery 100s
+    restore at 13m9s
+    lose to web until 10m
+    delay 66s to web at 11m40s until 13m10s
+    """
+  expected = """
+    Outage 1: cut at 0:00:00, power back at 0:09:00
+      Shutdown order:
+        nas  0:08:48 to 0:09:48  deadline 0:09:48  last safe moment
+      Restart order:
+        nas  0:09:51 to 0:14:51
+      Unclean stops:
+        web  0:08:48  lost nas while running, with no word of the outage
+
+    Outage 2: cut at 0:11:40, power back at 0:13:09
+      Shutdown order:
+        web  0:12:48 to 0:12:48  deadline 0:12:06  nothing depends on it
+        db   0:12:48 to 0:13:08  deadline 0:13:08  last safe moment
+      Restart order:
+        db   0:13:10
+        web  0:14:52
+      Unclean stops:
+        web  0:12:48  began to stop without nas
 
     Stopped uncleanly: web
 
