@@ -1,9 +1,10 @@
 // Puts a run into words.
 import unicode
+import ./harm { Activity, Loss }
 import ./network
 import ./node { Id, Message, StopReason }
 import ./scenario { Scenario }
-import ./simulation { Activity, Happening, Loss, Run }
+import ./simulation { Happening, Run }
 import ./times { clock }
 
 // A start or a stop has no `ended` if the battery ran out first.

@@ -2,9 +2,10 @@
 // recorded events alone, and calls none of the nodes' code.
 import random
 import ./basements
+import ./harm { Activity, Loss }
 import ./node { Message, News, Outage }
 import ./scenario { Scenario }
-import ./simulation { Activity, Event, Loss }
+import ./simulation { Event }
 
 type State = waiting | starting | running | stopping | off
 

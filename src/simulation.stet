@@ -1,6 +1,9 @@
 // Plays the hardware around the nodes: the clock, the battery, its outlets and the network.
+// It records what happens, and leaves it to src/harm.stet to say which stops are unclean.
+import ./harm { Activity, Harm, Judge, Loss }
 import ./network { Network }
 import ./node { Charge, Id, Message, Node, Outage, StopReason }
+import ./optional { least }
 import ./scenario { Scenario }
 
 // The machines first talk this long before the scenario, which is before any fault.
@@ -8,15 +11,6 @@ const long_ago = -(1 << 40)
 
 // How long to go on if endless faults keep the machines from settling.
 const default_patience = 3600
-
-// What a machine had taken from it before it was off.
-pub type Loss =
-  | power
-  | dependency(Id)
-  | still_missing(Id)  // it began to stop, and hadn't had all it needs since an earlier outage
-
-// What it was doing then. An unaware machine was running, and hadn't heard of the outage.
-pub type Activity = starting | unaware | running | stopping
 
 pub type Happening =
   | cut(dark: Int)
@@ -47,16 +41,10 @@ pub fn Run.harmed(self) -> List<Id> {
   Set.of(ids).keys()
 }
 
-// A machine is stranded while it's at work without something that it needs.
-type Stranding =
-  | not_stranded
-  | listed        // under this outage, which covers its further losses
-  | carried_over  // from an earlier outage, and not yet listed under this one
-
 type World {
   nodes: List<Node>,
   wakes: List<Int?>,  // when each node next needs a turn
-  strandings: List<Stranding>,
+  judge: Judge,
   network: Network,
   outage: Outage? = none,  // the truth, which the nodes may not know
   power_changes_done: Size = 0,
@@ -70,7 +58,7 @@ fn World.new(scenario: Scenario, records_messages: Bool) -> World {
   World {
     nodes: scenario.machines.map(machine => Node(machine, long_ago, is_running: true)),
     wakes: List.filled(scenario.machines.size, some(long_ago)),
-    strandings: List.filled(scenario.machines.size, Stranding.not_stranded),
+    judge: Judge(scenario.machines.size),
     network: Network(scenario.faults, scenario.seed),
     records_messages,
   }
@@ -82,19 +70,22 @@ fn World.record(edit self, now: Int, what: Happening) {
   if what is not :sent(_, _) { @last_progress = now }
 }
 
+fn World.record_harm(edit self, now: Int, harm: Harm) {
+  @record(now, :unclean(harm.id, harm.loss, harm.activity))
+}
+
 // One second. The battery lasts to the end of it, so a stop that ends just at dark is clean.
 fn World.tick(edit self, scenario: Scenario, now: Int) {
   @change_power(scenario, now)
   @read_battery(scenario, now)
 
   @deliver_messages(now)
-  events_before_turns = @events.size
   @finish_stops(scenario, now)
   for id in 0..@nodes.size {
     if @is_due(id, now) { @take_turn(id, now) }
   }
 
-  if @events.size > events_before_turns { @find_stranded(scenario, now, events_before_turns) }
+  for harm in @judge.end_second(scenario, @nodes, @outage, now) { @record_harm(now, harm) }
   if @outage?.dark == now { @black_out(now) }
 }
 
@@ -107,12 +98,6 @@ fn World.change_power(edit self, scenario: Scenario, now: Int) {
     some(Outage { began, dark }) => if began == now { :cut(dark) } else { :revised(dark) }
     none => :restored
   })
-
-  if change.outage?.began == now {
-    for edit stranding in @strandings {
-      if stranding is :listed { stranding = :carried_over }
-    }
-  }
 
   for id in 0..@nodes.size { @switch_on_if_off(id, now) }
 }
@@ -186,6 +171,7 @@ fn World.finish_stops(edit self, scenario: Scenario, now: Int) {
 
 fn World.advance(edit self, id: Id, now: Int) {
   while @nodes[id].advance(now) is some(change) {
+    @judge.note(id, change)
     @record(now, match change {
       :began_starting => :began_starting(id)
       :started => :started(id)
@@ -209,96 +195,12 @@ fn World.take_turn(edit self, id: Id, now: Int) {
   @wakes[id] = @nodes[id].next_wake(now)
 }
 
-// What a machine is doing, if it has work that needs a clean stop.
-fn World.activity(self, id: Id) -> Activity? {
-  match @nodes[id].phase {
-    :starting(_) => :starting
-    :running if @outage is some(outage) and @nodes[id].news.outage?.began != outage.began =>
-      :unaware
-    :running => :running
-    :stopping(_) => :stopping
-    :waiting | :off => none
-  }
-}
-
-// What a machine did in one second.
-data Moves { started: Bool = false, began_stopping: Bool = false }
-
-fn World.moves_since(self, first_event: Size) -> List<Moves> {
-  var moves = List.filled(@nodes.size, Moves {})
-  for event in @events[first_event..] {
-    if event.what is :started(id) { moves[id].started = true }
-    if event.what is :began_stopping(id, _, _) { moves[id].began_stopping = true }
-  }
-
-  moves
-}
-
-// What a machine lacks as a second ends, directly or through others.
-data Lack {
-  missing: Id? = none,        // the first of its needs that isn't running
-  still_missing: Id? = none,  // the first that wasn't running when the second began, either
-  just_lost: Id? = none,      // the first in the scenario that began to stop in this second
-}
-
-fn World.lack(self, needs: [Id], lacks: [Lack], moves: [Moves]) -> Lack {
-  var lack = Lack {}
-  for need in needs {
-    is_missing = @nodes[need].phase is not :running
-    was_running = moves[need].began_stopping and not moves[need].started
-    if is_missing { lack.missing = lack.missing else need }
-    if is_missing and not was_running { lack.still_missing = lack.still_missing else need }
-    if moves[need].began_stopping { lack.just_lost = least(lack.just_lost, need) }
-
-    lack.missing = lack.missing else lacks[need].missing
-    lack.still_missing = lack.still_missing else lacks[need].still_missing
-    lack.just_lost = least(lack.just_lost, lacks[need].just_lost)
-  }
-
-  lack
-}
-
-// What to list a machine for in this second, if anything. It has no activity if it's down by now.
-fn new_harm(
-  stranding: Stranding,
-  lack: Lack,
-  moves: Moves,
-  activity: Activity?,
-) -> (Loss, Activity)? {
-  match stranding {
-    :not_stranded => (:dependency(try lack.missing), try activity)
-    :listed => none
-    :carried_over if lack.just_lost is some(lost) and activity is some(doing) =>
-      (:dependency(lost), doing)
-    :carried_over if moves.began_stopping => (:still_missing(try lack.still_missing), :stopping)
-    :carried_over => none
-  }
-}
-
-// Records each machine that this second's events have harmed. A dependency is lost as soon as it
-// begins to stop.
-fn World.find_stranded(edit self, scenario: Scenario, now: Int, first_event: Size) {
-  moves = @moves_since(first_event)
-  var lacks = List.filled(@nodes.size, Lack {})
-  for id in scenario.start_order {
-    lacks[id] = @lack(scenario.machines[id].needs, lacks, moves)
-    activity = @activity(id)
-    if new_harm(@strandings[id], lacks[id], moves[id], activity) is some((loss, doing)) {
-      @record(now, :unclean(id, loss, doing))
-      @strandings[id] = :listed
-    }
-
-    if activity is none or lacks[id].missing is none { @strandings[id] = :not_stranded }
-  }
-}
-
 fn World.black_out(edit self, now: Int) {
   @record(now, :battery_empty)
+  for harm in @judge.black_out(@nodes, @outage) { @record_harm(now, harm) }
   for id in 0..@nodes.size {
-    if @activity(id) is some(activity) { @record(now, :unclean(id, :power, activity)) }
     @nodes[id].lose_power()
     @wakes[id] = none
-    @strandings[id] = :not_stranded
   }
 }
 
@@ -310,10 +212,6 @@ fn World.next_moment(self, scenario: Scenario, now: Int) -> Int? {
   next = least(next, scenario.power.get(@power_changes_done)?.at)
   next = least(next, @next_charge_reading(scenario, now + 1))
   least(next, @network.next_arrival())
-}
-
-fn least<T: Ordered + Copy>(a: T?, b: T?) -> T? {
-  if a is some(first) and b is some(second) { min(first, second) } else { a else b }
 }
 
 // The last moment that a scenario speaks of, or at which its battery may still be filling.
