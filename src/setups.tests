@@ -7,6 +7,16 @@ pub const pair = """
 
   """
 
+// The reader is beside a chain of three.
+pub const basement = """
+  machine switch stops in 10s
+  machine nas stops in 60s needs switch
+  machine web stops in 90s needs nas
+  machine pi stops in 20s needs switch
+  reader pi
+
+  """
+
 // The machines and the battery of examples/stormy-night.txt.
 pub const stormy_basement = """
   machine switch stops in 10s

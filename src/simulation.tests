@@ -1,84 +1,61 @@
 import ./basements
+import ./outcomes { NamedLoss, Outcome, outcome_of, run_basement }
 import ./report
 import ./scenario
 
-const switch = 0
-const nas = 1
-const web = 2
-const pi = 3
-
-const basement = """
-  machine switch stops in 10s
-  machine nas stops in 60s needs switch
-  machine web stops in 90s needs nas
-  machine pi stops in 20s needs switch
-  reader pi
-  """
-
-fn run_basement(lines: Str) -> Run { run(scenario.parse("{basement}\n{lines}")) }
-
-fn Run.stops(self) -> List<(Int, Id, StopReason)> {
-  @events.filter_map(event => {
-    if event.what is :began_stopping(id, reason, _) { (event.at, id, reason) } else { none }
-  })
-}
-
-fn Run.starts(self) -> List<(Int, Id)> {
-  @events.filter_map(event => if event.what is :started(id) { (event.at, id) } else { none })
-}
-
-test "nothing happens without an outage" { expect run_basement("").events == [] }
+test "nothing happens without an outage" { expect run_basement("").run.events == [] }
 
 test "a short cut is ridden out" {
-  expect run_basement("cut at 0s battery 1000s\nrestore at 100s").events == [
+  outcome = run_basement("cut at 0s battery 1000s\nrestore at 100s")
+  expect outcome.run.events == [
     Event { at: 0, what: :cut(1000) },
-    Event { at: 0, what: :deadline_set(pi, 988) },
-    Event { at: 1, what: :deadline_set(switch, 1000) },
-    Event { at: 2, what: :deadline_set(nas, 988) },
-    Event { at: 3, what: :deadline_set(web, 926) },
+    Event { at: 0, what: :deadline_set(outcome.id("pi"), 988) },
+    Event { at: 1, what: :deadline_set(outcome.id("switch"), 1000) },
+    Event { at: 2, what: :deadline_set(outcome.id("nas"), 988) },
+    Event { at: 3, what: :deadline_set(outcome.id("web"), 926) },
     Event { at: 100, what: :restored },
-    Event { at: 101, what: :deadline_lifted(switch) },
-    Event { at: 102, what: :deadline_lifted(nas) },
-    Event { at: 102, what: :deadline_lifted(pi) },
-    Event { at: 103, what: :deadline_lifted(web) },
+    Event { at: 101, what: :deadline_lifted(outcome.id("switch")) },
+    Event { at: 102, what: :deadline_lifted(outcome.id("nas")) },
+    Event { at: 102, what: :deadline_lifted(outcome.id("pi")) },
+    Event { at: 103, what: :deadline_lifted(outcome.id("web")) },
   ]
 }
 
 test "a long cut stops everything in order, with the reader as late as it can be" {
   outcome = run_basement("cut at 0s battery 1000s\nrestore at 2000s")
   expect outcome.stops() == [
-    (806, web, :confirmed),
-    (897, nas, :confirmed),
-    (938, pi, :confirmed),
-    (959, switch, :confirmed),
+    (806, "web", :confirmed),
+    (897, "nas", :confirmed),
+    (938, "pi", :confirmed),
+    (959, "switch", :confirmed),
   ]
 
-  expect outcome.starts() == [(2000, switch), (2001, nas), (2001, pi), (2002, web)]
+  expect outcome.starts() == [(2000, "switch"), (2001, "nas"), (2001, "pi"), (2002, "web")]
 }
 
 test "a worse estimate brings the shutdown forward" {
   outcome = run_basement("cut at 0s battery 1000s\nestimate at 100s battery 300s")
-  expect outcome.stops()[0] == (206, web, :confirmed)
+  expect outcome.stops()[0] == (206, "web", :confirmed)
 }
 
 test "if power returns during a stop, that machine finishes and comes back, and the rest stay up" {
   outcome = run_basement("cut at 0s battery 1000s\nrestore at 850s")
-  expect outcome.stops() == [(806, web, :confirmed)]
-  expect outcome.starts() == [(901, web)]
+  expect outcome.stops() == [(806, "web", :confirmed)]
+  expect outcome.starts() == [(901, "web")]
 }
 
 test "a machine that misses the power's return stops needlessly, and comes back" {
   outcome = run_basement("cut at 0s battery 1000s\nrestore at 100s\nlose to web at 50s until 850s")
-  expect outcome.stops() == [(78, web, :no_fresh_reading)]
-  expect outcome.starts() == [(851, web)]
+  expect outcome.stops() == [(78, "web", :no_fresh_reading)]
+  expect outcome.starts() == [(851, "web")]
 }
 
 // The web server's last reading reaches it 30 s before its shutdown is due, or 31 s.
 test "giving up is given as the reason only if it brings the stop forward" {
   faults = "lose to web at 775s"
-  expect run_basement("cut at 0s battery 997s\n{faults}").stops()[0] == (803, web, :confirmed)
+  expect run_basement("cut at 0s battery 997s\n{faults}").stops()[0] == (803, "web", :confirmed)
   outcome = run_basement("cut at 0s battery 998s\n{faults}")
-  expect outcome.stops()[0] == (803, web, :no_fresh_reading)
+  expect outcome.stops()[0] == (803, "web", :no_fresh_reading)
 }
 
 test "silence after good news is no reason to stop" {
@@ -88,7 +65,7 @@ test "silence after good news is no reason to stop" {
 test "a machine whose dependent never confirms counts on its last estimate" {
   outages = "cut at 0s battery 1000s\nestimate at 500s battery 100s"
   expect run_basement("{outages}\nlose from web\nlose from pi at 100s").unclean()
-    == [(600, switch, :power, :running), (600, nas, :power, :running)]
+    == [(600, "switch", :power, :running), (600, "nas", :power, :running)]
 }
 
 // The NAS never answers the good news, so the pi stops by its deadline from the first cut.
@@ -103,26 +80,30 @@ test "a dependent that stops for an earlier outage hasn't confirmed this one" {
     cut at 2m battery 1h
     lose from nas
     """
-  expect run(scenario.parse(two_roots)).stops()
-    == [(503, 2, :confirmed), (3660, nas, :last_safe_moment), (3710, switch, :last_safe_moment)]
+  expect outcome_of(two_roots).stops() == [
+    (503, "pi", :confirmed),
+    (3660, "nas", :last_safe_moment),
+    (3710, "switch", :last_safe_moment),
+  ]
 }
 
 test "messages that arrive after the restart are ignored" {
   delay = "delay 2000s from nas to web at 100s until 200s"
   outcome = run_basement("cut at 0s battery 1000s\nrestore at 2000s\n{delay}")
   expect outcome.stops().size == 4
-  expect outcome.events.last()?.what == :ignored(web, nas, Outage { began: 0, dark: 1000 })
+  expect outcome.run.events.last()?.what
+    == :ignored(outcome.id("web"), outcome.id("nas"), Outage { began: 0, dark: 1000 })
 }
 
 test "machines that start just after a second cut still stop for it" {
   outcome = run_basement("cut at 0s battery 300s\nrestore at 400s\ncut at 401s battery 599s")
-  expect outcome.starts().has((402, web))
-  expect outcome.stops().has((806, web, :confirmed))
+  expect outcome.starts().has((402, "web"))
+  expect outcome.stops().has((806, "web", :confirmed))
 }
 
 test "a run ends even if a machine can never hear that it may start" {
   outcome = run_basement("cut at 0s battery 1000s\nrestore at 2000s\nlose to web at 1000s")
-  expect outcome.still_waiting == [web]
+  expect outcome.still_waiting() == ["web"]
 }
 
 test "a year between outages takes no time" {
@@ -130,54 +111,50 @@ test "a year between outages takes no time" {
   expect outcome.stops().size == 8
 }
 
-fn Run.unclean(self) -> List<(Int, Id, Loss, Activity)> {
-  @events.filter_map(event => {
-    if event.what is :unclean(id, loss, activity) { (event.at, id, loss, activity) } else { none }
-  })
-}
-
 test "with no margin and every confirmation lost, the deadlines alone keep each stop clean" {
   // The web server gives up early if its readings are lost too.
   (faults, web_begins) = each(("lose at 10s", 38), ("lose from web at 10s\nlose at 900s", 836))
   outcome = run_basement("margin 0s\ncut at 0s battery 1000s\n{faults}")
   expect outcome.stops().map(stop => (stop.0, stop.1))
-    == [(web_begins, web), (928, nas), (968, pi), (990, switch)]
+    == [(web_begins, "web"), (928, "nas"), (968, "pi"), (990, "switch")]
   expect outcome.unclean() == []
 }
 
 test "a battery that's too short costs the top of the chain, and spares the storage" {
   expect run_basement("cut at 0s battery 100s").unclean()
-    == [(28, web, :dependency(nas), :stopping)]
+    == [(28, "web", :dependency("nas"), :stopping)]
 }
 
 test "a machine that never hears loses its dependency, and then its power" {
   expect run_basement("cut at 0s battery 1000s\nlose to web").unclean()
-    == [(928, web, :dependency(nas), :unaware), (1000, web, :power, :unaware)]
+    == [(928, "web", :dependency("nas"), :unaware), (1000, "web", :power, :unaware)]
 }
 
 test "a dependency's dependency counts too" {
   outcome = run_basement("cut at 0s battery 1000s\nlose to nas\nrestore at 995s")
-  expect outcome.unclean()
-    == [(990, nas, :dependency(switch), :unaware), (990, web, :dependency(switch), :unaware)]
+  expect outcome.unclean() == [
+    (990, "nas", :dependency("switch"), :unaware),
+    (990, "web", :dependency("switch"), :unaware),
+  ]
 }
 
 test "a battery that dies at once takes everything with it" {
   expect run_basement("cut at 0s battery 1000s\nestimate at 50s battery 0s").unclean() == [
-    (50, switch, :power, :running),
-    (50, nas, :power, :running),
-    (50, web, :power, :running),
-    (50, pi, :power, :stopping),
+    (50, "switch", :power, :running),
+    (50, "nas", :power, :running),
+    (50, "web", :power, :running),
+    (50, "pi", :power, :stopping),
   ]
 }
 
 test "nobody learns of an estimate that falls after the reader is off" {
   outcome = run_basement("cut at 0s battery 1000s\nestimate at 960s battery 5s")
-  expect outcome.unclean() == [(965, switch, :power, :stopping)]
+  expect outcome.unclean() == [(965, "switch", :power, :stopping)]
 }
 
 test "a machine with no link to the reader never hears" {
   outcome = run_basement("machine tv stops in 1s\ncut at 0s battery 1000s")
-  expect outcome.unclean() == [(1000, 4, :power, :unaware)]
+  expect outcome.unclean() == [(1000, "tv", :power, :unaware)]
 }
 
 test "skipping the quiet seconds changes nothing" (seed: u32) {
@@ -202,8 +179,8 @@ test "a machine keeps its deadline while a dependency may have missed the good n
   good_news = each("restore at 100s", "estimate at 100s battery 1h")
   unanswered = each("", "lose to pi until 2000s")
   faults = "lose from pi at 50s until 2000s\n{unanswered}"
-  outcome = run(scenario.parse("{pair}\ncut at 0s battery 1000s\n{good_news}\n{faults}"))
-  expect outcome.stops() == [(888, 1, :confirmed), (940, 0, :last_safe_moment)]
+  outcome = outcome_of("{pair}\ncut at 0s battery 1000s\n{good_news}\n{faults}")
+  expect outcome.stops() == [(888, "pi", :confirmed), (940, "nas", :last_safe_moment)]
   expect outcome.unclean() == []
 }
 
@@ -218,7 +195,7 @@ test "a machine is reported if its only relay goes off just as a second cut begi
     restore at 55s
     cut at 67s battery 100s
     """
-  expect run(scenario.parse(chain)).unclean() == [(167, switch, :power, :unaware)]
+  expect outcome_of(chain).unclean() == [(167, "switch", :power, :unaware)]
 }
 
 // README.md has this too. The TV starts after the last reading, so rule 3 has it ignore that.
@@ -233,13 +210,16 @@ test "a machine is reported if it starts just as a second cut begins and the rea
     restore at 155s
     cut at 156s battery 600s
     """
-  outcome = run(scenario.parse(star))
-  tv = 2
+  outcome = outcome_of(star)
   second_cut = Outage { began: 156, dark: 756 }
-  expect outcome.starts() == [(157, tv)]
-  expect outcome.events.has(Event { at: 158, what: :ignored(tv, switch, second_cut) })
+  expect outcome.starts() == [(157, "tv")]
+  expect outcome.run.events.has(Event {
+    at: 158,
+    what: :ignored(outcome.id("tv"), outcome.id("switch"), second_cut),
+  })
+
   expect outcome.unclean()
-    == [(746, tv, :dependency(switch), :unaware), (756, tv, :power, :unaware)]
+    == [(746, "tv", :dependency("switch"), :unaware), (756, "tv", :power, :unaware)]
 }
 
 // The NAS's answer to the first good news crosses the bad news, and it never hears the second.
@@ -250,9 +230,9 @@ test "a machine keeps a deadline for bad news that came between two pieces of go
     "estimate at 60s battery 1h\nestimate at 61s battery 639s\nestimate at 62s battery 1h",
   )
   faults = "lose at 62s until 1000s"
-  outcome = run(scenario.parse("{pair}\ncut at 0s battery 600s\n{changes}\n{faults}"))
+  outcome = outcome_of("{pair}\ncut at 0s battery 600s\n{changes}\n{faults}")
   expect outcome.unclean() == []
-  expect outcome.stops() == [(588, 1, :confirmed), (640, 0, :last_safe_moment)]
+  expect outcome.stops() == [(588, "pi", :confirmed), (640, "nas", :last_safe_moment)]
 }
 
 // The NAS hears only of the cut. The web server hears of its end first, and then of the cut.
@@ -268,7 +248,7 @@ test "a machine keeps a deadline for bad news that good news overtook" {
     lose to nas at 1s until 1000s
     delay 10s from pi to web until 1s
     """
-  expect run(scenario.parse(flicker)).unclean() == []
+  expect outcome_of(flicker).unclean() == []
 }
 
 // The NAS missed the whole outage, so it's still running when the switch stops under it.
@@ -284,18 +264,18 @@ test "a machine doesn't restart while a dependency's dependency is down" {
     lose to nas until 155s
     """
   lost_restart = each("", "lose from switch at 190s until 300s")
-  setup = scenario.parse("{chain}\n{lost_restart}")
-  outcome = run(setup, records_messages: true)
-  expect outcome.harmed() == [nas]
-  expect outcome.starts().map(start => start.1) == [switch, web, pi]
-  expect report.timeline(setup, outcome).contains("-> web: running without something that it needs")
+  outcome = outcome_of("{chain}\n{lost_restart}", records_messages: true)
+  expect outcome.harmed() == ["nas"]
+  expect outcome.starts().map(start => start.1) == ["switch", "web", "pi"]
+  timeline = report.timeline(outcome.setup, outcome.run)
+  expect timeline.contains("-> web: running without something that it needs")
 }
 
 test "a machine that stops in no time comes before a dependency that begins in the same second" {
   pair = "machine nas stops in 9s\nmachine web stops in 0s needs nas\nreader nas"
-  outcome = run(scenario.parse("{pair}\ncut at 0s battery 10s"))
+  outcome = outcome_of("{pair}\ncut at 0s battery 10s")
   expect outcome.unclean() == []
-  expect outcome.stops() == [(1, 1, :confirmed), (1, 0, :last_safe_moment)]
+  expect outcome.stops() == [(1, "web", :confirmed), (1, "nas", :last_safe_moment)]
 }
 
 // README.md has this among its limits as well.
@@ -308,9 +288,9 @@ test "a machine is reported if the reading that it has to wait for comes too lat
     cut at 0s battery 60s
     restore at 120s
     """
-  expect run(scenario.parse("{chain}\ncut at 122s battery 27s")).unclean() == []
-  expect run(scenario.parse("{chain}\ncut at 121s battery 27s")).unclean()
-    == [(136, web, :dependency(nas), :stopping)]
+  expect outcome_of("{chain}\ncut at 122s battery 27s").unclean() == []
+  expect outcome_of("{chain}\ncut at 121s battery 27s").unclean()
+    == [(136, "web", :dependency("nas"), :stopping)]
 }
 
 // So is this. The NAS never hears that the flicker is over, and its word is from before the start.
@@ -326,15 +306,15 @@ test "a machine is reported if it starts in a flicker, and ignores its dependenc
     restore at 20m3s
     lose from switch at 20m3s until 25m
     """
-  expect run(scenario.parse(flicker)).unclean() == [(1429, web, :dependency(nas), :running)]
-  expect run(scenario.parse(flicker.replace("20m1s", "20m2s"))).unclean() == []
+  expect outcome_of(flicker).unclean() == [(1429, "web", :dependency("nas"), :running)]
+  expect outcome_of(flicker.replace("20m1s", "20m2s")).unclean() == []
 }
 
 test "a machine that has only slow answers asks every 5 s, and starts on the first timely one" {
   outage = "cut at 0s battery 1000s\nrestore at 2000s\ndelay 30s to web at 2000s until 2100s"
-  outcome = run(scenario.parse("{basement}\n{outage}"), records_messages: true)
-  asks = outcome.events.filter(event => {
-    event.what is :sent(message, _) and message.from == web and message.wants_answer
+  outcome = run_basement(outage, records_messages: true)
+  asks = outcome.run.events.filter(event => {
+    event.what is :sent(message, _) and message.from == outcome.id("web") and message.wants_answer
   })
 
   times = asks.map(event => event.at).filter(at => at >= 2000)
@@ -342,25 +322,25 @@ test "a machine that has only slow answers asks every 5 s, and starts on the fir
   for index in 1..times.size { expect times[index] - times[index - 1] <= 5 }
 
   // The slow answers that are still on their way change nothing.
-  expect outcome.starts().last() == (2104, web)
+  expect outcome.starts().last() == (2104, "web")
 }
 
 test "a slow message still brings readings, confirmations and good news" {
   outages = "cut at 0s battery 1000s\nrestore at 100s\ncut at 1000s battery 1000s"
   outcome = run_basement("{outages}\ndelay 30s from web\ndelay 30s from pi at 1000s until 1500s")
-  expect outcome.stops()[..2] == [(1806, web, :confirmed), (1927, nas, :confirmed)]
+  expect outcome.stops()[..2] == [(1806, "web", :confirmed), (1927, "nas", :confirmed)]
 
   slow_news = run_basement("cut at 0s battery 1000s\nrestore at 5s\ndelay 30s to web")
-  expect slow_news.events.filter(event => event.at > 10) == [
-    Event { at: 33, what: :deadline_set(web, 926) },
-    Event { at: 38, what: :deadline_lifted(web) },
+  expect slow_news.run.events.filter(event => event.at > 10) == [
+    Event { at: 33, what: :deadline_set(slow_news.id("web"), 926) },
+    Event { at: 38, what: :deadline_lifted(slow_news.id("web")) },
   ]
 }
 
 // Only the web server restarts. The switch's word is slow to reach the NAS, but the NAS's isn't.
 test "the 30 s apply to each message, and not to word that a running machine passes on" {
   outage = "cut at 0s battery 1000s\nrestore at 850s\ndelay 60s from switch to nas at 890s"
-  expect run_basement(outage).starts() == [(961, web)]
+  expect run_basement(outage).starts() == [(961, "web")]
 }
 
 // README.md has this among its limits.
@@ -376,9 +356,9 @@ test "a machine is reported if slow word that was passed on starts it during the
     lose to web at 10s until 45s
     delay 12m30s from switch to nas at 45s
     """
-  outcome = run(scenario.parse(chain))
-  expect outcome.starts() == [(802, web)]
-  expect outcome.unclean().has((802, web, :dependency(switch), :unaware))
+  outcome = outcome_of(chain)
+  expect outcome.starts() == [(802, "web")]
+  expect outcome.unclean().has((802, "web", :dependency("switch"), :unaware))
 }
 
 test "timely word from one dependency keeps while a machine waits for another" {
@@ -392,7 +372,7 @@ test "timely word from one dependency keeps while a machine waits for another" {
     lose from nas at 200s until 300s
     lose from switch at 210s
     """
-  expect run(scenario.parse(two_roots)).starts().last() == (302, web)
+  expect outcome_of(two_roots).starts().last() == (302, "web")
 }
 
 // The database and the app miss the outage and run on. Slow word holds up the NAS beneath them.
@@ -411,13 +391,13 @@ test "word of a late start gets past machines that kept running" {
     delay 30s from switch to nas at 195s until 300s
     """
   lost_start = each("", "lose from nas to db at 290s until 320s")
-  outcome = run(scenario.parse("{chain}\n{lost_start}"))
-  expect outcome.still_waiting == []
-  expect outcome.starts().map(start => start.1) == [nas, 4]
+  outcome = outcome_of("{chain}\n{lost_start}")
+  expect outcome.still_waiting() == []
+  expect outcome.starts().map(start => start.1) == ["nas", "pi"]
 }
 
 // The NAS begins to start at 601, and is running at 721.
-fn run_slow_start(lines: Str) -> Run {
+fn run_slow_start(lines: Str) -> Outcome {
   first_outage = """
     machine switch stops in 10s
     machine nas stops in 1m starts in 2m needs switch
@@ -425,7 +405,7 @@ fn run_slow_start(lines: Str) -> Run {
     cut at 0s battery 5m
     restore at 10m
     """
-  run(scenario.parse("{first_outage}\n{lines}"))
+  outcome_of("{first_outage}\n{lines}")
 }
 
 test "a stop that falls due during a start begins as the start ends" {
@@ -434,15 +414,15 @@ test "a stop that falls due during a start begins as the start ends" {
     ("cut at 602s battery 1h\nlose to nas at 610s", StopReason.no_fresh_reading),
   )
   outcome = run_slow_start(lines)
-  expect outcome.starts()[1] == (721, nas) and outcome.stops()[2] == (721, nas, reason)
+  expect outcome.starts()[1] == (721, "nas") and outcome.stops()[2] == (721, "nas", reason)
   expect outcome.unclean() == []
 }
 
 test "so does one whose last safe moment has passed, and the dependency doesn't wait for it" {
   outcome = run_slow_start("cut at 602s battery 150s")
-  expect outcome.stops()[2..] == [(721, nas, :confirmed), (742, switch, :last_safe_moment)]
+  expect outcome.stops()[2..] == [(721, "nas", :confirmed), (742, "switch", :last_safe_moment)]
   expect outcome.unclean()
-    == [(742, nas, :dependency(switch), :stopping), (752, nas, :power, :stopping)]
+    == [(742, "nas", :dependency("switch"), :stopping), (752, "nas", :power, :stopping)]
 }
 
 test "a stop that's no longer due when the start ends doesn't begin" {
@@ -455,25 +435,23 @@ test "a stop that's no longer due when the start ends doesn't begin" {
 
 test "a start that ends just at dark has ended" {
   outcome = run_slow_start("cut at 700s battery 21s")
-  expect outcome.starts().last() == (721, nas)
-  expect outcome.unclean().last() == (721, nas, :power, :stopping)
+  expect outcome.starts().last() == (721, "nas")
+  expect outcome.unclean().last() == (721, "nas", :power, :stopping)
 }
 
 test "a start and a stop that end in the second when a dependency's stop begins come first" {
   pair = "machine nas stops in 9s\nmachine web stops in 0s starts in 20s needs nas\nreader nas"
   outages = "cut at 0s battery 1m\nrestore at 100s\ncut at 110s battery 20s"
-  outcome = run(scenario.parse("{pair}\n{outages}"))
+  outcome = outcome_of("{pair}\n{outages}")
   expect outcome.unclean() == []
-  expect outcome.stops()[2..] == [(121, 1, :confirmed), (121, 0, :last_safe_moment)]
+  expect outcome.stops()[2..] == [(121, "web", :confirmed), (121, "nas", :last_safe_moment)]
 }
 
 test "a run waits for the longest start" {
-  outcome = run(
-    scenario.parse(
-      "machine nas stops in 1s starts in 100h\nreader nas\ncut at 0s battery 1m\nrestore at 1h"
-    )
+  outcome = outcome_of(
+    "machine nas stops in 1s starts in 100h\nreader nas\ncut at 0s battery 1m\nrestore at 1h"
   )
-  expect outcome.starts() == [(101 * 3600, 0)]
+  expect outcome.starts() == [(101 * 3600, "nas")]
 }
 
 test "a machine that's 30 links from the reader restarts on a reading that's 30 s old" {
@@ -481,12 +459,12 @@ test "a machine that's 30 links from the reader restarts on a reading that's 30 
   for id in 1..=30 { text.add("machine m{id} stops in 0s needs m{id - 1}\n") }
 
   // It needs 60 s of room and 30 s of margin, which take 900 s to gain.
-  outcome = run(scenario.parse("{text}cut at 0s\nrestore at 1000s"))
-  expect outcome.starts().last() == (1930, 30) and outcome.still_waiting == []
+  outcome = outcome_of("{text}cut at 0s\nrestore at 1000s")
+  expect outcome.starts().last() == (1930, "m30") and outcome.still_waiting() == []
 }
 
 // The switch needs 40 s of charge, which it has at 1400. The NAS needs 102 s, which it has at 2020.
-fn run_recharge(lines: Str, records_messages: Bool = false) -> Run {
+fn run_recharge(lines: Str, records_messages: Bool = false) -> Outcome {
   first_outage = """
     machine switch stops in 10s
     machine nas stops in 1m needs switch
@@ -494,7 +472,7 @@ fn run_recharge(lines: Str, records_messages: Bool = false) -> Run {
     cut at 0s
     restore at 1000s
     """
-  run(scenario.parse("{first_outage}\n{lines}"), records_messages)
+  outcome_of("{first_outage}\n{lines}", records_messages)
 }
 
 test "a slow message that only passes on a reading doesn't cancel timely word" {
@@ -502,23 +480,23 @@ test "a slow message that only passes on a reading doesn't cancel timely word" {
   two_paths =
     "{relay}\nmachine tv stops in 1m needs switch hub\nmachine ap stops in 1s needs pi hub"
   outcome = run_recharge("{two_paths}\ndelay 40s from switch to tv at 1500s")
-  expect outcome.starts().last() == (2023, 4)
+  expect outcome.starts().last() == (2023, "tv")
 }
 
 test "a machine starts on the first fresh reading after a loss, even on a full battery" {
   outcome = run_recharge("reader switch\nlose to nas at 1500s until 20000s\nlose from nas at 1500s")
-  expect outcome.starts() == [(1400, switch), (20001, nas)]
+  expect outcome.starts() == [(1400, "switch"), (20001, "nas")]
 }
 
 test "readings end once every machine has begun to start, even if nobody hears of that" {
   outcome = run_recharge("reader switch\nlose from nas at 1500s\ncut at 10000h", true)
-  expect outcome.starts() == [(1400, switch), (2021, nas)]
-  expect not outcome.events.any(event => 2030 < event.at < 10000 * 3600)
+  expect outcome.starts() == [(1400, "switch"), (2021, "nas")]
+  expect not outcome.run.events.any(event => 2030 < event.at < 10000 * 3600)
 }
 
 test "a restarted machine passes on no charge from before it was switched on" {
   outcome = run_recharge("reader switch\ncut at 3000s\nrestore at 4000s", true)
-  for event in outcome.events.filter(event => event.at >= 4000) {
+  for event in outcome.run.events.filter(event => event.at >= 4000) {
     if event.what is :sent(message, _) and message.charge is some(charge) {
       expect charge.at >= 4000
     }
@@ -526,36 +504,36 @@ test "a restarted machine passes on no charge from before it was switched on" {
 }
 
 // The NAS rides out 2 minutes of a cut at 0.
-fn run_long_cut(lines: Str) -> Run {
+fn run_long_cut(lines: Str) -> Outcome {
   long_cut = """
     machine switch stops in 10s
     machine nas stops in 1m rides out 2m needs switch
     reader switch
     cut at 0s battery 20m
     """
-  run(scenario.parse("{long_cut}\n{lines}"))
+  outcome_of("{long_cut}\n{lines}")
 }
 
 test "a machine whose time is up waits for its dependents to confirm" {
   (time, web_begins, nas_begins) = each(("1m", 60, 120), ("2m", 120, 151), ("5m", 300, 331))
   outcome = run_long_cut("machine web stops in 30s rides out {time} needs nas")
-  expect outcome.stops()[..2] == [(web_begins, web, :long_cut), (nas_begins, nas, :long_cut)]
+  expect outcome.stops()[..2] == [(web_begins, "web", :long_cut), (nas_begins, "nas", :long_cut)]
   expect outcome.unclean() == []
 }
 
 test "it runs until the usual shutdown if a dependent does" {
   expect run_long_cut("machine web stops in 30s needs nas").stops()
-    == [(1066, web, :confirmed), (1097, nas, :confirmed), (1158, switch, :confirmed)]
+    == [(1066, "web", :confirmed), (1097, "nas", :confirmed), (1158, "switch", :confirmed)]
 }
 
 test "it runs until its last safe moment if the confirmation is lost" {
   outcome = run_long_cut("machine web stops in 30s rides out 1m needs nas\nlose from web at 90s")
-  expect outcome.stops()[..2] == [(60, web, :long_cut), (1128, nas, :last_safe_moment)]
+  expect outcome.stops()[..2] == [(60, "web", :long_cut), (1128, "nas", :last_safe_moment)]
 }
 
 test "a machine that missed the power's return counts from the new cut once it hears of that" {
   outcome = run_long_cut("restore at 100s\ncut at 110s battery 20m\nlose at 100s until 110s")
-  expect outcome.stops()[0] == (230, nas, :long_cut)
+  expect outcome.stops()[0] == (230, "nas", :long_cut)
 }
 
 // The NAS never answers the good news, so the web server keeps its deadline from the first cut.
@@ -571,12 +549,12 @@ test "a deadline left over from an earlier cut doesn't keep that cut's count goi
     """
   (second_cut, begins, reason) =
     each(("", 503, StopReason.confirmed), ("cut at 90s battery 1h", 210, StopReason.long_cut))
-  expect run(scenario.parse("{two_roots}\n{second_cut}")).stops()[0] == (begins, web, reason)
+  expect outcome_of("{two_roots}\n{second_cut}").stops()[0] == (begins, "web", reason)
 }
 
 test "late word of a long cut doesn't stop a restarted machine" {
   outcome = run_long_cut("restore at 5m\ndelay 10m to nas at 100s until 110s")
-  expect outcome.stops() == [(120, nas, :long_cut)] and outcome.starts() == [(301, nas)]
+  expect outcome.stops() == [(120, "nas", :long_cut)] and outcome.starts() == [(301, "nas")]
 }
 
 test "a machine whose readings came through one that stopped early gives up on the cut" {
@@ -588,13 +566,13 @@ test "a machine whose readings came through one that stopped early gives up on t
     cut at 0s battery 20m
     restore at 10m
     """
-  outcome = run(scenario.parse(relay))
-  expect outcome.stops() == [(120, web, :long_cut), (152, nas, :no_fresh_reading)]
-  expect outcome.unclean() == [] and outcome.still_waiting == []
+  outcome = outcome_of(relay)
+  expect outcome.stops() == [(120, "web", :long_cut), (152, "nas", :no_fresh_reading)]
+  expect outcome.unclean() == [] and outcome.still_waiting() == []
 }
 
 // The web server misses the first outage, and runs on while the NAS takes from 591 to 891 to start.
-fn run_stranded(web_stop: Str, lines: Str) -> List<(Int, Id, Loss, Activity)> {
+fn run_stranded(web_stop: Str, lines: Str) -> List<(Int, Text, NamedLoss, Activity)> {
   first_outage = """
     machine switch stops in 10s
     machine nas stops in 1m starts in 5m needs switch
@@ -605,14 +583,14 @@ fn run_stranded(web_stop: Str, lines: Str) -> List<(Int, Id, Loss, Activity)> {
     restore at 9m
     lose to web until 10m
     """
-  harms = run(scenario.parse("{first_outage}\n{lines}")).unclean()
-  expect harms[0] == (528, web, :dependency(nas), :unaware)
-  harms[1..].filter(harm => harm.1 == web)
+  harms = outcome_of("{first_outage}\n{lines}").unclean()
+  expect harms[0] == (528, "web", :dependency("nas"), :unaware)
+  harms[1..].filter(harm => harm.1 == "web")
 }
 
 test "a stranded machine's stop is listed under the next outage, even if it takes no time" {
   expect run_stranded(each("0s", "15s"), "cut at 700s battery 100s\nrestore at 710s")
-    == [(702, web, :still_missing(nas), :stopping)]
+    == [(702, "web", :still_missing("nas"), :stopping)]
 }
 
 test "it isn't if the machine has all that it needs by then" {
@@ -621,18 +599,17 @@ test "it isn't if the machine has all that it needs by then" {
 
 // The web server first hears of the second cut at 768, which is the database's last safe moment.
 test "a dependency that stops in the same second is named, unless the machine is off by then" {
-  db = 3
   lines = """
     cut at 700s battery 100s
     restore at 789s
     delay 66s to web at 700s until 790s
     """
-  expect run_stranded("15s", lines) == [(768, web, :dependency(db), :stopping)]
-  expect run_stranded("0s", lines) == [(768, web, :still_missing(nas), :stopping)]
+  expect run_stranded("15s", lines) == [(768, "web", :dependency("db"), :stopping)]
+  expect run_stranded("0s", lines) == [(768, "web", :still_missing("nas"), :stopping)]
 }
 
 test "a stranded machine is listed for what it needs through others, and for lost power" {
   lines = "cut at 700s battery 5s\nlose to web at 700s"
   expect run_stranded("15s", lines)
-    == [(700, web, :dependency(switch), :unaware), (705, web, :power, :unaware)]
+    == [(700, "web", :dependency("switch"), :unaware), (705, "web", :power, :unaware)]
 }
