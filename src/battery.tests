@@ -10,13 +10,13 @@ fn outage(charge: Int) -> List<News> {
   ]
 }
 
-test "it begins full, and drains by a second each second until it's empty" {
+test "a battery begins full, and drains by a second each second until it's empty" {
   expect battery.charge([], 0) == 600
   expect [99, 100, 101, 300, 399].map(now => battery.charge(outage(200), now))
     == [600, 200, 199, 0, 0]
 }
 
-test "it recharges from what was left, rounded down" {
+test "a battery recharges from what was left, rounded down" {
   expect [400, 411, 412, 7399, 7400].map(now => battery.charge(outage(200), now))
     == [0, 0, 1, 599, 600]
   expect [400, 412, 9000].map(now => battery.charge(outage(350), now)) == [50, 51, 600]

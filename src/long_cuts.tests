@@ -15,7 +15,7 @@ test "runs with `rides out` keep the rules" (batch: u16) {
   }
 }
 
-test "so do they with start times and a battery that recharges" (batch: u16) {
+test "runs with `rides out`, start times and a battery that recharges keep the rules" (batch: u16) {
   for seed in Int(batch) * 5..Int(batch) * 5 + 5 {
     stormy = basements.stormy(seed, basements.any_scenario(seed))
     rules.check_rules(basements.with_ride_outs(seed, stormy))
@@ -54,7 +54,7 @@ test "with no faults, an early stop harms no machine and moves no deadline" (bat
   }
 }
 
-test "many of these machines stop early, some of them after their dependents" {
+test "many generated machines stop early, some of them after their dependents" {
   var leaves = 0, needed = 0
   for seed in 0..200 {
     setup = scenario.parse(basements.with_ride_outs(seed, basements.any_scenario(seed)))

@@ -133,19 +133,21 @@ test "the report and the exit code show just what an observer saw" (seed: u32) w
   check_report(basements.any_scenario(seed), "--messages")
 }
 
-test "so do they when starts take time" (seed: u32) with scenarios {
+test "the report shows what an observer saw when starts take time" (seed: u32) with scenarios {
   check_report(basements.with_start_times(seed, basements.open_ended(seed)), "--timeline")
 }
 
-test "so do they when the battery has to recharge" (seed: u32) with scenarios {
+test "the report shows what an observer saw when the battery has to recharge" (seed: u32)
+    with scenarios {
   check_report(basements.stormy(seed, basements.open_ended(seed)), "")
 }
 
-test "so do they when machines stop early in a long cut" (seed: u32) with scenarios {
+test "the report shows what an observer saw when machines stop early in a long cut" (seed: u32)
+    with scenarios {
   check_report(basements.with_ride_outs(seed, basements.open_ended(seed)), "")
 }
 
-test "so do they when the power changes just as a machine starts or stops" (seed: u32)
+test "the report shows what an observer saw when the power changes at a start or a stop" (seed: u32)
     with scenarios {
   check_report(basements.aimed_scenario(seed), "--timeline")
 }
@@ -809,7 +811,7 @@ test "a machine that hears of a cut after its time is up begins then" with scena
   expect_clean_run(input, expected)
 }
 
-test "the old reason stands if the machine would have stopped anyway" with scenarios {
+test "a long cut isn't the reason if the machine would have stopped anyway" with scenarios {
   input = media_basement + """
     cut at 0s battery 4m14s
     restore at 5m
@@ -953,7 +955,7 @@ test "a lost message to a starting machine holds up no restart above it" with sc
   expect_unclean_run(input, expected)
 }
 
-test "nor does one to a machine that ran through the outage" with scenarios {
+test "a lost message to a machine that ran through the outage holds up no restart" with scenarios {
   input = """
     machine nas stops in 1m
     machine db stops in 10s needs nas
@@ -1019,7 +1021,8 @@ test "a machine that stops while it's still without something is listed again" w
   expect_unclean_run(input, expected)
 }
 
-test "so is one that loses something else in a later outage" with scenarios {
+test "a stranded machine that loses something else in a later outage is listed again"
+    with scenarios {
   input = """
     machine switch stops in 10s
     machine nas stops in 1m starts in 5m needs switch
@@ -1055,7 +1058,7 @@ test "so is one that loses something else in a later outage" with scenarios {
   expect_unclean_run(input, expected)
 }
 
-test "it isn't listed for an outage that takes nothing more, and is listed once for one that does"
+test "a stranded machine is listed only for an outage that takes more from it, and just once"
     with scenarios {
   input = """
     machine switch stops in 10s
@@ -1200,7 +1203,7 @@ test "a machine with no link to the reader draws a warning" with scenarios {
   expect_clean_run(input, expected, warning: "no link to the reader: tv")
 }
 
-test "so does one that needs a second more than a full battery" with scenarios {
+test "a machine that needs a second more than a full battery draws a warning" with scenarios {
   input = """
     machine switch stops in 10s
     machine nas stops in 1m starts in 3m19s needs switch

@@ -186,7 +186,7 @@ test "a message from an earlier outage doesn't stop a restarted machine" {
   expect talk(edit nodes, 510, 1000) == []
 }
 
-test "nor does one from an outage that came and went while the machine was waiting to start" {
+test "a message from an outage that came and went before a machine's start doesn't stop it" {
   var nodes = chain()
   nodes[web_id].lose_power()
   nodes[web_id].switch_on(50)
@@ -298,7 +298,7 @@ test "a machine needs a reading of enough charge or a full battery, 30 s old at 
   expect web.may_start(111) == may_start
 }
 
-test "a reading from before it was switched on, or before an outage that it hears of, is no use" {
+test "a machine has no use for a charge from before it was switched on, or before a known outage" {
   (waiting, ready) = waiting_for_charge()
   var web = waiting
   charged = Message { ..ready, charge: Charge { at: 95, left: 600, is_full: true } }
@@ -321,7 +321,7 @@ test "a reading from before it was switched on, or before an outage that it hear
   expect web.may_start(111)
 }
 
-test "that group's machines can wait for charge, and take time to start" {
+test "the group that the proofs are about can wait for charge, and take time to start" {
   machines = chain().map(node => Machine { ..node.machine, start_time: 5, waits_for_charge: true })
   var group = Group(machines, [0, 12, 74])
   expect pass_time(edit group, 20, none) == []

@@ -24,7 +24,7 @@ test "no one lost message keeps a machine down" (batch: u16) {
   }
 }
 
-test "nor does a link that's broken for a minute" (batch: u16) {
+test "no link that's broken for a minute keeps a machine down" (batch: u16) {
   for index in 0..5 {
     check_each_loss(basements.aimed_scenario(-1 - Int(batch) * 5 - index), 60)
   }

@@ -415,19 +415,19 @@ test "every run keeps the rules" (batch: u16) {
   for index in 0..10 { check_rules(basements.any_scenario(Int(batch) * 10 + index)) }
 }
 
-test "so does a run whose starts take time" (batch: u16) {
+test "runs whose starts take time keep the rules" (batch: u16) {
   for seed in Int(batch) * 10..Int(batch) * 10 + 10 {
     check_rules(basements.with_start_times(seed, basements.any_scenario(seed)))
   }
 }
 
-test "so does a run whose battery has to recharge" (batch: u16) {
+test "runs whose battery has to recharge keep the rules" (batch: u16) {
   for seed in Int(batch) * 5..Int(batch) * 5 + 5 {
     check_rules(basements.stormy(seed, basements.any_scenario(seed)))
   }
 }
 
-test "so does a run whose troubles never end" (batch: u16) {
+test "runs whose troubles never end keep the rules" (batch: u16) {
   for index in 0..3 {
     setup = scenario.parse(basements.open_ended(Int(batch) * 3 + index))
     run = simulation.run(setup, records_messages: true)
@@ -436,7 +436,7 @@ test "so does a run whose troubles never end" (batch: u16) {
 }
 
 // The first faults last for the whole outage, so some machines never stop.
-test "so does a restart after a shutdown that some machines missed" (batch: u16) {
+test "a restart after a shutdown that some machines missed keeps the rules" (batch: u16) {
   for index in 0..10 {
     var dice = random.new(Int(batch) * 10 + index)
     machines = basements.machines(edit dice)
@@ -452,7 +452,7 @@ test "so does a restart after a shutdown that some machines missed" (batch: u16)
 
 // One machine misses the outage and runs on, and something that it needs is held up as it restarts.
 // Word of that start may then be lost.
-test "so does a restart that slow word holds up beneath a running machine" (batch: u16) {
+test "a restart that slow word holds up beneath a running machine keeps the rules" (batch: u16) {
   for index in 0..10 {
     var dice = random.new(Int(batch) * 10 + index)
     machines = basements.machines(edit dice)
@@ -504,7 +504,7 @@ test "late word of the last restart starts no machine well into an outage" (batc
   for index in 0..10 { check_late_restart(Int(batch) * 10 + index) }
 }
 
-test "nor when the only way for news of that outage is the slow link" {
+test "late word starts no machine in an outage whose news has only the slow link to come by" {
   check_late_restart(each(4350..4360))
 }
 

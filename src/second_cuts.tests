@@ -100,7 +100,7 @@ test "a second cut harms no machine that the news can still reach" (batch: u16) 
   }
 }
 
-test "nor does it when machines stop early in a long cut" (batch: u16) {
+test "with `rides out`, a second cut harms no machine that the news can still reach" (batch: u16) {
   for seed in Int(batch) * 10..Int(batch) * 10 + 10 {
     check_no_harm_in_reach(basements.with_ride_outs(seed, close_outages(seed)))
   }
@@ -110,7 +110,7 @@ test "runs with close outages keep the rules" (batch: u16) {
   for index in 0..10 { rules.check_rules(close_outages(Int(batch) * 10 + index)) }
 }
 
-test "many of these cuts come during a shutdown or a restart, and few leave a machine out" {
+test "many close cuts come during a shutdown or a restart, and few leave a machine out" {
   var during_shutdown = 0, during_restart = 0, with_excuse = 0
   for seed in 0..200 {
     setup = scenario.parse(close_outages(seed))

@@ -69,7 +69,7 @@ test "a machine whose dependent never confirms counts on its last estimate" {
 }
 
 // The NAS never answers the good news, so the pi stops by its deadline from the first cut.
-test "a dependent that stops for an earlier outage hasn't confirmed this one" {
+test "a dependent that stops for an earlier outage hasn't confirmed a later one" {
   two_roots = """
     machine switch stops in 10s
     machine nas stops in 1m
@@ -130,7 +130,7 @@ test "a machine that never hears loses its dependency, and then its power" {
     == [(928, "web", :dependency("nas"), :unaware), (1000, "web", :power, :unaware)]
 }
 
-test "a dependency's dependency counts too" {
+test "a machine is listed when it loses a dependency's dependency" {
   outcome = run_basement("cut at 0s battery 1000s\nlose to nas\nrestore at 995s")
   expect outcome.unclean() == [
     (990, "nas", :dependency("switch"), :unaware),
@@ -418,7 +418,7 @@ test "a stop that falls due during a start begins as the start ends" {
   expect outcome.unclean() == []
 }
 
-test "so does one whose last safe moment has passed, and the dependency doesn't wait for it" {
+test "a last safe moment that passes in a start stops it at the end, and no dependency waits" {
   outcome = run_slow_start("cut at 602s battery 150s")
   expect outcome.stops()[2..] == [(721, "nas", :confirmed), (742, "switch", :last_safe_moment)]
   expect outcome.unclean()
@@ -521,12 +521,12 @@ test "a machine whose time is up waits for its dependents to confirm" {
   expect outcome.unclean() == []
 }
 
-test "it runs until the usual shutdown if a dependent does" {
+test "a machine whose time is up runs until the usual shutdown if a dependent does" {
   expect run_long_cut("machine web stops in 30s needs nas").stops()
     == [(1066, "web", :confirmed), (1097, "nas", :confirmed), (1158, "switch", :confirmed)]
 }
 
-test "it runs until its last safe moment if the confirmation is lost" {
+test "a machine whose time is up runs until its last safe moment if the confirmation is lost" {
   outcome = run_long_cut("machine web stops in 30s rides out 1m needs nas\nlose from web at 90s")
   expect outcome.stops()[..2] == [(60, "web", :long_cut), (1128, "nas", :last_safe_moment)]
 }
@@ -593,7 +593,7 @@ test "a stranded machine's stop is listed under the next outage, even if it take
     == [(702, "web", :still_missing("nas"), :stopping)]
 }
 
-test "it isn't if the machine has all that it needs by then" {
+test "a machine that has all that it needs again isn't listed for its next stop" {
   expect run_stranded(each("0s", "15s"), "cut at 700s battery 1h") == []
 }
 

@@ -105,7 +105,7 @@ test "a machine that goes without readings in a long cut has been warned of" (ba
   }
 }
 
-test "many of these basements have a machine that may be cut off" {
+test "many sparse basements have a machine that may be cut off" {
   found = List.filled_by(200, seed => warnings_of(sparse_basement(seed)).join(""))
   expect found.count(lines => lines.contains("cut off")) >= 20
 }
