@@ -6,7 +6,7 @@ import ./expected_warnings
 import ./rules
 import ./setups { media_basement, pair, stormy_basement }
 
-const basement: [u8] = embed "../examples/basement.txt"
+pub const basement_example: [u8] = embed "../examples/basement.txt"
 const basement_report: [u8] = embed "../examples/basement.out"
 const bad_night: [u8] = embed "../examples/bad-night.txt"
 const bad_night_report: [u8] = embed "../examples/bad-night.out"
@@ -39,7 +39,7 @@ pub fn expect_refusal(input: [u8], message: Str, arguments: Str = "") {
 }
 
 test "the examples print their reports, and an unclean stop exits with 1" with scenarios {
-  expect_clean_run(basement, basement_report.utf8_lossy())
+  expect_clean_run(basement_example, basement_report.utf8_lossy())
   expect_unclean_run(bad_night, bad_night_report.utf8_lossy())
   expect_clean_run(stormy_night, stormy_night_report.utf8_lossy())
 }
@@ -170,7 +170,7 @@ test "a circle of dependencies is refused" with scenarios {
 }
 
 test "a damaged scenario is run or refused" (position: u16, new_byte: u8?) {
-  var input = copy basement
+  var input = copy basement_example
   index = Int(position) % input.size
   if new_byte is some(byte) { input[index] = byte } else { input.truncate(index) }
   setup = scenario.parse(input.utf8_lossy()) catch _ { return }
@@ -243,113 +243,6 @@ test "--messages prints every message of a flicker" with scenarios {
 
     """
   expect result_of("--messages", input) == CommandResult { stdout: expected }
-}
-
-test "machines give up on a cut once the reader is off" with scenarios {
-  input = """
-    machine switch stops in 10s
-    machine nas stops in 1m needs switch
-    machine pi stops in 20s needs nas
-    reader pi
-    cut at 0s battery 10m
-    estimate at 8m battery 1h
-    estimate at 30m battery 10m
-    """
-  expected = """
-    Outage 1: cut at 0:00:00, battery empty at 0:40:00
-      Shutdown order:
-        pi      0:07:56 to 0:08:16  deadline 0:08:46  nothing depends on it
-        nas     0:08:46 to 0:09:46  deadline 1:07:48  dependents confirmed, no fresh reading
-        switch  0:09:47 to 0:09:57  deadline 1:08:00  dependents confirmed, no fresh reading
-      Restart order: none
-      Unclean stops: none
-
-    No unclean stops.
-
-    """
-  expect_clean_run(input, expected)
-}
-
-test "a machine gives up once its only relay is off, and the reader rides on" with scenarios {
-  input = """
-    machine switch stops in 5s
-    machine nas stops in 10m
-    machine web stops in 5s needs nas switch
-    reader nas
-    cut at 0s battery 20m
-    estimate at 9m25s battery 2h
-    estimate at 30m battery 30m
-    """
-  expected = """
-    Outage 1: cut at 0:00:00, battery empty at 1:00:00
-      Shutdown order:
-        web     0:09:23 to 0:09:28  deadline 0:09:58  nothing depends on it
-        switch  0:09:57 to 0:10:02  deadline 2:09:25  dependents confirmed, no fresh reading
-        nas     0:49:23 to 0:59:23  deadline 1:00:00  dependents confirmed
-      Restart order: none
-      Unclean stops: none
-
-    No unclean stops.
-
-    """
-  expect_clean_run(input, expected)
-}
-
-test "a newer reading in the thirtieth second is in time, and one a second later isn't"
-    with scenarios {
-  input = """
-    machine nas stops in 1m
-    machine web stops in 15s needs nas
-    machine tv stops in 15s needs nas
-    reader nas
-    cut at 0s battery 1h
-    restore at 10m
-    lose to tv at 61s until 90s
-    lose to web at 61s until 91s
-    """
-  expected = """
-    Outage 1: cut at 0:00:00, power back at 0:10:00
-      Shutdown order:
-        web  0:01:31 to 0:01:46  deadline 0:58:58  nothing depends on it, no fresh reading
-      Restart order:
-        web  0:10:01
-      Unclean stops: none
-
-    No unclean stops.
-
-    """
-  expect_clean_run(input, expected)
-}
-
-test "the timeline says when a machine gives up" with scenarios {
-  lines = result_of("--timeline", basement).stdout
-  expect lines.contains(
-    "0:06:28  media   begins to stop: nothing depends on it, no fresh reading\n"
-  )
-}
-
-test "a machine that has given up still waits for its dependents to confirm" with scenarios {
-  input = """
-    machine nas stops in 1m
-    machine web stops in 15s needs nas
-    machine pi stops in 20s needs nas
-    reader pi
-    cut at 0s battery 10m
-    lose at 61s
-    """
-  expected = """
-    Outage 1: cut at 0:00:00, battery empty at 0:10:00
-      Shutdown order:
-        web  0:01:27 to 0:01:42  deadline 0:08:58  nothing depends on it, no fresh reading
-        pi   0:08:08 to 0:08:28  deadline 0:08:58  nothing depends on it
-        nas  0:09:00 to 0:10:00  deadline 0:10:00  last safe moment
-      Restart order: none
-      Unclean stops: none
-
-    No unclean stops.
-
-    """
-  expect_clean_run(input, expected)
 }
 
 test "a machine doesn't start on word that arrives during the next shutdown" with scenarios {
