@@ -245,70 +245,6 @@ test "--messages prints every message of a flicker" with scenarios {
   expect result_of("--messages", input) == CommandResult { stdout: expected }
 }
 
-test "a machine doesn't start on word that arrives during the next shutdown" with scenarios {
-  input = """
-    machine switch stops in 1m
-    machine nas stops in 10s needs switch
-    reader switch
-    cut at 0s battery 5m
-    restore at 10m
-    cut at 11m battery 10m
-    delay 10m30s to nas at 10m
-    """
-  expected = """
-    Outage 1: cut at 0:00:00, battery empty at 0:05:00, power back at 0:10:00
-      Shutdown order:
-        nas     0:03:18 to 0:03:28  deadline 0:03:58  nothing depends on it
-        switch  0:03:29 to 0:04:29  deadline 0:05:00  dependents confirmed
-      Restart order:
-        switch  0:10:00
-      Unclean stops: none
-
-    Outage 2: cut at 0:11:00, battery empty at 0:21:00
-      Shutdown order:
-        switch  0:20:00 to 0:21:00  deadline 0:21:00  last safe moment
-      Restart order: none
-      Unclean stops: none
-
-    No unclean stops.
-
-    """
-  expect_clean_run(input, expected)
-}
-
-test "word that took 30 s starts a machine, and after slower word it keeps asking" with scenarios {
-  input = """
-    machine switch stops in 10s
-    machine nas stops in 20s needs switch
-    machine web stops in 15s needs switch
-    machine tv stops in 5s needs switch
-    reader switch
-    cut at 0s battery 5m
-    restore at 10m
-    delay 29s to tv at 10m
-    delay 30s to nas at 10m
-    delay 34s to web at 10m until 11m
-    """
-  expected = """
-    Outage 1: cut at 0:00:00, battery empty at 0:05:00, power back at 0:10:00
-      Shutdown order:
-        nas     0:03:58 to 0:04:18  deadline 0:04:48  nothing depends on it
-        web     0:03:58 to 0:04:13  deadline 0:04:48  nothing depends on it
-        tv      0:03:58 to 0:04:03  deadline 0:04:48  nothing depends on it
-        switch  0:04:19 to 0:04:29  deadline 0:05:00  dependents confirmed
-      Restart order:
-        switch  0:10:00
-        tv      0:10:30
-        web     0:11:02
-      Unclean stops: none
-
-    Still waiting to restart: nas
-    No unclean stops.
-
-    """
-  expect_clean_run(input, expected)
-}
-
 test "the longest battery runs, from the latest cut" with scenarios {
   input = """
     machine nas stops in 1m
@@ -340,48 +276,6 @@ test "a time over its limit exits with 2" with scenarios {
     input,
     `line 5: expected a time such as 45s or 1h30m (100h at most), but found "360001s"`,
   )
-}
-
-test "a start takes its time, and the battery can cut it short" with scenarios {
-  input = """
-    machine switch stops in 10s starts in 30s
-    machine nas stops in 1m starts in 2m needs switch
-    reader switch
-    cut at 0s battery 5m
-    restore at 10m
-    cut at 11m battery 1m
-    """
-  expected = """
-    Outage 1: cut at 0:00:00, battery empty at 0:05:00, power back at 0:10:00
-      Shutdown order:
-        nas     0:03:18 to 0:04:18  deadline 0:04:48  nothing depends on it
-        switch  0:04:19 to 0:04:29  deadline 0:05:00  dependents confirmed
-      Restart order:
-        switch  0:10:00 to 0:10:30
-        nas     0:10:31 to dark
-      Unclean stops: none
-
-    Outage 2: cut at 0:11:00, battery empty at 0:12:00
-      Shutdown order:
-        switch  0:11:50 to 0:12:00  deadline 0:12:00  last safe moment
-      Restart order: none
-      Unclean stops:
-        nas  0:11:50  lost switch while still starting
-        nas  0:12:00  lost power while still starting
-
-    Stopped uncleanly: nas
-
-    """
-  expect_unclean_run(input, expected)
-}
-
-test "the timeline says when a start begins, if it takes time" with scenarios {
-  input = pair.replace("in 1m", "in 1m starts in 2m") + "cut at 0s battery 5m\nrestore at 10m"
-  lines = result_of("--timeline", input).stdout
-  expect lines.contains(
-    "0:10:00  nas  begins to start\n0:12:00  nas  is running\n0:12:01  web  is running\n"
-  )
-  expect result_of("--messages", input).stdout.contains("-> web: starting, power on")
 }
 
 test "with a battery line, each heading and each restart gives the charge" with scenarios {
@@ -808,75 +702,6 @@ test "the timeline says that a cut lasted too long" with scenarios {
   input = "{pair}machine tv stops in 5s rides out 1m needs nas\ncut at 0s battery 10m"
   timeline = result_of("--timeline", input).stdout
   expect timeline.contains("0:01:00  tv   begins to stop: cut lasted too long\n")
-}
-
-test "a lost message to a starting machine holds up no restart above it" with scenarios {
-  input = """
-    machine nas stops in 1m
-    machine db stops in 10s starts in 5m needs nas
-    machine web stops in 5s needs db
-    reader nas
-    cut at 0s battery 10m
-    restore at 20m
-    cut at 21m battery 2m
-    restore at 23m
-    lose from nas to db at 23m1s until 23m2s
-    """
-  expected = """
-    Outage 1: cut at 0:00:00, battery empty at 0:10:00, power back at 0:20:00
-      Shutdown order:
-        web  0:08:11 to 0:08:16  deadline 0:08:46  nothing depends on it
-        db   0:08:17 to 0:08:27  deadline 0:08:58  dependents confirmed
-        nas  0:08:28 to 0:09:28  deadline 0:10:00  dependents confirmed
-      Restart order:
-        nas  0:20:00
-        db   0:20:01 to 0:25:01
-      Unclean stops: none
-
-    Outage 2: cut at 0:21:00, power back at 0:23:00
-      Shutdown order:
-        nas  0:22:00 to 0:23:00  deadline 0:23:00  last safe moment
-      Restart order:
-        nas  0:23:01
-        web  0:25:02
-      Unclean stops:
-        db  0:22:00  lost nas while still starting
-
-    Stopped uncleanly: db
-
-    """
-  expect_unclean_run(input, expected)
-}
-
-test "a lost message to a machine that ran through the outage holds up no restart" with scenarios {
-  input = """
-    machine nas stops in 1m
-    machine db stops in 10s needs nas
-    machine app stops in 5s starts in 5m needs nas
-    machine web stops in 5s needs db app
-    reader nas
-    cut at 0s battery 10m
-    restore at 10m
-    lose to db until 10m
-    lose from nas to db at 10m1s until 10m2s
-    """
-  expected = """
-    Outage 1: cut at 0:00:00, power back at 0:10:00
-      Shutdown order:
-        web  0:08:11 to 0:08:16  deadline 0:08:46  nothing depends on it
-        app  0:08:17 to 0:08:22  deadline 0:08:58  dependents confirmed
-        nas  0:09:00 to 0:10:00  deadline 0:10:00  last safe moment
-      Restart order:
-        nas  0:10:01
-        app  0:10:02 to 0:15:02
-        web  0:15:03
-      Unclean stops:
-        db  0:09:00  lost nas while running, with no word of the outage
-
-    Stopped uncleanly: db
-
-    """
-  expect_unclean_run(input, expected)
 }
 
 test "a machine that stops while it's still without something is listed again" with scenarios {

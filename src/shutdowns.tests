@@ -82,24 +82,24 @@ test "a dependent that stops for an earlier outage hasn't confirmed a later one"
 // Good news waits.
 
 test "a machine keeps its deadline while a dependency may have missed the good news" {
-  pair = "machine nas stops in 60s\nmachine pi stops in 20s needs nas\nreader pi"
+  machines = "machine nas stops in 60s\nmachine pi stops in 20s needs nas\nreader pi"
   good_news = each("restore at 100s", "estimate at 100s battery 1h")
   unanswered = each("", "lose to pi until 2000s")
   faults = "lose from pi at 50s until 2000s\n{unanswered}"
-  outcome = outcome_of("{pair}\ncut at 0s battery 1000s\n{good_news}\n{faults}")
+  outcome = outcome_of("{machines}\ncut at 0s battery 1000s\n{good_news}\n{faults}")
   expect outcome.stops() == [(888, "pi", :confirmed), (940, "nas", :last_safe_moment)]
   expect outcome.unclean() == []
 }
 
 // The NAS's answer to the first good news crosses the bad news, and it never hears the second.
 test "a machine keeps a deadline for bad news that came between two pieces of good news" {
-  pair = "machine nas stops in 60s\nmachine pi stops in 20s needs nas\nreader pi"
+  machines = "machine nas stops in 60s\nmachine pi stops in 20s needs nas\nreader pi"
   changes = each(
     "restore at 60s\ncut at 61s battery 639s\nrestore at 62s",
     "estimate at 60s battery 1h\nestimate at 61s battery 639s\nestimate at 62s battery 1h",
   )
   faults = "lose at 62s until 1000s"
-  outcome = outcome_of("{pair}\ncut at 0s battery 600s\n{changes}\n{faults}")
+  outcome = outcome_of("{machines}\ncut at 0s battery 600s\n{changes}\n{faults}")
   expect outcome.unclean() == []
   expect outcome.stops() == [(588, "pi", :confirmed), (640, "nas", :last_safe_moment)]
 }

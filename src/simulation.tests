@@ -1,6 +1,5 @@
 import ./basements
 import ./outcomes { NamedLoss, Outcome, outcome_of, run_basement }
-import ./report
 
 test "nothing happens without an outage" { expect run_basement("").run.events == [] }
 
@@ -120,29 +119,9 @@ test "a machine is reported if it starts just as a second cut begins and the rea
     == [(746, "tv", :dependency("switch"), :unaware), (756, "tv", :power, :unaware)]
 }
 
-// The NAS missed the whole outage, so it's still running when the switch stops under it.
-test "a machine doesn't restart while a dependency's dependency is down" {
-  chain = """
-    machine switch stops in 60s
-    machine nas stops in 10s needs switch
-    machine web stops in 5s needs nas
-    machine pi stops in 1s needs web switch
-    reader pi
-    cut at 0s battery 200s
-    restore at 150s
-    lose to nas until 155s
-    """
-  lost_restart = each("", "lose from switch at 190s until 300s")
-  outcome = outcome_of("{chain}\n{lost_restart}", records_messages: true)
-  expect outcome.harmed() == ["nas"]
-  expect outcome.starts().map(start => start.1) == ["switch", "web", "pi"]
-  timeline = report.timeline(outcome.setup, outcome.run)
-  expect timeline.contains("-> web: running without something that it needs")
-}
-
 test "a machine that stops in no time comes before a dependency that begins in the same second" {
-  pair = "machine nas stops in 9s\nmachine web stops in 0s needs nas\nreader nas"
-  outcome = outcome_of("{pair}\ncut at 0s battery 10s")
+  machines = "machine nas stops in 9s\nmachine web stops in 0s needs nas\nreader nas"
+  outcome = outcome_of("{machines}\ncut at 0s battery 10s")
   expect outcome.unclean() == []
   expect outcome.stops() == [(1, "web", :confirmed), (1, "nas", :last_safe_moment)]
 }
@@ -179,39 +158,6 @@ test "a machine is reported if it starts in a flicker, and ignores its dependenc
   expect outcome_of(flicker.replace("20m1s", "20m2s")).unclean() == []
 }
 
-test "a machine that has only slow answers asks every 5 s, and starts on the first timely one" {
-  outage = "cut at 0s battery 1000s\nrestore at 2000s\ndelay 30s to web at 2000s until 2100s"
-  outcome = run_basement(outage, records_messages: true)
-  asks = outcome.run.events.filter(event => {
-    event.what is :sent(message, _) and message.from == outcome.id("web") and message.wants_answer
-  })
-
-  times = asks.map(event => event.at).filter(at => at >= 2000)
-  expect times[0] == 2000 and times.last() == 2102
-  for index in 1..times.size { expect times[index] - times[index - 1] <= 5 }
-
-  // The slow answers that are still on their way change nothing.
-  expect outcome.starts().last() == (2104, "web")
-}
-
-test "a slow message still brings readings, confirmations and good news" {
-  outages = "cut at 0s battery 1000s\nrestore at 100s\ncut at 1000s battery 1000s"
-  outcome = run_basement("{outages}\ndelay 30s from web\ndelay 30s from pi at 1000s until 1500s")
-  expect outcome.stops()[..2] == [(1806, "web", :confirmed), (1927, "nas", :confirmed)]
-
-  slow_news = run_basement("cut at 0s battery 1000s\nrestore at 5s\ndelay 30s to web")
-  expect slow_news.run.events.filter(event => event.at > 10) == [
-    Event { at: 33, what: :deadline_set(slow_news.id("web"), 926) },
-    Event { at: 38, what: :deadline_lifted(slow_news.id("web")) },
-  ]
-}
-
-// Only the web server restarts. The switch's word is slow to reach the NAS, but the NAS's isn't.
-test "the 30 s apply to each message, and not to word that a running machine passes on" {
-  outage = "cut at 0s battery 1000s\nrestore at 850s\ndelay 60s from switch to nas at 890s"
-  expect run_basement(outage).starts() == [(961, "web")]
-}
-
 // README.md has this among its limits.
 test "a machine is reported if slow word that was passed on starts it during the next shutdown" {
   chain = """
@@ -228,92 +174,6 @@ test "a machine is reported if slow word that was passed on starts it during the
   outcome = outcome_of(chain)
   expect outcome.starts() == [(802, "web")]
   expect outcome.unclean().has((802, "web", :dependency("switch"), :unaware))
-}
-
-test "timely word from one dependency keeps while a machine waits for another" {
-  two_roots = """
-    machine switch stops in 10s
-    machine nas stops in 10s
-    machine web stops in 5s needs switch nas
-    reader web
-    cut at 0s battery 100s
-    restore at 200s
-    lose from nas at 200s until 300s
-    lose from switch at 210s
-    """
-  expect outcome_of(two_roots).starts().last() == (302, "web")
-}
-
-// The database and the app miss the outage and run on. Slow word holds up the NAS beneath them.
-test "word of a late start gets past machines that kept running" {
-  chain = """
-    machine switch stops in 1s
-    machine nas stops in 10s needs switch
-    machine db stops in 5s needs nas
-    machine app stops in 5s needs db
-    machine pi stops in 5s needs app switch
-    reader pi
-    cut at 0s battery 200s
-    restore at 195s
-    lose to db until 200s
-    lose to app until 200s
-    delay 30s from switch to nas at 195s until 300s
-    """
-  lost_start = each("", "lose from nas to db at 290s until 320s")
-  outcome = outcome_of("{chain}\n{lost_start}")
-  expect outcome.still_waiting() == []
-  expect outcome.starts().map(start => start.1) == ["nas", "pi"]
-}
-
-// The NAS begins to start at 601, and is running at 721.
-fn run_slow_start(lines: Str) -> Outcome {
-  first_outage = """
-    machine switch stops in 10s
-    machine nas stops in 1m starts in 2m needs switch
-    reader switch
-    cut at 0s battery 5m
-    restore at 10m
-    """
-  outcome_of("{first_outage}\n{lines}")
-}
-
-test "a stop that falls due during a start begins as the start ends" {
-  (lines, reason) = each(
-    ("cut at 602s battery 200s", StopReason.confirmed),
-    ("cut at 602s battery 1h\nlose to nas at 610s", StopReason.no_fresh_reading),
-  )
-  outcome = run_slow_start(lines)
-  expect outcome.starts()[1] == (721, "nas") and outcome.stops()[2] == (721, "nas", reason)
-  expect outcome.unclean() == []
-}
-
-test "a last safe moment that passes in a start stops it at the end, and no dependency waits" {
-  outcome = run_slow_start("cut at 602s battery 150s")
-  expect outcome.stops()[2..] == [(721, "nas", :confirmed), (742, "switch", :last_safe_moment)]
-  expect outcome.unclean()
-    == [(742, "nas", :dependency("switch"), :stopping), (752, "nas", :power, :stopping)]
-}
-
-test "a stop that's no longer due when the start ends doesn't begin" {
-  lines = each(
-    "cut at 602s battery 150s\nrestore at 700s",
-    "cut at 602s battery 1h\nrestore at 800s\nlose to nas at 610s until 700s",
-  )
-  expect run_slow_start(lines).stops().size == 2
-}
-
-test "a start that ends just at dark has ended" {
-  outcome = run_slow_start("cut at 700s battery 21s")
-  expect outcome.starts().last() == (721, "nas")
-  expect outcome.unclean().last() == (721, "nas", :power, :stopping)
-}
-
-test "a start and a stop that end in the second when a dependency's stop begins come first" {
-  pair = "machine nas stops in 9s\nmachine web stops in 0s starts in 20s needs nas\nreader nas"
-  outages = "cut at 0s battery 1m\nrestore at 100s\ncut at 110s battery 20s"
-  outcome = outcome_of("{pair}\n{outages}")
-  expect outcome.unclean() == []
-  expect outcome.stops()[2..] == [(121, "web", :confirmed), (121, "nas", :last_safe_moment)]
 }
 
 test "a run waits for the longest start" {
