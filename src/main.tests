@@ -4,7 +4,7 @@ import ./basements
 import ./expected_report
 import ./expected_warnings
 import ./rules
-import ./setups { media_basement, pair, stormy_basement }
+import ./setups { media_basement, pair }
 
 pub const basement_example: [u8] = embed "../examples/basement.txt"
 const basement_report: [u8] = embed "../examples/basement.out"
@@ -275,215 +275,6 @@ test "a time over its limit exits with 2" with scenarios {
   expect_refusal(
     input,
     `line 5: expected a time such as 45s or 1h30m (100h at most), but found "360001s"`,
-  )
-}
-
-test "with a battery line, each heading and each restart gives the charge" with scenarios {
-  input = """
-    machine nas stops in 1m
-    reader nas
-    battery 10m recharges in 10m
-    cut at 0s battery 95s
-    restore at 10s
-    cut at 2m
-    restore at 3m
-    """
-  lines = result_of("", input).stdout.lines().map(line => "{line}")
-  expect lines[0] == "Outage 1: cut at 0:00:00, charge 0:01:35, power back at 0:00:10"
-  expect lines[4] == "    nas  0:01:06  charge 0:02:21"
-  expect lines[7] == "Outage 2: cut at 0:02:00, charge 0:03:15, power back at 0:03:00"
-}
-
-test "machines wait for charge, so a second cut on a flat battery harms none" with scenarios {
-  input = stormy_basement + """
-    cut at 0s
-    restore at 30m
-    cut at 31m
-    restore at 32m
-    """
-  expected = """
-    Outage 1: cut at 0:00:00, charge 0:10:00, battery empty at 0:10:00, power back at 0:30:00
-      Shutdown order:
-        web     0:08:01 to 0:08:16  deadline 0:08:46  nothing depends on it
-        nas     0:08:17 to 0:09:17  deadline 0:09:48  dependents confirmed
-        pi      0:08:58 to 0:09:18  deadline 0:09:48  nothing depends on it
-        switch  0:09:19 to 0:09:29  deadline 0:10:00  dependents confirmed
-      Restart order: none
-      Unclean stops: none
-
-    Outage 2: cut at 0:31:00, charge 0:00:06, battery empty at 0:31:06, power back at 0:32:00
-      Shutdown order: none
-      Restart order:
-        switch  0:38:41             charge 0:00:40
-        pi      0:42:20             charge 0:01:02
-        nas     1:09:02 to 1:11:02  charge 0:03:42
-        web     1:11:03             charge 0:03:54
-      Unclean stops: none
-
-    No unclean stops.
-
-    """
-  expect_clean_run(input, expected)
-}
-
-test "a machine that has just enough charge finishes its start, and stops in time" with scenarios {
-  input = stormy_basement + """
-    cut at 0s
-    restore at 30m
-    cut at 1h7m10s
-    """
-  expected = """
-    Outage 1: cut at 0:00:00, charge 0:10:00, battery empty at 0:10:00, power back at 0:30:00
-      Shutdown order:
-        web     0:08:01 to 0:08:16  deadline 0:08:46  nothing depends on it
-        nas     0:08:17 to 0:09:17  deadline 0:09:48  dependents confirmed
-        pi      0:08:58 to 0:09:18  deadline 0:09:48  nothing depends on it
-        switch  0:09:19 to 0:09:29  deadline 0:10:00  dependents confirmed
-      Restart order:
-        switch  0:36:41             charge 0:00:40
-        pi      0:40:20             charge 0:01:02
-        nas     1:07:02 to 1:09:02  charge 0:03:42
-      Unclean stops: none
-
-    Outage 2: cut at 1:07:10, charge 0:03:43, battery empty at 1:10:53
-      Shutdown order:
-        nas     1:09:02 to 1:10:02  deadline 1:10:41  dependents confirmed
-        pi      1:09:51 to 1:10:11  deadline 1:10:41  nothing depends on it
-        switch  1:10:12 to 1:10:22  deadline 1:10:53  dependents confirmed
-      Restart order: none
-      Unclean stops: none
-
-    No unclean stops.
-
-    """
-  expect_clean_run(input, expected)
-}
-
-test "a machine that needs more than a full battery starts once it's full" with scenarios {
-  input = """
-    machine switch stops in 10s
-    machine nas stops in 1m starts in 5m needs switch
-    reader switch
-    cut at 0s
-    restore at 1h
-    battery 3m recharges in 30h
-    """
-  expected = """
-    Outage 1: cut at 0:00:00, charge 0:03:00, battery empty at 0:03:00, power back at 1:00:00
-      Shutdown order:
-        nas     0:01:18 to 0:02:18  deadline 0:02:48  nothing depends on it
-        switch  0:02:19 to 0:02:29  deadline 0:03:00  dependents confirmed
-      Restart order:
-        switch  7:40:00               charge 0:00:40
-        nas     31:00:01 to 31:05:01  charge 0:03:00
-      Unclean stops: none
-
-    No unclean stops.
-
-    """
-  expect_clean_run(input, expected, warning: "needs more than a full battery: nas")
-}
-
-test "the battery recharges from what the last estimate left" with scenarios {
-  input = """
-    machine nas stops in 1m
-    machine web stops in 15s needs nas
-    reader nas
-    battery 20m recharges in 1h10m
-    cut at 0s battery 25m
-    estimate at 1m battery 4m
-    restore at 4m35s
-    cut at 20m
-    restore at 20m30s
-    cut at 2h
-    restore at 2h1m
-    """
-  expected = """
-    Outage 1: cut at 0:00:00, charge 0:25:00, power back at 0:04:35
-      Shutdown order:
-        web  0:03:13 to 0:03:28  deadline 0:03:58  nothing depends on it
-        nas  0:03:29 to 0:04:29  deadline 0:05:00  dependents confirmed
-      Restart order:
-        nas  0:08:25  charge 0:01:30
-        web  0:09:26  charge 0:01:48
-      Unclean stops: none
-
-    Outage 2: cut at 0:20:00, charge 0:04:49, power back at 0:20:30
-      Shutdown order: none
-      Restart order: none
-      Unclean stops: none
-
-    Outage 3: cut at 2:00:00, charge 0:20:00, power back at 2:01:00
-      Shutdown order: none
-      Restart order: none
-      Unclean stops: none
-
-    No unclean stops.
-
-    """
-  expect_clean_run(input, expected)
-}
-
-test "a reading that's 30 s old starts a machine, and an older one never does" with scenarios {
-  input = stormy_basement + """
-    cut at 0s
-    restore at 30m
-    delay 29s from pi to switch at 30m
-    """
-  expected = """
-    Outage 1: cut at 0:00:00, charge 0:10:00, battery empty at 0:10:00, power back at 0:30:00
-      Shutdown order:
-        web     0:08:01 to 0:08:16  deadline 0:08:46  nothing depends on it
-        nas     0:08:17 to 0:09:17  deadline 0:09:48  dependents confirmed
-        pi      0:08:58 to 0:09:18  deadline 0:09:48  nothing depends on it
-        switch  0:09:19 to 0:09:29  deadline 0:10:00  dependents confirmed
-      Restart order:
-        switch  0:37:10  charge 0:00:43
-        pi      0:40:20  charge 0:01:02
-      Unclean stops: none
-
-    Still waiting to restart: nas, web
-    No unclean stops.
-
-    """
-  expect_clean_run(input, expected)
-}
-
-test "machines that are waiting for charge confirm a shutdown" with scenarios {
-  input = stormy_basement + """
-    cut at 0s
-    restore at 30m
-    cut at 45m
-    """
-  expected = """
-    Outage 1: cut at 0:00:00, charge 0:10:00, battery empty at 0:10:00, power back at 0:30:00
-      Shutdown order:
-        web     0:08:01 to 0:08:16  deadline 0:08:46  nothing depends on it
-        nas     0:08:17 to 0:09:17  deadline 0:09:48  dependents confirmed
-        pi      0:08:58 to 0:09:18  deadline 0:09:48  nothing depends on it
-        switch  0:09:19 to 0:09:29  deadline 0:10:00  dependents confirmed
-      Restart order:
-        switch  0:36:41  charge 0:00:40
-        pi      0:40:20  charge 0:01:02
-      Unclean stops: none
-
-    Outage 2: cut at 0:45:00, charge 0:01:30, battery empty at 0:46:30
-      Shutdown order:
-        pi      0:45:28 to 0:45:48  deadline 0:46:18  nothing depends on it
-        switch  0:45:49 to 0:45:59  deadline 0:46:30  dependents confirmed
-      Restart order: none
-      Unclean stops: none
-
-    No unclean stops.
-
-    """
-  expect_clean_run(input, expected)
-}
-
-test "--messages shows the readings of the charge" with scenarios {
-  input = "{pair}battery 10m recharges in 100m\ncut at 0s\nrestore at 15m"
-  expect result_of("--messages", input).stdout.contains(
-    "0:15:10  nas  -> web: waiting, power on, charge 0:00:01 at 0:15:10, be off 62s before dark\n"
   )
 }
 

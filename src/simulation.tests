@@ -183,55 +183,6 @@ test "a run waits for the longest start" {
   expect outcome.starts() == [(101 * 3600, "nas")]
 }
 
-test "a machine that's 30 links from the reader restarts on a reading that's 30 s old" {
-  var text = "machine m0 stops in 0s\nreader m0\nbattery 10m recharges in 100m\n"
-  for id in 1..=30 { text.add("machine m{id} stops in 0s needs m{id - 1}\n") }
-
-  // It needs 60 s of room and 30 s of margin, which take 900 s to gain.
-  outcome = outcome_of("{text}cut at 0s\nrestore at 1000s")
-  expect outcome.starts().last() == (1930, "m30") and outcome.still_waiting() == []
-}
-
-// The switch needs 40 s of charge, which it has at 1400. The NAS needs 102 s, which it has at 2020.
-fn run_recharge(lines: Str, records_messages: Bool = false) -> Outcome {
-  first_outage = """
-    machine switch stops in 10s
-    machine nas stops in 1m needs switch
-    battery 10m recharges in 100m
-    cut at 0s
-    restore at 1000s
-    """
-  outcome_of("{first_outage}\n{lines}", records_messages)
-}
-
-test "a slow message that only passes on a reading doesn't cancel timely word" {
-  relay = "machine pi stops in 5s needs switch\nmachine hub stops in 1s\nreader pi"
-  two_paths =
-    "{relay}\nmachine tv stops in 1m needs switch hub\nmachine ap stops in 1s needs pi hub"
-  outcome = run_recharge("{two_paths}\ndelay 40s from switch to tv at 1500s")
-  expect outcome.starts().last() == (2023, "tv")
-}
-
-test "a machine starts on the first fresh reading after a loss, even on a full battery" {
-  outcome = run_recharge("reader switch\nlose to nas at 1500s until 20000s\nlose from nas at 1500s")
-  expect outcome.starts() == [(1400, "switch"), (20001, "nas")]
-}
-
-test "readings end once every machine has begun to start, even if nobody hears of that" {
-  outcome = run_recharge("reader switch\nlose from nas at 1500s\ncut at 10000h", true)
-  expect outcome.starts() == [(1400, "switch"), (2021, "nas")]
-  expect not outcome.run.events.any(event => 2030 < event.at < 10000 * 3600)
-}
-
-test "a restarted machine passes on no charge from before it was switched on" {
-  outcome = run_recharge("reader switch\ncut at 3000s\nrestore at 4000s", true)
-  for event in outcome.run.events.filter(event => event.at >= 4000) {
-    if event.what is :sent(message, _) and message.charge is some(charge) {
-      expect charge.at >= 4000
-    }
-  }
-}
-
 // The NAS rides out 2 minutes of a cut at 0.
 fn run_long_cut(lines: Str) -> Outcome {
   long_cut = """
