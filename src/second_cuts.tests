@@ -1,9 +1,28 @@
-// Checks that no stop is unclean when the power fails again during a shutdown or a restart.
+// Checks that one outage isn't taken for another, and that no stop is unclean when the power fails
+// again during a shutdown or a restart.
 import random
 import ./basements
+import ./node { Outage }
+import ./outcomes { run_basement }
 import ./rules
 import ./scenario { Scenario }
 import ./simulation { Event }
+
+test "messages that arrive after the restart are ignored" {
+  delay = "delay 2000s from nas to web at 100s until 200s"
+  outcome = run_basement("cut at 0s battery 1000s\nrestore at 2000s\n{delay}")
+  expect outcome.stops().size == 4
+  expect outcome.run.events.last()?.what
+    == :ignored(outcome.id("web"), outcome.id("nas"), Outage { began: 0, dark: 1000 })
+}
+
+test "machines that start just after a second cut still stop for it" {
+  outcome = run_basement("cut at 0s battery 300s\nrestore at 400s\ncut at 401s battery 599s")
+  expect outcome.starts().has((402, "web"))
+  expect outcome.stops().has((806, "web", :confirmed))
+}
+
+// Generated basements.
 
 // News crosses any of these basements in this time, even if a machine has to wait for a second
 // reading. No fault strikes so soon after a cut.

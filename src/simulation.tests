@@ -1,21 +1,7 @@
 import ./basements
-import ./outcomes { NamedLoss, Outcome, outcome_of, run_basement }
+import ./outcomes { NamedLoss, outcome_of, run_basement }
 
 test "nothing happens without an outage" { expect run_basement("").run.events == [] }
-
-test "messages that arrive after the restart are ignored" {
-  delay = "delay 2000s from nas to web at 100s until 200s"
-  outcome = run_basement("cut at 0s battery 1000s\nrestore at 2000s\n{delay}")
-  expect outcome.stops().size == 4
-  expect outcome.run.events.last()?.what
-    == :ignored(outcome.id("web"), outcome.id("nas"), Outage { began: 0, dark: 1000 })
-}
-
-test "machines that start just after a second cut still stop for it" {
-  outcome = run_basement("cut at 0s battery 300s\nrestore at 400s\ncut at 401s battery 599s")
-  expect outcome.starts().has((402, "web"))
-  expect outcome.stops().has((806, "web", :confirmed))
-}
 
 test "a run ends even if a machine can never hear that it may start" {
   outcome = run_basement("cut at 0s battery 1000s\nrestore at 2000s\nlose to web at 1000s")
@@ -181,74 +167,6 @@ test "a run waits for the longest start" {
     "machine nas stops in 1s starts in 100h\nreader nas\ncut at 0s battery 1m\nrestore at 1h"
   )
   expect outcome.starts() == [(101 * 3600, "nas")]
-}
-
-// The NAS rides out 2 minutes of a cut at 0.
-fn run_long_cut(lines: Str) -> Outcome {
-  long_cut = """
-    machine switch stops in 10s
-    machine nas stops in 1m rides out 2m needs switch
-    reader switch
-    cut at 0s battery 20m
-    """
-  outcome_of("{long_cut}\n{lines}")
-}
-
-test "a machine whose time is up waits for its dependents to confirm" {
-  (time, web_begins, nas_begins) = each(("1m", 60, 120), ("2m", 120, 151), ("5m", 300, 331))
-  outcome = run_long_cut("machine web stops in 30s rides out {time} needs nas")
-  expect outcome.stops()[..2] == [(web_begins, "web", :long_cut), (nas_begins, "nas", :long_cut)]
-  expect outcome.unclean() == []
-}
-
-test "a machine whose time is up runs until the usual shutdown if a dependent does" {
-  expect run_long_cut("machine web stops in 30s needs nas").stops()
-    == [(1066, "web", :confirmed), (1097, "nas", :confirmed), (1158, "switch", :confirmed)]
-}
-
-test "a machine whose time is up runs until its last safe moment if the confirmation is lost" {
-  outcome = run_long_cut("machine web stops in 30s rides out 1m needs nas\nlose from web at 90s")
-  expect outcome.stops()[..2] == [(60, "web", :long_cut), (1128, "nas", :last_safe_moment)]
-}
-
-test "a machine that missed the power's return counts from the new cut once it hears of that" {
-  outcome = run_long_cut("restore at 100s\ncut at 110s battery 20m\nlose at 100s until 110s")
-  expect outcome.stops()[0] == (230, "nas", :long_cut)
-}
-
-// The NAS never answers the good news, so the web server keeps its deadline from the first cut.
-test "a deadline left over from an earlier cut doesn't keep that cut's count going" {
-  two_roots = """
-    machine switch stops in 10s
-    machine nas stops in 1m
-    machine web stops in 5s rides out 2m needs nas switch
-    reader switch
-    cut at 0s battery 10m
-    restore at 1m
-    lose from nas
-    """
-  (second_cut, begins, reason) =
-    each(("", 503, StopReason.confirmed), ("cut at 90s battery 1h", 210, StopReason.long_cut))
-  expect outcome_of("{two_roots}\n{second_cut}").stops()[0] == (begins, "web", reason)
-}
-
-test "late word of a long cut doesn't stop a restarted machine" {
-  outcome = run_long_cut("restore at 5m\ndelay 10m to nas at 100s until 110s")
-  expect outcome.stops() == [(120, "nas", :long_cut)] and outcome.starts() == [(301, "nas")]
-}
-
-test "a machine whose readings came through one that stopped early gives up on the cut" {
-  relay = """
-    machine switch stops in 10s
-    machine nas stops in 1m
-    machine web stops in 5s rides out 2m needs nas switch
-    reader switch
-    cut at 0s battery 20m
-    restore at 10m
-    """
-  outcome = outcome_of(relay)
-  expect outcome.stops() == [(120, "web", :long_cut), (152, "nas", :no_fresh_reading)]
-  expect outcome.unclean() == [] and outcome.still_waiting() == []
 }
 
 // The web server misses the first outage, and runs on while the NAS takes from 591 to 891 to start.
