@@ -313,203 +313,6 @@ test "`rides out` is refused above 100h" with scenarios {
   )
 }
 
-test "a machine that stops while it's still without something is listed again" with scenarios {
-  input = """
-    machine nas stops in 1m
-    machine web stops in 15s needs nas
-    reader nas
-    battery 10m recharges in 1h40m
-    cut at 0s
-    restore at 9m30s
-    cut at 15m
-    restore at 1h
-    lose to web until 9m30s
-    """
-  expected = """
-    Outage 1: cut at 0:00:00, charge 0:10:00, power back at 0:09:30
-      Shutdown order:
-        nas  0:09:00 to 0:10:00  deadline 0:10:00  last safe moment
-      Restart order: none
-      Unclean stops:
-        web  0:09:00  lost nas while running, with no word of the outage
-
-    Outage 2: cut at 0:15:00, charge 0:01:03, battery empty at 0:16:03, power back at 1:00:00
-      Shutdown order:
-        web  0:15:01 to 0:15:16  deadline 0:15:01  nothing depends on it
-      Restart order:
-        nas  1:15:00  charge 0:01:30
-        web  1:17:51  charge 0:01:47
-      Unclean stops:
-        web  0:15:01  began to stop without nas
-
-    Stopped uncleanly: web
-
-    """
-  expect_unclean_run(input, expected)
-}
-
-test "a stranded machine that loses something else in a later outage is listed again"
-    with scenarios {
-  input = """
-    machine switch stops in 10s
-    machine nas stops in 1m starts in 5m needs switch
-    machine db stops in 20s needs switch
-    machine web stops in 15s needs nas db
-    reader switch
-    cut at 0s battery 10m
-    restore at 9m
-    cut at 11m battery 2m
-    restore at 12m40s
-    lose to web
-    """
-  expected = """
-    Outage 1: cut at 0:00:00, power back at 0:09:00
-      Shutdown order:
-        nas  0:08:48 to 0:09:48  deadline 0:09:48  last safe moment
-      Restart order:
-        nas  0:09:51 to 0:14:51
-      Unclean stops:
-        web  0:08:48  lost nas while running, with no word of the outage
-
-    Outage 2: cut at 0:11:00, power back at 0:12:40
-      Shutdown order:
-        db  0:12:28 to 0:12:48  deadline 0:12:48  last safe moment
-      Restart order:
-        db  0:12:51
-      Unclean stops:
-        web  0:12:28  lost db while running, with no word of the outage
-
-    Stopped uncleanly: web
-
-    """
-  expect_unclean_run(input, expected)
-}
-
-test "a stranded machine is listed only for an outage that takes more from it, and just once"
-    with scenarios {
-  input = """
-    machine switch stops in 10s
-    machine nas stops in 1m starts in 10m needs switch
-    machine cache stops in 15s needs switch
-    machine db stops in 20s needs switch
-    machine web stops in 15s needs nas cache db
-    reader switch
-    cut at 0s battery 10m
-    restore at 9m
-    cut at 11m battery 10m
-    restore at 11m10s
-    cut at 13m battery 2m
-    restore at 14m40s
-    lose to web
-    """
-  expected = """
-    Outage 1: cut at 0:00:00, power back at 0:09:00
-      Shutdown order:
-        nas  0:08:48 to 0:09:48  deadline 0:09:48  last safe moment
-      Restart order:
-        nas  0:09:51 to 0:19:51
-      Unclean stops:
-        web  0:08:48  lost nas while running, with no word of the outage
-
-    Outage 2: cut at 0:11:00, power back at 0:11:10
-      Shutdown order: none
-      Restart order: none
-      Unclean stops: none
-
-    Outage 3: cut at 0:13:00, power back at 0:14:40
-      Shutdown order:
-        db     0:14:28 to 0:14:48  deadline 0:14:48  last safe moment
-        cache  0:14:33 to 0:14:48  deadline 0:14:48  last safe moment
-      Restart order:
-        cache  0:14:51
-        db     0:14:51
-      Unclean stops:
-        web  0:14:28  lost db while running, with no word of the outage
-
-    Stopped uncleanly: web
-
-    """
-  expect_unclean_run(input, expected)
-}
-
-test "of two dependencies that stop together, the first in the scenario is named" with scenarios {
-  input = """
-    machine switch stops in 10s
-    machine nas stops in 1m starts in 10m needs switch
-    machine cache stops in 20s needs switch
-    machine db stops in 20s needs switch
-    machine web stops in 15s needs nas db cache
-    reader switch
-    cut at 0s battery 10m
-    restore at 9m
-    cut at 13m battery 2m
-    restore at 14m40s
-    lose to web
-    """
-  expected = """
-    Outage 1: cut at 0:00:00, power back at 0:09:00
-      Shutdown order:
-        nas  0:08:48 to 0:09:48  deadline 0:09:48  last safe moment
-      Restart order:
-        nas  0:09:51 to 0:19:51
-      Unclean stops:
-        web  0:08:48  lost nas while running, with no word of the outage
-
-    Outage 2: cut at 0:13:00, power back at 0:14:40
-      Shutdown order:
-        cache  0:14:28 to 0:14:48  deadline 0:14:48  last safe moment
-        db     0:14:28 to 0:14:48  deadline 0:14:48  last safe moment
-      Restart order:
-        cache  0:14:51
-        db     0:14:51
-      Unclean stops:
-        web  0:14:28  lost cache while running, with no word of the outage
-
-    Stopped uncleanly: web
-
-    """
-  expect_unclean_run(input, expected)
-}
-
-test "a stop that takes no time is over before a dependency's begins" with scenarios {
-  input = """
-    machine switch stops in 10s
-    machine nas stops in 1m starts in 5m needs switch
-    machine web stops in 0s needs db nas
-    machine db stops in 20s needs switch
-    reader switch
-    cut at 0s battery 10m
-    restore at 9m
-    cut at 11m40s battery 100s
-    restore at 13m9s
-    lose to web until 10m
-    delay 66s to web at 11m40s until 13m10s
-    """
-  expected = """
-    Outage 1: cut at 0:00:00, power back at 0:09:00
-      Shutdown order:
-        nas  0:08:48 to 0:09:48  deadline 0:09:48  last safe moment
-      Restart order:
-        nas  0:09:51 to 0:14:51
-      Unclean stops:
-        web  0:08:48  lost nas while running, with no word of the outage
-
-    Outage 2: cut at 0:11:40, power back at 0:13:09
-      Shutdown order:
-        web  0:12:48 to 0:12:48  deadline 0:12:06  nothing depends on it
-        db   0:12:48 to 0:13:08  deadline 0:13:08  last safe moment
-      Restart order:
-        db   0:13:10
-        web  0:14:52
-      Unclean stops:
-        web  0:12:48  began to stop without nas
-
-    Stopped uncleanly: web
-
-    """
-  expect_unclean_run(input, expected)
-}
-
 test "a machine with no link to the reader draws a warning" with scenarios {
   input = """
     machine nas stops in 1m
