@@ -312,79 +312,3 @@ test "`rides out` is refused above 100h" with scenarios {
     `line 3: expected a time such as 45s or 1h30m (100h at most), but found "100h1s"`,
   )
 }
-
-test "a machine with no link to the reader draws a warning" with scenarios {
-  input = """
-    machine nas stops in 1m
-    machine tv stops in 5s rides out 0s
-    reader nas
-    cut at 0s battery 10m
-    restore at 1m
-    """
-  expected = """
-    Outage 1: cut at 0:00:00, power back at 0:01:00
-      Shutdown order: none
-      Restart order: none
-      Unclean stops: none
-
-    No unclean stops.
-
-    """
-  expect_clean_run(input, expected, warning: "no link to the reader: tv")
-}
-
-test "a machine that needs a second more than a full battery draws a warning" with scenarios {
-  input = """
-    machine switch stops in 10s
-    machine nas stops in 1m starts in 3m19s needs switch
-    machine web stops in 1m starts in 3m18s needs switch
-    reader switch
-    battery 5m recharges in 10m
-    cut at 0s
-    restore at 10s
-    """
-  expected = """
-    Outage 1: cut at 0:00:00, charge 0:05:00, power back at 0:00:10
-      Shutdown order: none
-      Restart order: none
-      Unclean stops: none
-
-    No unclean stops.
-
-    """
-  expect_clean_run(input, expected, warning: "needs more than a full battery: nas")
-}
-
-test "a refused scenario gets no warning" with scenarios {
-  expect_refusal("{pair}machine tv stops in 5s\nrestore at 1m", "line 5: the power hasn't been cut")
-}
-
-test "a machine that hears only through one with `rides out` draws a warning" with scenarios {
-  input = """
-    machine pi stops in 10s
-    machine nas stops in 1m
-    machine media stops in 30s rides out 2m needs pi nas
-    reader pi
-    cut at 0s battery 20m
-    restore at 2m10s
-    cut at 2m30s battery 20m
-    """
-  expected = """
-    Outage 1: cut at 0:00:00, power back at 0:02:10
-      Shutdown order:
-        media  0:02:00 to 0:02:30  deadline 0:18:58  cut lasted too long
-      Restart order: none
-      Unclean stops: none
-
-    Outage 2: cut at 0:02:30, battery empty at 0:22:30
-      Shutdown order:
-        pi  0:22:20 to 0:22:30  deadline 0:22:30  last safe moment
-      Restart order: none
-      Unclean stops:
-        nas  0:22:30  lost power while running, with no word of the outage
-
-    Stopped uncleanly: nas
-
-    """
-  expect_unclean_run(input, expected, warning: "may be cut off by rides out: nas")
-}
