@@ -1,12 +1,8 @@
+// Checks the simulator's own job: which seconds it plays, and when a run ends.
 import ./basements
 import ./outcomes { outcome_of, run_basement }
 
 test "nothing happens without an outage" { expect run_basement("").run.events == [] }
-
-test "a run ends even if a machine can never hear that it may start" {
-  outcome = run_basement("cut at 0s battery 1000s\nrestore at 2000s\nlose to web at 1000s")
-  expect outcome.still_waiting() == ["web"]
-}
 
 test "a year between outages takes no time" {
   outcome = run_basement("cut at 0s battery 5m\nrestore at 1h\ncut at 10000h battery 5m")
@@ -35,4 +31,9 @@ test "a run waits for the longest start" {
     "machine nas stops in 1s starts in 100h\nreader nas\ncut at 0s battery 1m\nrestore at 1h"
   )
   expect outcome.starts() == [(101 * 3600, "nas")]
+}
+
+test "a run ends even if a machine can never hear that it may start" {
+  outcome = run_basement("cut at 0s battery 1000s\nrestore at 2000s\nlose to web at 1000s")
+  expect outcome.still_waiting() == ["web"]
 }
