@@ -1,8 +1,9 @@
 // Works out what the command should print, by README.md, and calls none of the report's code. It
-// takes the starts and stops from a run, but the unclean stops from the observer in rules.tests.
-import ./rules { Findings }
+// takes the starts and stops from a run, but the unclean stops from src/observer.tests.
+import ./observer { Findings }
 import ./scenario { Scenario }
 import ./simulation { Event }
+import ./truth
 
 fn time(seconds: Int) -> Text {
   if seconds < 0 { return "-{time(-seconds)}" }
@@ -12,7 +13,7 @@ fn time(seconds: Int) -> Text {
 // The first second from `from` and before `until` at whose end the battery runs out.
 fn blackout(setup: Scenario, from: Int, until: Int) -> Int? {
   estimates = setup.power.filter_map(change => change.outage?.dark)
-  estimates.filter(dark => from <= dark < until and rules.is_dark_at(setup, dark)).min()
+  estimates.filter(dark => from <= dark < until and truth.is_dark_at(setup, dark)).min()
 }
 
 fn span(setup: Scenario, began: Int, length: Int) -> Text {
@@ -38,7 +39,7 @@ fn stop_line(setup: Scenario, event: Event) -> Text? {
 }
 
 fn charge_text(setup: Scenario, separator: Str, at: Int) -> Text {
-  if setup.battery is none { "" } else { "{separator}charge {time(rules.charge_at(setup, at))}" }
+  if setup.battery is none { "" } else { "{separator}charge {time(truth.charge_at(setup, at))}" }
 }
 
 fn start_line(setup: Scenario, event: Event) -> Text? {
@@ -52,7 +53,7 @@ fn start_line(setup: Scenario, event: Event) -> Text? {
   }
 }
 
-fn harm_line(setup: Scenario, harm: rules.Harm) -> Text {
+fn harm_line(setup: Scenario, harm: observer.Harm) -> Text {
   if harm.loss is :still_missing(id) {
     return "{setup.names[harm.id]} {time(harm.at)} began to stop without {setup.names[id]}"
   }

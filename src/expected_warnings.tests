@@ -1,6 +1,6 @@
 // Works out the warnings that the command should print, by README.md, and calls none of their code.
-import ./rules
 import ./scenario { Scenario }
+import ./truth
 
 // Every chain of links from the last machine in `chain` to the reader that visits none twice.
 fn chains_to_reader(setup: Scenario, chain: [Int]) -> List<List<Int>> {
@@ -14,7 +14,7 @@ fn chains_to_reader(setup: Scenario, chain: [Int]) -> List<List<Int>> {
 
 fn may_be_cut_off(setup: Scenario, id: Int) -> Bool {
   reader = setup.machines.find_where(machine => machine.is_reader) else panic("there's a reader")
-  waiting = rules.beneath(setup, id) + rules.beneath(setup, reader)
+  waiting = truth.beneath(setup, id) + truth.beneath(setup, reader)
   chains = chains_to_reader(setup, [id])
   not chains.is_empty() and chains.all(chain => {
     chain[1..].any(
@@ -25,7 +25,7 @@ fn may_be_cut_off(setup: Scenario, id: Int) -> Bool {
 
 fn needs_more_than_full(setup: Scenario, id: Int) -> Bool {
   machine = setup.machines[id]
-  needed = machine.start_time + machine.stop_time + rules.time_after(setup, id) + machine.margin
+  needed = machine.start_time + machine.stop_time + truth.time_after(setup, id) + machine.margin
   setup.battery is some(battery) and needed > battery.full
 }
 

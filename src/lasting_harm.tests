@@ -5,10 +5,11 @@ import server/scenarios
 import ./basements
 import ./harm { Activity }
 import ./main { expect_unclean_run }
+import ./observer
 import ./outcomes { NamedLoss, outcome_of }
-import ./rules
 import ./scenario
 import ./simulation
+import ./truth
 
 // The two forms, as the report gives them.
 
@@ -296,9 +297,9 @@ fn check_nothing_hidden(text: Str) {
     }
 
     for id in 0..setup.machines.size {
-      for need in rules.beneath(setup, id) {
-        if rules.begins_to_stop(second, need) and at_work.has(id) { expect listed.has(id) }
-        if rules.begins_to_stop(second, id)
+      for need in truth.beneath(setup, id) {
+        if truth.begins_to_stop(second, need) and at_work.has(id) { expect listed.has(id) }
+        if truth.begins_to_stop(second, id)
             and not was_running.has(need)
             and not running.has(need) {
           expect listed.has(id)
@@ -323,5 +324,5 @@ test "an outage lists each machine that stops without something, or has it stop 
 }
 
 test "runs with lasting harm keep the rules, and list it just when they should" (batch: u16) {
-  for seed in Int(batch) * 10..Int(batch) * 10 + 10 { rules.check_rules(lasting_harm(seed)) }
+  for seed in Int(batch) * 10..Int(batch) * 10 + 10 { observer.check_rules(lasting_harm(seed)) }
 }

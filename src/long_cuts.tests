@@ -4,11 +4,12 @@ import server/scenarios
 import ./basements
 import ./main { expect_clean_run, result_of }
 import ./node { Outage, StopReason }
+import ./observer
 import ./outcomes { Outcome, outcome_of }
-import ./rules
 import ./scenario
 import ./setups { media_basement, pair }
 import ./simulation { Event }
+import ./truth
 
 // When the time is up.
 
@@ -272,14 +273,14 @@ fn events_of(text: Str) -> List<Event> {
 
 test "runs with `rides out` keep the rules" (batch: u16) {
   for seed in Int(batch) * 10..Int(batch) * 10 + 10 {
-    rules.check_rules(basements.with_ride_outs(seed, basements.any_scenario(seed)))
+    observer.check_rules(basements.with_ride_outs(seed, basements.any_scenario(seed)))
   }
 }
 
 test "runs with `rides out`, start times and a battery that recharges keep the rules" (batch: u16) {
   for seed in Int(batch) * 5..Int(batch) * 5 + 5 {
     stormy = basements.stormy(seed, basements.any_scenario(seed))
-    rules.check_rules(basements.with_ride_outs(seed, stormy))
+    observer.check_rules(basements.with_ride_outs(seed, stormy))
   }
 }
 
@@ -310,7 +311,7 @@ test "with no faults, an early stop harms no machine and moves no deadline" (bat
     expect run.harmed() == [] and run.still_waiting == []
     for event in run.events {
       :deadline_set(id, deadline) = event.what else continue
-      expect deadline == 300 - rules.time_after(setup, id)
+      expect deadline == 300 - truth.time_after(setup, id)
     }
   }
 }

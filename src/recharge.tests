@@ -5,11 +5,11 @@ import server/scenarios
 import ./basements
 import ./main { expect_clean_run, result_of }
 import ./outcomes { Outcome, outcome_of }
-import ./rules
 import ./scenario { Scenario }
 import ./second_cuts
 import ./setups { pair, stormy_basement }
 import ./simulation { Event }
+import ./truth
 
 // The charge.
 
@@ -315,7 +315,7 @@ test "a machine begins as soon as it has word from its dependencies and a readin
     for id, machine in setup.machines {
       switched_on = time_of(events, :switched_on(id)) else continue
       var reading = switched_on
-      while not rules.shows_enough(setup, id, reading) { reading += 1 }
+      while not truth.shows_enough(setup, id, reading) { reading += 1 }
 
       // A machine that has just finished a stop has had its turn for that second.
       has_just_stopped = events.has(Event { at: switched_on, what: :stopped(id) })

@@ -4,7 +4,7 @@ import ./basements
 import ./expected_report
 import ./expected_warnings
 import ./main { expect_unclean_run, result_of }
-import ./rules
+import ./observer
 import ./setups { pair }
 
 // The report.
@@ -112,7 +112,7 @@ test "--messages prints every message of a flicker" with scenarios {
 fn check_report(text: Str, flag: Str) {
   setup = scenario.parse(text)
   events = simulation.run(setup, records_messages: true).events
-  findings = rules.watch(setup, events)
+  findings = observer.watch(setup, events)
   result = result_of(flag, text)
   expect result.exit_code == (if findings.harms.is_empty() { 0 } else { 1 })
   expect result.stderr == expected_warnings.text(setup)

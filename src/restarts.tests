@@ -4,9 +4,9 @@ import random
 import server/scenarios
 import ./basements
 import ./main { expect_clean_run, expect_unclean_run }
+import ./observer
 import ./outcomes { outcome_of, run_basement }
 import ./report
-import ./rules
 import ./scenario
 import ./simulation { Event }
 
@@ -266,7 +266,7 @@ test "no link that's broken for a minute keeps a machine down" (batch: u16) {
 
 test "runs whose power changes just as a machine starts or stops keep the rules" (batch: u16) {
   for index in 0..10 {
-    rules.check_rules(basements.aimed_scenario(Int(batch) * 10 + index))
+    observer.check_rules(basements.aimed_scenario(Int(batch) * 10 + index))
   }
 }
 
@@ -285,4 +285,39 @@ test "a run whose faults all end isn't cut short, however far word has to go" (s
     setup = scenario.parse(text)
     expect simulation.run(setup, patience: 10).events == simulation.run(setup).events
   }
+}
+
+// The harm of old word. The battery runs out in both outages, and the messages of the restart
+// between them are held up until the second is well under way, or over.
+fn check_late_restart(seed: Int) {
+  var dice = random.new(seed)
+  machines = basements.machines(edit dice)
+  receiver = dice.choice(scenario.parse(machines).names) else panic("there's a machine")
+  outages = "cut at 0s battery 210s\nrestore at 300s\ncut at 320s battery 250s\nrestore at 600s"
+  delay = 50 + dice.below(300)
+  timely = 320 + dice.below(400)
+  text = "{machines}{outages}\ndelay {delay}s to {receiver} at 300s until {timely}s"
+  setup = scenario.parse(text)
+  var warned = Map<Int, Int>()  // when each machine first heard of the second cut
+  for event in simulation.run(setup).events.filter(event => 320 <= event.at < 600) {
+    if event.what is :deadline_set(id, _) { _ = warned.get_or_insert(id, event.at) }
+
+    // Only timely word can excuse a start, from dependencies that the news hadn't reached.
+    if event.what is :started(id) and event.at > 350 {
+      expect event.at > timely
+      expect not setup.machines[id].needs.any(
+        need => warned.get(need) is some(at) and at < event.at
+      )
+    }
+  }
+
+  observer.check_rules(text)
+}
+
+test "late word of the last restart starts no machine well into an outage" (batch: u16) {
+  for index in 0..10 { check_late_restart(Int(batch) * 10 + index) }
+}
+
+test "late word starts no machine in an outage whose news has only the slow link to come by" {
+  check_late_restart(each(4350..4360))
 }

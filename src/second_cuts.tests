@@ -3,10 +3,11 @@
 import random
 import ./basements
 import ./node { Outage }
+import ./observer
 import ./outcomes { run_basement }
-import ./rules
 import ./scenario { Scenario }
 import ./simulation { Event }
+import ./truth
 
 test "messages that arrive after the restart are ignored" {
   delay = "delay 2000s from nas to web at 100s until 200s"
@@ -34,7 +35,7 @@ fn close_outages(seed: Int) -> Text {
   var dice = random.new(seed)
   machines = basements.machines(edit dice)
   setup = scenario.parse(machines)
-  chains = setup.machines.map(machine => machine.stop_time + rules.time_after(setup, machine.id))
+  chains = setup.machines.map(machine => machine.stop_time + truth.time_after(setup, machine.id))
   slowest = chains.max() else panic("there's a machine")
   var text = "{machines}seed {dice.below(1000)}\n", cut = 0
   for _ in 0..2 + dice.below(3) {
@@ -126,7 +127,7 @@ test "with `rides out`, a second cut harms no machine that the news can still re
 }
 
 test "runs with close outages keep the rules" (batch: u16) {
-  for index in 0..10 { rules.check_rules(close_outages(Int(batch) * 10 + index)) }
+  for index in 0..10 { observer.check_rules(close_outages(Int(batch) * 10 + index)) }
 }
 
 test "many close cuts come during a shutdown or a restart, and few leave a machine out" {

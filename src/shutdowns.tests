@@ -1,6 +1,11 @@
 // Checks when a shutdown begins, the order that it goes in, and the deadlines that it keeps.
+import random
+import ./basements
+import ./observer
 import ./outcomes { outcome_of, run_basement }
+import ./scenario
 import ./simulation { Event }
+import ./truth
 
 // When it begins.
 
@@ -118,4 +123,64 @@ test "a machine keeps a deadline for bad news that good news overtook" {
     delay 10s from pi to web until 1s
     """
   expect outcome_of(flicker).unclean() == []
+}
+
+// Generated basements.
+
+// Deadlines alone keep these stops clean, so only their times show whether durations were heeded.
+test "with no faults, a shutdown begins just in time for every machine to keep its margin" (
+  seed: u32,
+) {
+  var dice = random.new(seed)
+  machines = basements.machines(edit dice)
+  setup = scenario.parse("{machines}cut at 0s battery 300s")
+  margin = setup.machines[0].margin
+  chains = setup.machines.map(machine => machine.stop_time + truth.time_after(setup, machine.id))
+  var leads = List<Int>()
+  for event in simulation.run(setup).events {
+    :began_stopping(id, _, _) = event.what else continue
+    lead = 300 - event.at - margin
+    expect lead >= chains[id]
+    leads.push(lead)
+  }
+
+  expect leads.size == chains.size and leads.max() == chains.max()
+}
+
+// The harm that the rules are there to prevent. No chain here takes over 200 s, margin included,
+// the news reaches everyone in 10 s, and the estimate never gets worse.
+test "once all have heard in time, no loss or delay makes a stop unclean" (batch: u16) {
+  for index in 0..10 {
+    var dice = random.new(Int(batch) * 10 + index)
+    var outage = "cut at 0s battery {210 + dice.below(50)}s\n", now = 0
+    if dice.below(2) == 0 {
+      now = 1 + dice.below(200)
+      outage.add("estimate at {now}s battery {260 - now + dice.below(100)}s\n")
+    }
+
+    outage.add("restore at {now + 1 + dice.below(300)}s\n")
+    machines = basements.machines(edit dice)
+    text = machines + outage + basements.faults(edit dice, machines, 10)
+    expect simulation.run(scenario.parse(text)).harmed() == []
+  }
+}
+
+// The harm of riding on blind. The estimate rises just as some machine is stopping, and may fall
+// at any time after that. Each estimate leaves 300 s, which is enough to notice and to stop.
+test "with no faults, no stop is unclean while each estimate leaves time for a shutdown" (
+  batch: u16,
+) {
+  for index in 0..10 {
+    var dice = random.new(Int(batch) * 10 + index)
+    first_cut = "{basements.machines(edit dice)}cut at 0s battery 300s\n"
+    stops = simulation.run(scenario.parse(first_cut)).events
+      .filter(event => { event.what is :began_stopping(_, _, _) })
+
+    stop = dice.choice(stops) else panic("every machine stops")
+    rise = stop.at - 3 + dice.below(4)
+    fall = rise + 1 + dice.below(1000)
+    text = "{first_cut}estimate at {rise}s battery 1h\nestimate at {fall}s battery 300s"
+    expect simulation.run(scenario.parse(text)).harmed() == []
+    observer.check_rules("{text}\nrestore at 1h")
+  }
 }
