@@ -3,6 +3,12 @@ import random { Rng }
 import ./scenario
 import ./simulation
 
+// The seeds for one generated input of a test, which tries `count` scenarios where it would have
+// tried one. No two batches share a seed.
+pub fn seeds(batch: u16, count: Size) -> List<Int> {
+  List.filled_by(count, index => Int(batch) * count + index)
+}
+
 // Up to six machines, each linked to an earlier one. They're declared in any order.
 pub fn machines(edit dice: Rng) -> Text {
   count = 1 + dice.below(6)

@@ -317,12 +317,12 @@ fn check_nothing_hidden(text: Str) {
 test "an outage lists each machine that stops without something, or has it stop beneath" (
   batch: u16,
 ) {
-  for seed in Int(batch) * 10..Int(batch) * 10 + 10 {
+  for seed in basements.seeds(batch, 10) {
     check_nothing_hidden(lasting_harm(seed))
     check_nothing_hidden(basements.aimed_scenario(seed))
   }
 }
 
 test "runs with lasting harm keep the rules, and list it just when they should" (batch: u16) {
-  for seed in Int(batch) * 10..Int(batch) * 10 + 10 { observer.check_rules(lasting_harm(seed)) }
+  for seed in basements.seeds(batch, 10) { observer.check_rules(lasting_harm(seed)) }
 }

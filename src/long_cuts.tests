@@ -272,20 +272,20 @@ fn events_of(text: Str) -> List<Event> {
 }
 
 test "runs with `rides out` keep the rules" (batch: u16) {
-  for seed in Int(batch) * 10..Int(batch) * 10 + 10 {
+  for seed in basements.seeds(batch, 10) {
     observer.check_rules(basements.with_ride_outs(seed, basements.any_scenario(seed)))
   }
 }
 
 test "runs with `rides out`, start times and a battery that recharges keep the rules" (batch: u16) {
-  for seed in Int(batch) * 5..Int(batch) * 5 + 5 {
+  for seed in basements.seeds(batch, 5) {
     stormy = basements.stormy(seed, basements.any_scenario(seed))
     observer.check_rules(basements.with_ride_outs(seed, stormy))
   }
 }
 
 test "`rides out` changes nothing until it stops a machine that would have run on" (batch: u16) {
-  for seed in Int(batch) * 5..Int(batch) * 5 + 5 {
+  for seed in basements.seeds(batch, 5) {
     text = basements.with_start_times(seed, basements.any_scenario(seed))
     plain = events_of(text)
     events = events_of(basements.with_ride_outs(seed, text))
@@ -303,7 +303,7 @@ test "`rides out` changes nothing until it stops a machine that would have run o
 
 // The harm that an early stop could do, to a dependent or to a machine that hears through it.
 test "with no faults, an early stop harms no machine and moves no deadline" (batch: u16) {
-  for seed in Int(batch) * 10..Int(batch) * 10 + 10 {
+  for seed in basements.seeds(batch, 10) {
     var dice = random.new(seed)
     machines = basements.with_ride_outs(seed, basements.machines(edit dice))
     setup = scenario.parse("{machines}cut at 0s battery 300s\nrestore at {1 + dice.below(400)}s")

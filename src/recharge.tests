@@ -304,8 +304,8 @@ fn time_of(events: [Event], what: simulation.Happening) -> Int? {
 }
 
 test "a machine begins as soon as it has word from its dependencies and a reading" (batch: u16) {
-  for index in 0..10 {
-    var dice = random.new(Int(batch) * 10 + index)
+  for seed in basements.seeds(batch, 10) {
+    var dice = random.new(seed)
     machines = basements.machines(edit dice)
     full = 20 + dice.below(300)
     setup = scenario.parse(first_outage(edit dice, machines, full))
@@ -339,8 +339,8 @@ test "a machine begins as soon as it has word from its dependencies and a readin
 // The harm that waiting is there to prevent. No machine here needs more than a full battery. The
 // exception is in README.md's limits: the reader or a relay goes off just as the cut begins.
 test "a cut at any point in a restart harms no machine that the news can reach" (batch: u16) {
-  for index in 0..10 {
-    var dice = random.new(Int(batch) * 10 + index)
+  for seed in basements.seeds(batch, 10) {
+    var dice = random.new(seed)
     machines = basements.machines(edit dice).cut_text("margin").0 + "margin 30s\n"
     text = first_outage(edit dice, machines, 300)
     setup = scenario.parse(text)

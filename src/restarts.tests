@@ -252,22 +252,21 @@ fn check_each_loss(text: Str, seconds: Int) {
   }
 }
 
+// These two take half of a batch each, so that they try different scenarios.
 test "no one lost message keeps a machine down" (batch: u16) {
-  for index in 0..5 {
-    check_each_loss(basements.aimed_scenario(Int(batch) * 5 + index), 1)
+  for seed in basements.seeds(batch, 10).first_items(5) {
+    check_each_loss(basements.aimed_scenario(seed), 1)
   }
 }
 
 test "no link that's broken for a minute keeps a machine down" (batch: u16) {
-  for index in 0..5 {
-    check_each_loss(basements.aimed_scenario(-1 - Int(batch) * 5 - index), 60)
+  for seed in basements.seeds(batch, 10).last_items(5) {
+    check_each_loss(basements.aimed_scenario(seed), 60)
   }
 }
 
 test "runs whose power changes just as a machine starts or stops keep the rules" (batch: u16) {
-  for index in 0..10 {
-    observer.check_rules(basements.aimed_scenario(Int(batch) * 10 + index))
-  }
+  for seed in basements.seeds(batch, 10) { observer.check_rules(basements.aimed_scenario(seed)) }
 }
 
 // With 10 s of patience in place of an hour, a chain of 40 stands for one of thousands.
@@ -315,7 +314,7 @@ fn check_late_restart(seed: Int) {
 }
 
 test "late word of the last restart starts no machine well into an outage" (batch: u16) {
-  for index in 0..10 { check_late_restart(Int(batch) * 10 + index) }
+  for seed in basements.seeds(batch, 10) { check_late_restart(seed) }
 }
 
 test "late word starts no machine in an outage whose news has only the slow link to come by" {

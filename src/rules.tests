@@ -6,26 +6,24 @@ import ./scenario
 import ./simulation
 
 test "every run keeps the rules" (batch: u16) {
-  for index in 0..10 {
-    observer.check_rules(basements.any_scenario(Int(batch) * 10 + index))
-  }
+  for seed in basements.seeds(batch, 10) { observer.check_rules(basements.any_scenario(seed)) }
 }
 
 test "runs whose starts take time keep the rules" (batch: u16) {
-  for seed in Int(batch) * 10..Int(batch) * 10 + 10 {
+  for seed in basements.seeds(batch, 10) {
     observer.check_rules(basements.with_start_times(seed, basements.any_scenario(seed)))
   }
 }
 
 test "runs whose battery has to recharge keep the rules" (batch: u16) {
-  for seed in Int(batch) * 5..Int(batch) * 5 + 5 {
+  for seed in basements.seeds(batch, 5) {
     observer.check_rules(basements.stormy(seed, basements.any_scenario(seed)))
   }
 }
 
 test "runs whose troubles never end keep the rules" (batch: u16) {
-  for index in 0..3 {
-    setup = scenario.parse(basements.open_ended(Int(batch) * 3 + index))
+  for seed in basements.seeds(batch, 3) {
+    setup = scenario.parse(basements.open_ended(seed))
     run = simulation.run(setup, records_messages: true)
     expect run.still_waiting == observer.watch(setup, run.events).still_waiting
   }
@@ -33,8 +31,8 @@ test "runs whose troubles never end keep the rules" (batch: u16) {
 
 // The first faults last for the whole outage, so some machines never stop.
 test "a restart after a shutdown that some machines missed keeps the rules" (batch: u16) {
-  for index in 0..10 {
-    var dice = random.new(Int(batch) * 10 + index)
+  for seed in basements.seeds(batch, 10) {
+    var dice = random.new(seed)
     machines = basements.machines(edit dice)
     restore = 80 + dice.below(21)
     var text = "{machines}cut at 0s battery 100s\nrestore at {restore}s\n"
@@ -49,8 +47,8 @@ test "a restart after a shutdown that some machines missed keeps the rules" (bat
 // One machine misses the outage and runs on, and something that it needs is held up as it restarts.
 // Word of that start may then be lost.
 test "a restart that slow word holds up beneath a running machine keeps the rules" (batch: u16) {
-  for index in 0..10 {
-    var dice = random.new(Int(batch) * 10 + index)
+  for seed in basements.seeds(batch, 10) {
+    var dice = random.new(seed)
     machines = basements.machines(edit dice)
     setup = scenario.parse(machines)
     unaware = dice.choice(setup.machines) else panic("there's a machine")
@@ -65,6 +63,6 @@ test "a restart that slow word holds up beneath a running machine keeps the rule
       lose {dice.below(101)}% from {setup.names[slow]} at {timely}s until {timely + 20}s
       """
     observer.check_rules(text)
-    observer.check_rules(basements.with_start_times(Int(batch) * 10 + index, text))
+    observer.check_rules(basements.with_start_times(seed, text))
   }
 }

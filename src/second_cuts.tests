@@ -115,19 +115,17 @@ fn check_no_harm_in_reach(text: Str) {
 }
 
 test "a second cut harms no machine that the news can still reach" (batch: u16) {
-  for index in 0..10 {
-    check_no_harm_in_reach(close_outages(Int(batch) * 10 + index))
-  }
+  for seed in basements.seeds(batch, 10) { check_no_harm_in_reach(close_outages(seed)) }
 }
 
 test "with `rides out`, a second cut harms no machine that the news can still reach" (batch: u16) {
-  for seed in Int(batch) * 10..Int(batch) * 10 + 10 {
+  for seed in basements.seeds(batch, 10) {
     check_no_harm_in_reach(basements.with_ride_outs(seed, close_outages(seed)))
   }
 }
 
 test "runs with close outages keep the rules" (batch: u16) {
-  for index in 0..10 { observer.check_rules(close_outages(Int(batch) * 10 + index)) }
+  for seed in basements.seeds(batch, 10) { observer.check_rules(close_outages(seed)) }
 }
 
 test "many close cuts come during a shutdown or a restart, and few leave a machine out" {

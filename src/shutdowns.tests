@@ -150,8 +150,8 @@ test "with no faults, a shutdown begins just in time for every machine to keep i
 // The harm that the rules are there to prevent. No chain here takes over 200 s, margin included,
 // the news reaches everyone in 10 s, and the estimate never gets worse.
 test "once all have heard in time, no loss or delay makes a stop unclean" (batch: u16) {
-  for index in 0..10 {
-    var dice = random.new(Int(batch) * 10 + index)
+  for seed in basements.seeds(batch, 10) {
+    var dice = random.new(seed)
     var outage = "cut at 0s battery {210 + dice.below(50)}s\n", now = 0
     if dice.below(2) == 0 {
       now = 1 + dice.below(200)
@@ -170,8 +170,8 @@ test "once all have heard in time, no loss or delay makes a stop unclean" (batch
 test "with no faults, no stop is unclean while each estimate leaves time for a shutdown" (
   batch: u16,
 ) {
-  for index in 0..10 {
-    var dice = random.new(Int(batch) * 10 + index)
+  for seed in basements.seeds(batch, 10) {
+    var dice = random.new(seed)
     first_cut = "{basements.machines(edit dice)}cut at 0s battery 300s\n"
     stops = simulation.run(scenario.parse(first_cut)).events
       .filter(event => { event.what is :began_stopping(_, _, _) })

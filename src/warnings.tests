@@ -168,7 +168,7 @@ fn sparse_basement(seed: Int) -> Text {
 }
 
 test "the warnings are those of a model that tries every chain" (batch: u16) {
-  for seed in Int(batch) * 20..Int(batch) * 20 + 20 {
+  for seed in basements.seeds(batch, 20) {
     setup = scenario.parse(sparse_basement(seed))
     lines = find(setup).map(line => "before-dark: warning: {line}\n")
     expect lines.join("") == expected_warnings.text(setup)
@@ -177,7 +177,7 @@ test "the warnings are those of a model that tries every chain" (batch: u16) {
 
 // The harm that goes unmentioned. No shutdown is due in this cut, and no message is lost.
 test "a machine that goes without readings in a long cut has been warned of" (batch: u16) {
-  for seed in Int(batch) * 20..Int(batch) * 20 + 20 {
+  for seed in basements.seeds(batch, 20) {
     setup = scenario.parse("{sparse_basement(seed)}cut at 0s battery 1h\nrestore at 10m")
     named = find(setup).flat_map(line => line.replace(",", "").words().map(word => "{word}"))
     events = simulation.run(setup).events
