@@ -1,7 +1,72 @@
 // Makes up scenarios. Their times are short and close together, so that events collide.
+//
+// A Basement holds a scenario's parts, which a test may change in any order. It becomes text only
+// at the end, so each one goes through the real parser.
 import random { Rng }
-import ./scenario
+import ./scenario { Scenario }
 import ./simulation
+
+// Whatever is none is left out of the text.
+pub data MachineLine {
+  name: Text,
+  stop_time: Int,
+  start_time: Int? = none,
+  ride_out_time: Int? = none,
+  needs: List<Text> = [],  // which may name one machine twice
+}
+
+pub data BatteryLine { full: Int, recharge_time: Int }
+
+pub type PowerLine =
+  | cut(at: Int, battery: Int?)
+  | estimate(at: Int, battery: Int)
+  | restore(at: Int)
+
+pub data Basement {
+  machines: List<MachineLine>,
+  reader: Text,
+  margin: Int? = none,
+  battery: BatteryLine? = none,
+  power: List<PowerLine> = [],
+  faults: Text = "",  // whole lines, with any `seed`, which are only ever added to
+}
+
+fn clause(words: Str, time: Int?) -> Text {
+  if time is some(seconds) { " {words} {seconds}s" } else { "" }
+}
+
+fn MachineLine.text(self) -> Text {
+  times = clause("starts in", @start_time) + clause("rides out", @ride_out_time)
+  needs: Text = if @needs.is_empty() { "" } else { " needs {@needs.join(" ")}" }
+  "machine {@name} stops in {@stop_time}s{times}{needs}\n"
+}
+
+fn PowerLine.text(self) -> Text {
+  match self {
+    :cut(at, battery) => "cut at {at}s{clause("battery", battery)}\n"
+    :estimate(at, battery) => "estimate at {at}s battery {battery}s\n"
+    :restore(at) => "restore at {at}s\n"
+  }
+}
+
+// The scenario. It ends with a newline, so that a test can add lines of its own.
+pub fn Basement.text(self) -> Text {
+  var text = @machines.map(machine => machine.text()).join("") + "reader {@reader}\n"
+  if @margin is some(margin) { text.add("margin {margin}s\n") }
+  if @battery is some(battery) {
+    text.add("battery {battery.full}s recharges in {battery.recharge_time}s\n")
+  }
+
+  text + @power.map(change => change.text()).join("") + @faults
+}
+
+pub fn Basement.parse(self) -> Scenario { scenario.parse(@text()) }
+
+pub fn Basement.any_machine(self, edit dice: Rng) -> MachineLine {
+  dice.choice(@machines) else panic("there's a machine")
+}
+
+pub fn MachineLine.any_need(self, edit dice: Rng) -> Text? { dice.choice(Set.of(@needs).keys()) }
 
 // The seeds for one generated input of a test, which tries `count` scenarios where it would have
 // tried one. No two batches share a seed.
@@ -9,29 +74,31 @@ pub fn seeds(batch: u16, count: Size) -> List<Int> {
   List.filled_by(count, index => Int(batch) * count + index)
 }
 
-// Up to six machines, each linked to an earlier one. They're declared in any order.
-pub fn machines(edit dice: Rng) -> Text {
+// Up to six machines, each linked to an earlier one, with no outage yet. They're declared in any
+// order. A test in src/restarts.tests depends on what certain seeds give here.
+pub fn machines(edit dice: Rng) -> Basement {
   count = 1 + dice.below(6)
-  var lines = List<Text>()
+  var lines = List<MachineLine>()
   for id in 0..count {
-    var needs = ""
+    var needs = List<Text>()
     for other in 0..id {
-      if dice.below(3) == 0 { needs.add(" m{other}") }
+      if dice.below(3) == 0 { needs.push("m{other}") }
     }
 
-    if id > 0 { needs = " needs m{dice.below(id)}{needs}" }
+    if id > 0 { needs.insert(0, "m{dice.below(id)}") }
     stop_time = dice.choice([0, 1, 2, 5, 20]) else panic("there are choices")
-    lines.push("machine m{id} stops in {stop_time}s{needs}\n")
+    lines.push(MachineLine { name: "m{id}", stop_time, needs })
   }
 
   // A second root, such as storage beside the switch, is reached only through a dependent.
   if count > 1 and dice.below(2) == 0 {
-    lines[count - 1] = lines[count - 1].replace("\n", " store\n")
-    lines.push("machine store stops in {dice.below(20)}s\n")
+    lines[count - 1].needs.push("store")
+    lines.push(MachineLine { name: "store", stop_time: dice.below(20) })
   }
 
   dice.shuffle(edit lines)
-  "{lines.join("")}reader m{dice.below(count)}\nmargin {dice.below(3) * dice.below(10)}s\n"
+  reader = "m{dice.below(count)}"
+  Basement { machines: lines, reader, margin: dice.below(3) * dice.below(10) }
 }
 
 fn pause(edit dice: Rng) -> Int {
@@ -39,79 +106,84 @@ fn pause(edit dice: Rng) -> Int {
 }
 
 // Up to four outages, which may be close together or too much for the battery. All of them end.
-pub fn outages(edit dice: Rng) -> Text {
-  var text = "", now = dice.below(3)
+fn outages(edit dice: Rng) -> List<PowerLine> {
+  var power = List<PowerLine>(), now = dice.below(3)
   for _ in 0..1 + dice.below(4) {
     var dark = now + dice.below(100)
-    text.add("cut at {now}s battery {dark - now}s\n")
+    power.push(:cut(now, dark - now))
     now += pause(edit dice)
     while now <= dark and dice.below(2) == 0 {
       dark = now + dice.below(100)
-      text.add("estimate at {now}s battery {dark - now}s\n")
+      power.push(:estimate(now, dark - now))
       now += pause(edit dice)
     }
 
-    text.add("restore at {now}s\n")
+    power.push(:restore(now))
     now += pause(edit dice)
   }
 
-  text
+  power
 }
 
 // What a fault can name among these machines: a sender, a receiver, one way of one link, or none.
-fn target(edit dice: Rng, machines: Str) -> Text {
-  setup = scenario.parse(machines)
-  id = dice.below(setup.machines.size)
-  name = setup.names[id]
-  var targets: List<Text> = ["", "from {name}", "to {name}"]
-  if dice.choice(setup.machines[id].needs) is some(need) {
-    targets.push("from {name} to {setup.names[need]}")
-    targets.push("from {setup.names[need]} to {name}")
+fn Basement.any_target(self, edit dice: Rng) -> Text {
+  machine = @any_machine(edit dice)
+  var targets: List<Text> = ["", "from {machine.name}", "to {machine.name}"]
+  if machine.any_need(edit dice) is some(need) {
+    targets.push("from {machine.name} to {need}")
+    targets.push("from {need} to {machine.name}")
   }
 
   dice.choice(targets) else panic("there are choices")
 }
 
-// A loss or a delay among these machines, for the messages that are sent in the given time.
-pub fn fault(edit dice: Rng, machines: Str, at: Int, until: Int) -> Text {
+// Adds a loss or a delay, for the messages that are sent in the given time.
+pub fn Basement.add_fault(edit self, edit dice: Rng, at: Int, until: Int) {
   effect = if dice.below(2) == 0 { "lose" } else { "delay {dice.below(200)}s" }
   share = dice.choice([20, 60, 100]) else panic("there are choices")
-  "{effect} {share}% {target(edit dice, machines)} at {at}s until {until}s\n"
+  target = @any_target(edit dice)
+  @faults.add("{effect} {share}% {target} at {at}s until {until}s\n")
 }
 
-// Up to four faults among these machines, which begin no sooner than `from`. All of them end.
-pub fn faults(edit dice: Rng, machines: Str, from: Int) -> Text {
-  var text = "seed {dice.below(1000)}\n"
+// Adds a `seed` line and up to four faults, which begin no sooner than `from`. All of them end.
+pub fn Basement.add_faults(edit self, edit dice: Rng, from: Int) {
+  @faults.add("seed {dice.below(1000)}\n")
   for _ in 0..dice.below(5) {
     at = from + dice.below(2) * dice.below(200)
     until = at + 1 + dice.below(300)
-    text.add(fault(edit dice, machines, at, until))
+    @add_fault(edit dice, at, until)
   }
-
-  text
 }
 
-pub fn any_scenario(seed: Int) -> Text {
+fn any_from(edit dice: Rng) -> Basement {
+  var basement = machines(edit dice)
+  basement.power = outages(edit dice)
+  basement.add_faults(edit dice, 0)
+  basement
+}
+
+// Machines, outages and faults, all of which end.
+pub fn any_scenario(seed: Int) -> Basement {
   var dice = random.new(seed)
-  setup = machines(edit dice)
-  setup + outages(edit dice) + faults(edit dice, setup, 0)
+  any_from(edit dice)
 }
 
 // Like `any_scenario`, but the power may stay off, a fault may never end, and a machine may have no
 // link to the rest.
-pub fn open_ended(seed: Int) -> Text {
+pub fn open_ended(seed: Int) -> Basement {
   var dice = random.new(seed)
-  setup = machines(edit dice)
-  power = outages(edit dice)
-  var text = setup + faults(edit dice, setup, 0)
-  lines = power.lines()
-  for line in lines[..lines.size - dice.below(2)] { text.add("{line}\n") }
+  var basement = any_from(edit dice)
+  if dice.below(2) == 1 { _ = basement.power.pop() }
   if dice.below(2) == 0 {
-    text.add("lose {target(edit dice, setup)} at {dice.below(100)}s\n")
+    target = basement.any_target(edit dice)
+    basement.faults.add("lose {target} at {dice.below(100)}s\n")
   }
 
-  if dice.below(5) == 0 { text.add("machine tv stops in 1s\n") }
-  text
+  if dice.below(5) == 0 {
+    basement.machines.push(MachineLine { name: "tv", stop_time: 1 })
+  }
+
+  basement
 }
 
 // A second after `now` in which one of these machines would start or stop, or the one before that.
@@ -128,78 +200,76 @@ fn busy_moment(edit dice: Rng, text: Str, now: Int) -> Int {
 
 // Up to three outages, in which the power changes just as some machine starts or stops. One machine
 // hears nothing of each. All of them end, and so do the faults.
-pub fn aimed_scenario(seed: Int) -> Text {
+pub fn aimed_scenario(seed: Int) -> Basement {
   var dice = random.new(seed)
-  drawn = machines(edit dice)
+  var basement = machines(edit dice), cut = 0
 
   // The reader is often one that needs nothing, since it then sees the whole shutdown.
-  setup: Text = if dice.below(2) == 0 { drawn } else { drawn.cut_text("reader").0 + "reader m0\n" }
-  names = scenario.parse(setup).names
-  var text = if dice.below(3) == 0 { setup } else { with_start_times(seed, setup) }, cut = 0
+  if dice.below(2) == 1 {
+    basement = Basement { ..basement, reader: "m0", margin: none }
+  }
+
+  if dice.below(3) > 0 { basement = basement.with_start_times(seed) }
   for _ in 0..1 + dice.below(3) {
-    deaf = dice.choice(names) else panic("there's a machine")
-    text.add("cut at {cut}s battery {dice.below(100)}s\n")
-    loss = "lose to {deaf} at {cut}s"
-    restore = busy_moment(edit dice, text + loss, cut)
-    text.add("{loss} until {restore}s\nrestore at {restore}s\n")
-    cut = busy_moment(edit dice, text, restore)
+    loss = "lose to {basement.any_machine(edit dice).name} at {cut}s"
+    basement.power.push(:cut(cut, dice.below(100)))
+    restore = busy_moment(edit dice, basement.text() + loss, cut)
+    basement.faults.add("{loss} until {restore}s\n")
+    basement.power.push(:restore(restore))
+    cut = busy_moment(edit dice, basement.text(), restore)
   }
 
-  text
+  basement
 }
 
-// Gives most of a scenario's machines a start time.
-pub fn with_start_times(seed: Int, text: Str) -> Text {
-  var dice = random.new(-1 - seed), changed = ""
-  for line in text.lines() {
-    start_time = dice.choice([0, 1, 3, 15, 50]) else panic("there are choices")
-    (before, needs) = line.cut_text(" needs")
-    changed.add(before)
-    if line.starts_with("machine") { changed.add(" starts in {start_time}s") }
-    changed.add(if needs is some(names) { " needs{names}\n" } else { "\n" })
+// Gives most of the machines a start time.
+pub fn Basement.with_start_times(take self, seed: Int) -> Basement {
+  var dice = random.new(-1 - seed)
+  for edit machine in @machines { machine.start_time = dice.choice([0, 1, 3, 15, 50]) }
+  self
+}
+
+// Gives most of the machines `rides out`, though never the reader.
+pub fn Basement.with_ride_outs(take self, seed: Int) -> Basement {
+  var dice = random.new(seed + (1 << 40))
+  for edit machine in @machines {
+    if machine.name != @reader and dice.below(4) > 0 {
+      machine.ride_out_time = pause(edit dice) - 1
+    }
   }
 
-  changed
+  self
 }
 
-// Gives a scenario start times and a battery that recharges, which may be too small for some
-// machines. Some of its cuts get the charge held then, and any machine with no link is left out.
-pub fn stormy(seed: Int, text: Str) -> Text {
-  var dice = random.new(-1 - seed), changed = ""
-  lines = text.lines()
-  for index, line in lines {
-    if line.starts_with("machine tv") { continue }
+// Whether a machine is the reader or has a neighbor. In these basements, the reader can reach it.
+fn Basement.is_linked(self, machine: MachineLine) -> Bool {
+  machine.name == @reader
+    or not machine.needs.is_empty()
+    or @machines.any(other => other.needs.has(machine.name))
+}
 
+// Adds start times and a battery that recharges, which may be too small for some machines. Some of
+// the cuts get the charge held then. A machine with no link would be refused, so it's left out.
+pub fn Basement.stormy(take self, seed: Int) -> Basement {
+  var dice = random.new(-1 - seed)
+  @machines = @machines.filter(machine => @is_linked(machine))
+  for index in 0..@power.size {
     // An estimate is refused if the battery has run out by then.
-    is_revised = lines.get(index + 1) is some(next) and next.starts_with("estimate")
-    keeps_battery = is_revised or not line.starts_with("cut") or dice.below(2) == 0
-    changed.add("{if keeps_battery { line } else { line.cut_text(" battery").0 }}\n")
+    is_revised = @power.get(index + 1) is some(:estimate(_, _))
+    if @power[index] is :cut(at, _) and not is_revised and dice.below(2) == 1 {
+      @power[index] = :cut(at, none)
+    }
   }
 
   recharge_time = 1 + dice.below(if dice.below(3) == 0 { 20 } else { 600 })
-  with_start_times(seed, "{changed}battery {1 + dice.below(200)}s recharges in {recharge_time}s")
-}
-
-// Gives `rides out` to most of a scenario's machines. Any start times have to be there already.
-pub fn with_ride_outs(seed: Int, text: Str) -> Text {
-  var dice = random.new(seed + (1 << 40)), changed = ""
-  for line in text.lines() {
-    (before, needs) = line.cut_text(" needs")
-    changed.add(before)
-    if line.words().list() is ["machine", name, ..] and not text.contains("reader {name}\n") {
-      if dice.below(4) > 0 { changed.add(" rides out {pause(edit dice) - 1}s") }
-    }
-
-    changed.add(if needs is some(names) { " needs{names}\n" } else { "\n" })
-  }
-
-  changed
+  @battery = BatteryLine { full: 1 + dice.below(200), recharge_time }
+  @with_start_times(seed)
 }
 
 test "faults strike every machine, and single links in both directions" {
   var senders = Set<Text>(), receivers = Set<Text>(), is_sent_down = Set<Bool>()
   for seed in 0..300 {
-    setup = scenario.parse(any_scenario(seed))
+    setup = any_scenario(seed).parse()
     for drawn in setup.faults {
       match (drawn.from, drawn.to) {
         (some(from), some(to)) => is_sent_down.add(setup.machines[from].needs.has(to))

@@ -2,12 +2,12 @@
 // A machine is stranded while it's at work without something that it needs.
 import random
 import server/scenarios
-import ./basements
+import ./basements { Basement }
 import ./harm { Activity }
 import ./main { expect_unclean_run }
 import ./observer
 import ./outcomes { NamedLoss, outcome_of }
-import ./scenario
+import ./scenario { Scenario }
 import ./simulation
 import ./truth
 
@@ -259,24 +259,24 @@ test "a stranded machine is listed for what it needs through others, and for los
 
 // Two to four outages, each of which begins before the slower machines have started again. One
 // machine hears nothing until some time in them, so it runs on without what it needs.
-fn lasting_harm(seed: Int) -> Text {
+fn lasting_harm(seed: Int) -> Basement {
   var dice = random.new(seed)
-  machines = basements.machines(edit dice)
-  var text = basements.with_start_times(seed, machines), now = 0
+  var basement = basements.machines(edit dice).with_start_times(seed), now = 0
   for _ in 0..2 + dice.below(3) {
     battery = dice.below(40)
     restore = now + max(battery - dice.below(4), 1)
-    text.add("cut at {now}s battery {battery}s\nrestore at {restore}s\n")
+    basement.power.push(:cut(now, battery))
+    basement.power.push(:restore(restore))
     now = restore + 1 + dice.below(30)
   }
 
-  deaf = dice.choice(scenario.parse(machines).names) else panic("there's a machine")
-  "{text}lose to {deaf} until {1 + dice.below(now)}s\n"
+  deaf = basement.any_machine(edit dice).name
+  basement.faults.add("lose to {deaf} until {1 + dice.below(now)}s\n")
+  basement
 }
 
 // The harm of a silent report. This goes by what an unclean stop is, and not by when it's listed.
-fn check_nothing_hidden(text: Str) {
-  setup = scenario.parse(text)
+fn check_nothing_hidden(setup: Scenario) {
   var running = Set.of(setup.machines.map(machine => Int(machine.id)))
   var at_work = copy running, listed = Set<Int>()
   for second in simulation.run(setup).events.chunks_by(event => event.at) {
@@ -318,11 +318,11 @@ test "an outage lists each machine that stops without something, or has it stop 
   batch: u16,
 ) {
   for seed in basements.seeds(batch, 10) {
-    check_nothing_hidden(lasting_harm(seed))
-    check_nothing_hidden(basements.aimed_scenario(seed))
+    check_nothing_hidden(lasting_harm(seed).parse())
+    check_nothing_hidden(basements.aimed_scenario(seed).parse())
   }
 }
 
 test "runs with lasting harm keep the rules, and list it just when they should" (batch: u16) {
-  for seed in basements.seeds(batch, 10) { observer.check_rules(lasting_harm(seed)) }
+  for seed in basements.seeds(batch, 10) { observer.check_rules(lasting_harm(seed).parse()) }
 }

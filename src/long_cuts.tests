@@ -1,7 +1,7 @@
 // Checks `rides out`: that it stops a machine on time, keeps the rules, and changes nothing else.
 import random
 import server/scenarios
-import ./basements
+import ./basements { Basement }
 import ./main { expect_clean_run, result_of }
 import ./node { Outage, StopReason }
 import ./observer
@@ -267,28 +267,27 @@ test "a machine whose readings came through one that stopped early gives up on t
 
 // Generated basements.
 
-fn events_of(text: Str) -> List<Event> {
-  simulation.run(scenario.parse(text), records_messages: true).events
+fn events_of(basement: Basement) -> List<Event> {
+  simulation.run(basement.parse(), records_messages: true).events
 }
 
 test "runs with `rides out` keep the rules" (batch: u16) {
   for seed in basements.seeds(batch, 10) {
-    observer.check_rules(basements.with_ride_outs(seed, basements.any_scenario(seed)))
+    observer.check_rules(basements.any_scenario(seed).with_ride_outs(seed).parse())
   }
 }
 
 test "runs with `rides out`, start times and a battery that recharges keep the rules" (batch: u16) {
   for seed in basements.seeds(batch, 5) {
-    stormy = basements.stormy(seed, basements.any_scenario(seed))
-    observer.check_rules(basements.with_ride_outs(seed, stormy))
+    observer.check_rules(basements.any_scenario(seed).stormy(seed).with_ride_outs(seed).parse())
   }
 }
 
 test "`rides out` changes nothing until it stops a machine that would have run on" (batch: u16) {
   for seed in basements.seeds(batch, 5) {
-    text = basements.with_start_times(seed, basements.any_scenario(seed))
-    plain = events_of(text)
-    events = events_of(basements.with_ride_outs(seed, text))
+    basement = basements.any_scenario(seed).with_start_times(seed)
+    plain = events_of(basement)
+    events = events_of(basement.with_ride_outs(seed))
     first = events.first_where(event => event.what is :began_stopping(_, :long_cut, _))
     if first is some(Event { at, what: :began_stopping(id, _, _) }) {
       expect events.filter(event => event.at < at) == plain.filter(event => event.at < at)
@@ -305,7 +304,7 @@ test "`rides out` changes nothing until it stops a machine that would have run o
 test "with no faults, an early stop harms no machine and moves no deadline" (batch: u16) {
   for seed in basements.seeds(batch, 10) {
     var dice = random.new(seed)
-    machines = basements.with_ride_outs(seed, basements.machines(edit dice))
+    machines = basements.machines(edit dice).with_ride_outs(seed).text()
     setup = scenario.parse("{machines}cut at 0s battery 300s\nrestore at {1 + dice.below(400)}s")
     run = simulation.run(setup)
     expect run.harmed() == [] and run.still_waiting == []
@@ -319,7 +318,7 @@ test "with no faults, an early stop harms no machine and moves no deadline" (bat
 test "many generated machines stop early, some of them after their dependents" {
   var leaves = 0, needed = 0
   for seed in 0..200 {
-    setup = scenario.parse(basements.with_ride_outs(seed, basements.any_scenario(seed)))
+    setup = basements.any_scenario(seed).with_ride_outs(seed).parse()
     for event in simulation.run(setup).events {
       :began_stopping(id, :long_cut, _) = event.what else continue
       if setup.machines.any(other => other.needs.has(id)) { needed += 1 } else { leaves += 1 }

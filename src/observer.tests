@@ -333,7 +333,6 @@ pub fn watch(setup: Scenario, events: [Event]) -> Findings {
 }
 
 // Checks a scenario whose outages and faults all end, so by rule 5 everything has to come back.
-pub fn check_rules(text: Str) {
-  setup = scenario.parse(text)
+pub fn check_rules(setup: Scenario) {
   expect watch(setup, simulation.run(setup, records_messages: true).events).is_all_running
 }

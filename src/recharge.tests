@@ -2,7 +2,7 @@
 // aren't ruined by the next cut.
 import random { Rng }
 import server/scenarios
-import ./basements
+import ./basements { Basement }
 import ./main { expect_clean_run, result_of }
 import ./outcomes { Outcome, outcome_of }
 import ./scenario { Scenario }
@@ -293,10 +293,14 @@ fn distances(setup: Scenario) -> List<Int> {
 }
 
 // One outage, which may end at any point in the shutdown or after it.
-fn first_outage(edit dice: Rng, machines: Str, full: Int) -> Text {
-  battery = "battery {full}s recharges in {1 + dice.below(2) * dice.below(2000)}s"
-  outage = "cut at 0s\nrestore at {1 + dice.below(full + 50)}s"
-  basements.with_start_times(dice.below(1_000_000), "{machines}{battery}\n{outage}")
+fn with_first_outage(edit dice: Rng, take basement: Basement, full: Int) -> Basement {
+  basement.battery = basements.BatteryLine {
+    full,
+    recharge_time: 1 + dice.below(2) * dice.below(2000),
+  }
+
+  basement.power = [:cut(0, none), :restore(1 + dice.below(full + 50))]
+  basement.with_start_times(dice.below(1_000_000))
 }
 
 fn time_of(events: [Event], what: simulation.Happening) -> Int? {
@@ -308,7 +312,7 @@ test "a machine begins as soon as it has word from its dependencies and a readin
     var dice = random.new(seed)
     machines = basements.machines(edit dice)
     full = 20 + dice.below(300)
-    setup = scenario.parse(first_outage(edit dice, machines, full))
+    setup = with_first_outage(edit dice, machines, full).parse()
     events = simulation.run(setup).events
     restored = setup.power[1].at
     last_on = events.last_where(event => event.what is :switched_on(_))?.at else restored
@@ -341,8 +345,8 @@ test "a machine begins as soon as it has word from its dependencies and a readin
 test "a cut at any point in a restart harms no machine that the news can reach" (batch: u16) {
   for seed in basements.seeds(batch, 10) {
     var dice = random.new(seed)
-    machines = basements.machines(edit dice).cut_text("margin").0 + "margin 30s\n"
-    text = first_outage(edit dice, machines, 300)
+    machines = Basement { ..basements.machines(edit dice), margin: 30 }
+    text = with_first_outage(edit dice, machines, 300).text()
     setup = scenario.parse(text)
     restored = setup.power[1].at
     moments = simulation.run(setup).events.filter(event => event.at >= restored)

@@ -1,6 +1,6 @@
 // Checks the report and the timeline, as the command prints them.
 import server/scenarios { CommandResult }
-import ./basements
+import ./basements { Basement }
 import ./expected_report
 import ./expected_warnings
 import ./main { expect_unclean_run, result_of }
@@ -109,11 +109,11 @@ test "--messages prints every message of a flicker" with scenarios {
 // Generated basements.
 
 // Rule 6, in what a user reads.
-fn check_report(text: Str, flag: Str) {
-  setup = scenario.parse(text)
+fn check_report(basement: Basement, flag: Str) {
+  setup = basement.parse()
   events = simulation.run(setup, records_messages: true).events
   findings = observer.watch(setup, events)
-  result = result_of(flag, text)
+  result = result_of(flag, basement.text())
   expect result.exit_code == (if findings.harms.is_empty() { 0 } else { 1 })
   expect result.stderr == expected_warnings.text(setup)
 
@@ -131,17 +131,17 @@ test "the report and the exit code show just what an observer saw" (seed: u32) w
 }
 
 test "the report shows what an observer saw when starts take time" (seed: u32) with scenarios {
-  check_report(basements.with_start_times(seed, basements.open_ended(seed)), "--timeline")
+  check_report(basements.open_ended(seed).with_start_times(seed), "--timeline")
 }
 
 test "the report shows what an observer saw when the battery has to recharge" (seed: u32)
     with scenarios {
-  check_report(basements.stormy(seed, basements.open_ended(seed)), "")
+  check_report(basements.open_ended(seed).stormy(seed), "")
 }
 
 test "the report shows what an observer saw when machines stop early in a long cut" (seed: u32)
     with scenarios {
-  check_report(basements.with_ride_outs(seed, basements.open_ended(seed)), "")
+  check_report(basements.open_ended(seed).with_ride_outs(seed), "")
 }
 
 test "the report shows what an observer saw when the power changes at a start or a stop" (seed: u32)

@@ -255,18 +255,20 @@ fn check_each_loss(text: Str, seconds: Int) {
 // These two take half of a batch each, so that they try different scenarios.
 test "no one lost message keeps a machine down" (batch: u16) {
   for seed in basements.seeds(batch, 10).first_items(5) {
-    check_each_loss(basements.aimed_scenario(seed), 1)
+    check_each_loss(basements.aimed_scenario(seed).text(), 1)
   }
 }
 
 test "no link that's broken for a minute keeps a machine down" (batch: u16) {
   for seed in basements.seeds(batch, 10).last_items(5) {
-    check_each_loss(basements.aimed_scenario(seed), 60)
+    check_each_loss(basements.aimed_scenario(seed).text(), 60)
   }
 }
 
 test "runs whose power changes just as a machine starts or stops keep the rules" (batch: u16) {
-  for seed in basements.seeds(batch, 10) { observer.check_rules(basements.aimed_scenario(seed)) }
+  for seed in basements.seeds(batch, 10) {
+    observer.check_rules(basements.aimed_scenario(seed).parse())
+  }
 }
 
 // With 10 s of patience in place of an hour, a chain of 40 stands for one of thousands.
@@ -280,7 +282,7 @@ test "a run whose faults all end isn't cut short, however far word has to go" (s
   chain.add("machine web stops in 9s rides out 0s needs m{top}\nreader m{dice.below(top + 1)}\n")
   outage = "cut at 0s battery 200s\nrestore at {1 + dice.below(2) * dice.below(250)}s\n"
   loss = "lose from {if dice.below(2) == 0 { "web" } else { "m{top}" }} at 5s until 300s"
-  for text in [chain + outage + loss, basements.aimed_scenario(seed)] {
+  for text in [chain + outage + loss, basements.aimed_scenario(seed).text()] {
     setup = scenario.parse(text)
     expect simulation.run(setup, patience: 10).events == simulation.run(setup).events
   }
@@ -290,12 +292,12 @@ test "a run whose faults all end isn't cut short, however far word has to go" (s
 // between them are held up until the second is well under way, or over.
 fn check_late_restart(seed: Int) {
   var dice = random.new(seed)
-  machines = basements.machines(edit dice)
-  receiver = dice.choice(scenario.parse(machines).names) else panic("there's a machine")
+  basement = basements.machines(edit dice)
+  receiver = basement.any_machine(edit dice).name
   outages = "cut at 0s battery 210s\nrestore at 300s\ncut at 320s battery 250s\nrestore at 600s"
   delay = 50 + dice.below(300)
   timely = 320 + dice.below(400)
-  text = "{machines}{outages}\ndelay {delay}s to {receiver} at 300s until {timely}s"
+  text = "{basement.text()}{outages}\ndelay {delay}s to {receiver} at 300s until {timely}s"
   setup = scenario.parse(text)
   var warned = Map<Int, Int>()  // when each machine first heard of the second cut
   for event in simulation.run(setup).events.filter(event => 320 <= event.at < 600) {
@@ -310,7 +312,7 @@ fn check_late_restart(seed: Int) {
     }
   }
 
-  observer.check_rules(text)
+  observer.check_rules(setup)
 }
 
 test "late word of the last restart starts no machine well into an outage" (batch: u16) {

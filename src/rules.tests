@@ -2,28 +2,29 @@
 import random
 import ./basements
 import ./observer
-import ./scenario
 import ./simulation
 
 test "every run keeps the rules" (batch: u16) {
-  for seed in basements.seeds(batch, 10) { observer.check_rules(basements.any_scenario(seed)) }
+  for seed in basements.seeds(batch, 10) {
+    observer.check_rules(basements.any_scenario(seed).parse())
+  }
 }
 
 test "runs whose starts take time keep the rules" (batch: u16) {
   for seed in basements.seeds(batch, 10) {
-    observer.check_rules(basements.with_start_times(seed, basements.any_scenario(seed)))
+    observer.check_rules(basements.any_scenario(seed).with_start_times(seed).parse())
   }
 }
 
 test "runs whose battery has to recharge keep the rules" (batch: u16) {
   for seed in basements.seeds(batch, 5) {
-    observer.check_rules(basements.stormy(seed, basements.any_scenario(seed)))
+    observer.check_rules(basements.any_scenario(seed).stormy(seed).parse())
   }
 }
 
 test "runs whose troubles never end keep the rules" (batch: u16) {
   for seed in basements.seeds(batch, 3) {
-    setup = scenario.parse(basements.open_ended(seed))
+    setup = basements.open_ended(seed).parse()
     run = simulation.run(setup, records_messages: true)
     expect run.still_waiting == observer.watch(setup, run.events).still_waiting
   }
@@ -33,14 +34,13 @@ test "runs whose troubles never end keep the rules" (batch: u16) {
 test "a restart after a shutdown that some machines missed keeps the rules" (batch: u16) {
   for seed in basements.seeds(batch, 10) {
     var dice = random.new(seed)
-    machines = basements.machines(edit dice)
+    var basement = basements.machines(edit dice)
     restore = 80 + dice.below(21)
-    var text = "{machines}cut at 0s battery 100s\nrestore at {restore}s\n"
-    for _ in 0..1 + dice.below(3) {
-      text.add(basements.fault(edit dice, machines, 0, restore + dice.below(10)))
-    }
+    basement.power = [:cut(0, 100), :restore(restore)]
+    for _ in 0..1 + dice.below(3) { basement.add_fault(edit dice, 0, restore + dice.below(10)) }
 
-    observer.check_rules(text + basements.faults(edit dice, machines, restore + 10))
+    basement.add_faults(edit dice, restore + 10)
+    observer.check_rules(basement.parse())
   }
 }
 
@@ -49,20 +49,19 @@ test "a restart after a shutdown that some machines missed keeps the rules" (bat
 test "a restart that slow word holds up beneath a running machine keeps the rules" (batch: u16) {
   for seed in basements.seeds(batch, 10) {
     var dice = random.new(seed)
-    machines = basements.machines(edit dice)
-    setup = scenario.parse(machines)
-    unaware = dice.choice(setup.machines) else panic("there's a machine")
-    slow = dice.choice(unaware.needs) else unaware.id
+    var basement = basements.machines(edit dice)
+    unaware = basement.any_machine(edit dice)
+    slow = unaware.any_need(edit dice) else unaware.name
     restore = 90 + dice.below(11)
     timely = restore + 40 + dice.below(100)
-    text = """
-      {machines}cut at 0s battery 100s
-      restore at {restore}s
-      lose to {setup.names[unaware.id]} until {restore}s
-      delay 30s to {setup.names[slow]} at {restore}s until {timely}s
-      lose {dice.below(101)}% from {setup.names[slow]} at {timely}s until {timely + 20}s
+    basement.power = [:cut(0, 100), :restore(restore)]
+    basement.faults = """
+      lose to {unaware.name} until {restore}s
+      delay 30s to {slow} at {restore}s until {timely}s
+      lose {dice.below(101)}% from {slow} at {timely}s until {timely + 20}s
+
       """
-    observer.check_rules(text)
-    observer.check_rules(basements.with_start_times(seed, text))
+    observer.check_rules(basement.parse())
+    observer.check_rules(basement.with_start_times(seed).parse())
   }
 }

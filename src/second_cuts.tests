@@ -1,7 +1,7 @@
 // Checks that one outage isn't taken for another, and that no stop is unclean when the power fails
 // again during a shutdown or a restart.
 import random
-import ./basements
+import ./basements { Basement }
 import ./node { Outage }
 import ./observer
 import ./outcomes { run_basement }
@@ -31,33 +31,33 @@ const hearing_time = 20
 
 // Two to four outages in quick succession. Each battery has just enough for the news to spread and
 // the slowest chain to stop, and no estimate falls.
-fn close_outages(seed: Int) -> Text {
+fn close_outages(seed: Int) -> Basement {
   var dice = random.new(seed)
-  machines = basements.machines(edit dice)
-  setup = scenario.parse(machines)
+  var basement = basements.machines(edit dice), cut = 0
+  setup = basement.parse()
   chains = setup.machines.map(machine => machine.stop_time + truth.time_after(setup, machine.id))
   slowest = chains.max() else panic("there's a machine")
-  var text = "{machines}seed {dice.below(1000)}\n", cut = 0
+  basement.faults.add("seed {dice.below(1000)}\n")
   for _ in 0..2 + dice.below(3) {
     battery = hearing_time + slowest + dice.below(2) * dice.below(10)
     restore = cut + 1 + dice.below(battery + 10)
-    text.add("cut at {cut}s battery {battery}s\n")
+    basement.power.push(:cut(cut, battery))
     estimate = cut + 1 + dice.below(battery)
     if estimate < restore and dice.below(3) == 0 {
-      text.add("estimate at {estimate}s battery {cut + battery - estimate + dice.below(40)}s\n")
+      basement.power.push(:estimate(estimate, cut + battery - estimate + dice.below(40)))
     }
 
-    text.add("restore at {restore}s\n")
+    basement.power.push(:restore(restore))
     next_cut = restore + 1 + dice.below(if dice.below(2) == 0 { 4 } else { 20 })
     for _ in 0..dice.below(3) {
       at = cut + hearing_time + dice.below(2) * dice.below(battery)
-      if at < next_cut { text.add(basements.fault(edit dice, machines, at, next_cut)) }
+      if at < next_cut { basement.add_fault(edit dice, at, next_cut) }
     }
 
     cut = next_cut
   }
 
-  text
+  basement
 }
 
 // Whether a machine finishes a stop while news of this cut is spreading.
@@ -103,8 +103,7 @@ pub fn left_out(setup: Scenario, events: [Event], cut: Int) -> List<Int> {
   missed
 }
 
-fn check_no_harm_in_reach(text: Str) {
-  setup = scenario.parse(text)
+fn check_no_harm_in_reach(setup: Scenario) {
   events = simulation.run(setup, records_messages: true).events
   var excused = Set<Int>()
   for event in events {
@@ -115,23 +114,23 @@ fn check_no_harm_in_reach(text: Str) {
 }
 
 test "a second cut harms no machine that the news can still reach" (batch: u16) {
-  for seed in basements.seeds(batch, 10) { check_no_harm_in_reach(close_outages(seed)) }
+  for seed in basements.seeds(batch, 10) { check_no_harm_in_reach(close_outages(seed).parse()) }
 }
 
 test "with `rides out`, a second cut harms no machine that the news can still reach" (batch: u16) {
   for seed in basements.seeds(batch, 10) {
-    check_no_harm_in_reach(basements.with_ride_outs(seed, close_outages(seed)))
+    check_no_harm_in_reach(close_outages(seed).with_ride_outs(seed).parse())
   }
 }
 
 test "runs with close outages keep the rules" (batch: u16) {
-  for seed in basements.seeds(batch, 10) { observer.check_rules(close_outages(seed)) }
+  for seed in basements.seeds(batch, 10) { observer.check_rules(close_outages(seed).parse()) }
 }
 
 test "many close cuts come during a shutdown or a restart, and few leave a machine out" {
   var during_shutdown = 0, during_restart = 0, with_excuse = 0
   for seed in 0..200 {
-    setup = scenario.parse(close_outages(seed))
+    setup = close_outages(seed).parse()
     events = simulation.run(setup, records_messages: true).events
     var stopping = Set<Int>(), waiting = Set<Int>()
     for event in events {

@@ -132,7 +132,7 @@ test "with no faults, a shutdown begins just in time for every machine to keep i
   seed: u32,
 ) {
   var dice = random.new(seed)
-  machines = basements.machines(edit dice)
+  machines = basements.machines(edit dice).text()
   setup = scenario.parse("{machines}cut at 0s battery 300s")
   margin = setup.machines[0].margin
   chains = setup.machines.map(machine => machine.stop_time + truth.time_after(setup, machine.id))
@@ -159,9 +159,9 @@ test "once all have heard in time, no loss or delay makes a stop unclean" (batch
     }
 
     outage.add("restore at {now + 1 + dice.below(300)}s\n")
-    machines = basements.machines(edit dice)
-    text = machines + outage + basements.faults(edit dice, machines, 10)
-    expect simulation.run(scenario.parse(text)).harmed() == []
+    var basement = basements.machines(edit dice)
+    basement.add_faults(edit dice, 10)
+    expect simulation.run(scenario.parse(basement.text() + outage)).harmed() == []
   }
 }
 
@@ -172,7 +172,7 @@ test "with no faults, no stop is unclean while each estimate leaves time for a s
 ) {
   for seed in basements.seeds(batch, 10) {
     var dice = random.new(seed)
-    first_cut = "{basements.machines(edit dice)}cut at 0s battery 300s\n"
+    first_cut = "{basements.machines(edit dice).text()}cut at 0s battery 300s\n"
     stops = simulation.run(scenario.parse(first_cut)).events
       .filter(event => { event.what is :began_stopping(_, _, _) })
 
@@ -181,6 +181,6 @@ test "with no faults, no stop is unclean while each estimate leaves time for a s
     fall = rise + 1 + dice.below(1000)
     text = "{first_cut}estimate at {rise}s battery 1h\nestimate at {fall}s battery 300s"
     expect simulation.run(scenario.parse(text)).harmed() == []
-    observer.check_rules("{text}\nrestore at 1h")
+    observer.check_rules(scenario.parse("{text}\nrestore at 1h"))
   }
 }

@@ -11,9 +11,7 @@ test "a year between outages takes no time" {
 
 test "skipping the quiet seconds changes nothing" (seed: u32) {
   plain = basements.any_scenario(seed)
-  setup = scenario.parse(
-    each(plain, basements.with_start_times(seed, plain), basements.stormy(seed, plain))
-  )
+  setup = each(plain, plain.with_start_times(seed), plain.stormy(seed)).parse()
   events = run(setup, records_messages: true).events
   var world = World(setup, true)
   for (from, to) in [(long_ago, long_ago), (0, events.last()?.at else 0)] {

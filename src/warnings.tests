@@ -1,7 +1,7 @@
 // Checks which machines each warning names, and that it changes nothing else.
 import random
 import server/scenarios
-import ./basements
+import ./basements { Basement }
 import ./expected_warnings
 import ./main { expect_clean_run, expect_refusal, expect_unclean_run }
 import ./setups { pair }
@@ -150,26 +150,22 @@ test "a refused scenario gets no warning" with scenarios {
 // Generated basements.
 
 // Up to eight machines with few links, so that news often has to pass through a dependent.
-fn sparse_basement(seed: Int) -> Text {
-  var dice = random.new(seed), lines = List<Text>()
+fn sparse_basement(seed: Int) -> Basement {
+  var dice = random.new(seed), machines = List<basements.MachineLine>()
   count = 1 + dice.below(8)
   for id in 0..count {
-    needs: Text = if id == 0 or dice.below(3) == 0 {
-      ""
-    } else {
-      " needs m{dice.below(id)} m{dice.below(id)}"
-    }
-
-    lines.push("machine m{id} stops in {dice.below(10)}s{needs}\n")
+    has_needs = id > 0 and dice.below(3) > 0
+    needs: List<Text> = if has_needs { ["m{dice.below(id)}", "m{dice.below(id)}"] } else { [] }
+    machines.push(basements.MachineLine { name: "m{id}", stop_time: dice.below(10), needs })
   }
 
-  dice.shuffle(edit lines)
-  basements.with_ride_outs(seed, "{lines.join("")}reader m{dice.below(count)}\n")
+  dice.shuffle(edit machines)
+  Basement { machines, reader: "m{dice.below(count)}" }.with_ride_outs(seed)
 }
 
 test "the warnings are those of a model that tries every chain" (batch: u16) {
   for seed in basements.seeds(batch, 20) {
-    setup = scenario.parse(sparse_basement(seed))
+    setup = sparse_basement(seed).parse()
     lines = find(setup).map(line => "before-dark: warning: {line}\n")
     expect lines.join("") == expected_warnings.text(setup)
   }
@@ -178,7 +174,7 @@ test "the warnings are those of a model that tries every chain" (batch: u16) {
 // The harm that goes unmentioned. No shutdown is due in this cut, and no message is lost.
 test "a machine that goes without readings in a long cut has been warned of" (batch: u16) {
   for seed in basements.seeds(batch, 20) {
-    setup = scenario.parse("{sparse_basement(seed)}cut at 0s battery 1h\nrestore at 10m")
+    setup = scenario.parse("{sparse_basement(seed).text()}cut at 0s battery 1h\nrestore at 10m")
     named = find(setup).flat_map(line => line.replace(",", "").words().map(word => "{word}"))
     events = simulation.run(setup).events
     for id, name in setup.names {
@@ -192,6 +188,6 @@ test "a machine that goes without readings in a long cut has been warned of" (ba
 }
 
 test "many sparse basements have a machine that may be cut off" {
-  found = List.filled_by(200, seed => warnings_of(sparse_basement(seed)).join(""))
+  found = List.filled_by(200, seed => warnings_of(sparse_basement(seed).text()).join(""))
   expect found.count(lines => lines.contains("cut off")) >= 20
 }
