@@ -222,16 +222,22 @@ pub fn aimed_scenario(seed: Int) -> Basement {
   basement
 }
 
+type Addition = start_times | ride_outs | battery
+
+// Each addition has its own dice. With those that made the basement, which are the seed's stream 0,
+// it would draw the same numbers again, and its choices would be tied to the basement's shape.
+fn dice_for(addition: Addition, seed: Int) -> Rng { random.stream(seed, 1 + Int(addition)) }
+
 // Gives most of the machines a start time.
 pub fn Basement.with_start_times(take self, seed: Int) -> Basement {
-  var dice = random.new(-1 - seed)
+  var dice = dice_for(:start_times, seed)
   for edit machine in @machines { machine.start_time = dice.choice([0, 1, 3, 15, 50]) }
   self
 }
 
 // Gives most of the machines `rides out`, though never the reader.
 pub fn Basement.with_ride_outs(take self, seed: Int) -> Basement {
-  var dice = random.new(seed + (1 << 40))
+  var dice = dice_for(:ride_outs, seed)
   for edit machine in @machines {
     if machine.name != @reader and dice.below(4) > 0 {
       machine.ride_out_time = pause(edit dice) - 1
@@ -251,7 +257,7 @@ fn Basement.is_linked(self, machine: MachineLine) -> Bool {
 // Adds start times and a battery that recharges, which may be too small for some machines. Some of
 // the cuts get the charge held then. A machine with no link would be refused, so it's left out.
 pub fn Basement.stormy(take self, seed: Int) -> Basement {
-  var dice = random.new(-1 - seed)
+  var dice = dice_for(:battery, seed)
   @machines = @machines.filter(machine => @is_linked(machine))
   for index in 0..@power.size {
     // An estimate is refused if the battery has run out by then.
@@ -281,4 +287,11 @@ test "faults strike every machine, and single links in both directions" {
   }
 
   expect senders.size == 7 and receivers.size == 7 and is_sent_down.size == 2
+}
+
+test "`rides out` can be added to a basement before or after start times and a battery" (
+  seed: u32,
+) {
+  basement = any_scenario(seed)
+  expect basement.stormy(seed).with_ride_outs(seed) == basement.with_ride_outs(seed).stormy(seed)
 }
