@@ -16,6 +16,9 @@
 // "Rule 3" cites NOTES.md.
 part node_news, node_stopping, node_starting, node_talking, node_phases, node_chain, node_group
 
+// The claims spell these figures out as 30, 5 and 2, on purpose. One that used a constant would
+// follow any slip in it, and still be proved. So a change here has to be made in the claims too.
+
 // How long a machine waits before it repeats itself, or reads a draining battery again.
 pub const repeat_time = 5
 
@@ -87,9 +90,9 @@ pub data Message {
   from: Id,
   to: Id,
   sent: Int,
-  news: News,
-  plan: News,
-  agreed: Int,
+  news: News,   // the newest reading that the sender has heard
+  plan: News,   // the one that its deadline comes from, which a dependent has to heed too
+  agreed: Int,  // the sender and everything beneath it have news from this time or later
   phase: Phase,
   is_ready: Bool,  // whether it's running, and all beneath it have said that they are
   timing: Timing,
@@ -106,6 +109,7 @@ data Link {
   is_owed_message: Bool = false,
 }
 
+// node_news.stet says how `news`, `plan`, `agreed` and `unsettled` work together.
 pub type Node {
   pub readonly machine: Machine,
   pub readonly phase: Phase,
@@ -126,9 +130,37 @@ pub type Node {
   unsettled: List<News> = [],  // readings worse than its news, which a dependency may still act on
   heard: ProofOnly<List<News>> = proof_only([]),  // each reading since it was last switched on
 }
+  // --- Its phase ---
+  // Only these start or stop a machine, or change when it came up.
+  claim every method except [advance, switch_on] { @up_since == old @up_since }
+  claim every method except [advance, lose_power] {
+    (@phase is :running) == (old @phase is :running)
+      and (if old @phase is :starting(_) or @phase is :starting(_) { @phase == old @phase })
+  }
+
+  // --- Its news, and what is agreed ---
+
   // Rule 3: a machine never acts on word of an outage from before it last came up.
   claim @plan.outage is none or @plan.at >= @up_since
   claim @news.outage is none or @news.at >= @up_since
+
+  // Neither its news nor what's agreed ever goes back.
+  claim every method { @news.at >= old @news.at and @agreed >= old @agreed }
+
+  // Rule 7: only a newer reading, or being switched on, ends a silence.
+  claim every method except [switch_on] {
+    if @news.at == old @news.at { @news_heard_at == old @news_heard_at }
+  }
+
+  // --- Its plan ---
+
+  // Rule 3: it makes up no plan. A new one is a reading that it heard, or a neighbor's plan.
+  claim every method {
+    @plan == old @plan
+      or @plan == @news
+      or @heard.has(@plan)
+      or any _, link in @links { link.latest?.plan == @plan }
+  }
 
   // It never acts on a reading that it and everything beneath it have moved on from.
   claim @agreed <= @plan.at and @agreed <= @news.at
@@ -158,18 +190,20 @@ pub type Node {
   }
   claim @news.outage is none or @heard.has(@news)
 
-  // Rule 8: no charge counts from before it was switched on, or before a known outage.
-  claim if @phase is :waiting { @charge_since >= @up_since }
-  claim every reading in @heard { reading.outage is none or reading.at < @charge_since }
-  claim every method except [switch_on] { @charge_since >= old @charge_since }
-
-  // It makes up no charge, and a new one stays due until it's sent, or the power is lost.
-  claim every method except [hear, read_charge, learn_charge, switch_on] { @charge == old @charge }
-  claim every method except [send, lose_power, switch_on] {
-    @has_new_charge or (not old @has_new_charge and @charge == old @charge)
+  // Rule 2: good news waits. While it's on, it counts on more battery only once something newer
+  // than its old plan is agreed, and nothing is agreed until each dependency has said so.
+  claim every method except [switch_on] {
+    if is_relaxed(old @plan, @plan) { @agreed > old @plan.at }
+  }
+  claim every method {
+    @agreed == old @agreed or every id in @machine.needs {
+      @links.get(id)?.latest is some(message) and message.agreed >= @agreed
+    }
   }
 
-  claim @room >= 0 and @dependents_time >= 0
+  // --- Its neighbors ---
+
+  // It has a link to each machine that it needs.
   claim every id in @machine.needs { @links.get(id) is some(link) and link.is_dependency }
 
   // Rule 1: every other neighbor counts as a dependent, and nobody speaks for another.
@@ -185,14 +219,6 @@ pub type Node {
       and every id, link in old @links { @links.get(id)?.is_dependency == link.is_dependency }
   }
 
-  // It never shortens the time that it allows for a shutdown.
-  claim every method {
-    @dependents_time >= old @dependents_time and @called_lead >= old @called_lead
-  }
-
-  // Rule 2: only a message gives it room.
-  claim every method except [hear, learn_timing] { @room == old @room }
-
   // Only a message changes what it holds from a neighbor, until it's next switched on.
   claim every method except [hear, switch_on] {
     every id: Id { @links.get(id)?.latest == (old @links).get(id)?.latest }
@@ -203,6 +229,33 @@ pub type Node {
     every id: Id { @links.get(id)?.arrived == (old @links).get(id)?.arrived }
   }
 
+  // --- The time that it allows for stopping ---
+
+  claim @room >= 0 and @dependents_time >= 0
+
+  // Rule 2: only a message gives it room.
+  claim every method except [hear, learn_timing] { @room == old @room }
+
+  // It never shortens the time that it allows for a shutdown.
+  claim every method {
+    @dependents_time >= old @dependents_time and @called_lead >= old @called_lead
+  }
+
+  // --- The charge that it starts on ---
+
+  // Rule 8: no charge counts from before it was switched on, or before a known outage.
+  claim if @phase is :waiting { @charge_since >= @up_since }
+  claim every reading in @heard { reading.outage is none or reading.at < @charge_since }
+  claim every method except [switch_on] { @charge_since >= old @charge_since }
+
+  // It makes up no charge, and a new one stays due until it's sent, or the power is lost.
+  claim every method except [hear, read_charge, learn_charge, switch_on] { @charge == old @charge }
+  claim every method except [send, lose_power, switch_on] {
+    @has_new_charge or (not old @has_new_charge and @charge == old @charge)
+  }
+
+  // --- What it has yet to send ---
+
   // Whatever changes in what it has to say stays due until it's sent, or the power is lost.
   claim every method except [send, lose_power] {
     @has_changed
@@ -211,46 +264,12 @@ pub type Node {
         and (@room, @dependents_time, @called_lead) == old (@room, @dependents_time, @called_lead))
   }
 
-  // Neither its news nor what's agreed ever goes back.
-  claim every method { @news.at >= old @news.at and @agreed >= old @agreed }
-
-  // Rule 7: only a newer reading, or being switched on, ends a silence.
-  claim every method except [switch_on] {
-    if @news.at == old @news.at { @news_heard_at == old @news_heard_at }
-  }
-
-  // Rule 2: good news waits. While it's on, it counts on more battery only once something newer
-  // than its old plan is agreed, and nothing is agreed until each dependency has said so.
-  claim every method except [switch_on] {
-    if is_relaxed(old @plan, @plan) { @agreed > old @plan.at }
-  }
-  claim every method {
-    @agreed == old @agreed or every id in @machine.needs {
-      @links.get(id)?.latest is some(message) and message.agreed >= @agreed
-    }
-  }
-
-  // Rule 3: it makes up no plan. A new one is a reading that it heard, or a neighbor's plan.
-  claim every method {
-    @plan == old @plan
-      or @plan == @news
-      or @heard.has(@plan)
-      or any _, link in @links { link.latest?.plan == @plan }
-  }
-
   // Only sending puts off a repeat, and an answer stays owed until it's sent or the power is lost.
   claim every method except [send] { @repeat_at == old @repeat_at }
   claim every method except [send, lose_power] {
     every id, link in old @links {
       if link.is_owed_message { @links.get(id)?.is_owed_message == true }
     }
-  }
-
-  // Only these start or stop a machine, or change when it came up.
-  claim every method except [advance, switch_on] { @up_since == old @up_since }
-  claim every method except [advance, lose_power] {
-    (@phase is :running) == (old @phase is :running)
-      and (if old @phase is :starting(_) or @phase is :starting(_) { @phase == old @phase })
   }
 
 // Whether a new plan gives more time than an old one did, or drops its outage.

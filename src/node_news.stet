@@ -1,4 +1,20 @@
 // What a machine believes of the power, and which reading it acts on.
+//
+// Bad news counts at once, but good news has to wait. A dependency that missed it will still stop
+// at the old time, and this machine has to be off by then. Four fields see to that:
+// - `news` is the newest reading that it has heard. A silence and `rides out` go by this one.
+// - `agreed` is a time. It and everything beneath it have news from then or later, so none of them
+//   still acts on an older reading. It's the earliest of its news's time and of what each
+//   dependency has said is agreed, so it begins at the machines that need nothing, and passes up.
+// - `unsettled` has the readings that are worse than its news, but no older than `agreed`.
+//   Something beneath it may still act on any of them.
+// - `plan` is the reading that its deadline comes from. It's the most urgent of its news, those
+//   unsettled, its last plan and its dependencies' plans, leaving out any older than `agreed`.
+//
+// Say that a web server and its NAS have a reading of a cut, from second 95. The web server then
+// hears that the power came back at 100, which becomes its news. But only 95 is agreed, so the old
+// reading is unsettled, and stays its plan. Once the NAS says that 100 is agreed, that reading is
+// dropped, the news becomes the plan, and the deadline is lifted.
 part of node
 
 // Gives the reader the battery's state. It makes news of a change, and of a continuing outage.
@@ -78,8 +94,7 @@ fn keep_if_worse(edit unsettled: List<News>, reading: News, news: News) {
   unsettled.push(reading)
 }
 
-// Bad news counts at once, but good news only when everything beneath this machine has it too. A
-// dependency that missed it will still stop at the old time, and this one has to be off by then.
+// The most urgent reading that this machine, or anything beneath it, may still act on.
 fn Node.choose_plan(self, news: News, agreed: Int, unsettled: [News]) -> News {
   proved require every kept in unsettled { kept.at >= agreed and not @is_stale(kept) }
   claim result == news or not @is_stale(result)

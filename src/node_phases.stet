@@ -61,6 +61,23 @@ pub fn Node.lose_power(edit self) {
 pub fn Node.advance(edit self, now: Int) -> Change? {
   claim @plan == old @plan and @news == old @news and identical(@links, old @links)
 
+  // Rule 6: it reports each move that it makes, and a start or a stop takes its full time.
+  claim match result {
+    none => identical(self, old self)
+    some(:began_starting) =>
+      old @phase is :waiting and @phase is :starting(until) and until == now + @machine.start_time
+    some(:started) => @phase is :running and match old @phase {
+      :waiting => @machine.start_time == 0
+      :starting(until) => now >= until
+      :running | :stopping(_) | :off => false
+    }
+    some(:began_stopping(_)) =>
+      old @phase is :running and @phase is :stopping(until) and until == now + @machine.stop_time
+    some(:stopped) => old @phase is :stopping(until) and now >= until and @phase is :off
+  }
+
+  // --- Stopping ---
+
   // Rules 1 and 3: it stops only for an outage that it has word of from since it started, and only
   // if each dependent has said that it's down for that outage, or no time is left to wait.
   claim if old @phase is :running and @phase is not :running {
@@ -99,27 +116,14 @@ pub fn Node.advance(edit self, now: Int) -> Change? {
       })
   }
 
-  // Rule 6: it reports each move that it makes, and a start or a stop takes its full time.
-  claim match result {
-    none => identical(self, old self)
-    some(:began_starting) =>
-      old @phase is :waiting and @phase is :starting(until) and until == now + @machine.start_time
-    some(:started) => @phase is :running and match old @phase {
-      :waiting => @machine.start_time == 0
-      :starting(until) => now >= until
-      :running | :stopping(_) | :off => false
-    }
-    some(:began_stopping(_)) =>
-      old @phase is :running and @phase is :stopping(until) and until == now + @machine.stop_time
-    some(:stopped) => old @phase is :stopping(until) and now >= until and @phase is :off
-  }
-
   // Rule 4: it doesn't wait past its last safe moment.
   claim if old @phase is :running and @plan.outage is some(outage) {
     if now + @machine.stop_time + @room >= outage.dark {
       @phase is :stopping(until) and until == now + @machine.stop_time
     }
   }
+
+  // --- Starting ---
 
   // Rule 5: it starts only if it knows of no outage, and all that it needs have said in time that
   // they're ready.
