@@ -1,5 +1,5 @@
 // Reads a scenario: the machines, their outages and the network's faults. README.md has the format.
-import graph
+import graph { Graph }
 import ./battery { Battery, BatteryTime }
 import ./network { Effect, Fault, Percent }
 import ./node { Id, Machine, News, Outage }
@@ -10,9 +10,12 @@ const default_margin = 30
 pub data Scenario {
   names: List<Text>,        // by id
   machines: List<Machine>,  // by id
-  start_order: List<Id>,    // each machine after all that it needs
-  power: List<News>,        // each change, in order of time
-  battery: Battery?,        // if it recharges, and machines wait for that
+  reader: Id,
+  needs: Graph,           // from each machine to those that it needs
+  links: Graph,           // the same, and back again, which is how messages go
+  start_order: List<Id>,  // each machine after all that it needs
+  power: List<News>,      // each change, in order of time
+  battery: Battery?,      // if it recharges, and machines wait for that
   faults: List<Fault>,
   seed: Int,
 }
@@ -247,17 +250,28 @@ fn Draft.check_fault_links(self, names: [Text]) {
   }
 }
 
+// Joins each machine to its neighbors, which are those that it needs and those that need it.
+fn link_graph(machines: [Machine]) -> Graph {
+  var neighbors = List.filled(machines.size, List<Int>())
+  for machine in machines {
+    for need in machine.needs {
+      neighbors[machine.id].push(need)
+      neighbors[need].push(machine.id)
+    }
+  }
+
+  Graph.of_lists(neighbors)
+}
+
 // A machine that no reading of the charge can reach while it's fresh would never restart.
-fn Draft.check_reach(self, names: [Text], reader: Id) {
+fn Draft.check_reach(self, names: [Text], links: Graph, reader: Id) {
   max_links = node.max_charge_age / network.travel_time
   var is_reached = List.filled_by(names.size, id => id == reader)
   for _ in 0..max_links {
     was_reached = copy is_reached
-    for machine in @machines {
-      for need in machine.needs {
-        if was_reached[need] { is_reached[machine.id] = true }
-        if was_reached[machine.id] { is_reached[need] = true }
-      }
+    for id in 0..names.size {
+      if not was_reached[id] { continue }
+      for neighbor in links.successors(id) { is_reached[neighbor] = true }
     }
   }
 
@@ -281,14 +295,15 @@ fn Draft.finish(take self) -> Scenario {
     fail Mistake { line: none, message }
   }
 
-  needs = graph.Graph.of(@machines, (edges, machine) => edges.add_all(machine.needs))
+  needs = Graph.of(@machines, (edges, machine) => edges.add_all(machine.needs))
   order = needs.reverse_toposort() catch cycle {
     circle = (cycle.nodes + cycle.nodes[..1]).map(id => names[id]).join(" needs ")
     fail Mistake { line: none, message: "no order can work, since {circle}" }
   }
 
   @check_fault_links(names)
-  if @battery is not none { @check_reach(names, reader) }
+  links = link_graph(@machines)
+  if @battery is not none { @check_reach(names, links, reader) }
   margin = @margin else default_margin
   waits_for_charge = @battery is not none
   machines = @machines.map(machine => {
@@ -298,6 +313,9 @@ fn Draft.finish(take self) -> Scenario {
   Scenario {
     names,
     machines,
+    reader,
+    needs,
+    links,
     start_order: order.map(id => Id(id)),
     power: @power,
     battery: @battery,

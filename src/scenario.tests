@@ -27,6 +27,13 @@ test "machines are numbered in the order that they're declared" {
   expect parse("\u{feff}margin 2m\r\n{basement}").machines.all(machine => machine.margin == 120)
 }
 
+test "a scenario keeps its reader, who needs whom, and the links both ways" {
+  scenario = parse(basement)
+  expect scenario.reader == 1
+  expect scenario.needs.to_lists() == [[1, 2], [2], []]
+  expect scenario.links.to_lists().map(neighbors => neighbors.sorted()) == [[1, 2], [0, 2], [0, 1]]
+}
+
 test "a start time comes between the stop time and the needs" {
   expect parse("{basement}\nmachine tv stops in 1s starts in 2m needs nas").machines[3]
     == Machine { id: 3, stop_time: 1, start_time: 120, margin: 30, needs: [1], is_reader: false }

@@ -104,13 +104,10 @@ fn World.change_power(edit self, scenario: Scenario, now: Int) {
 
 fn World.read_battery(edit self, scenario: Scenario, now: Int) {
   is_charge_due = @next_charge_reading(scenario, now) == now
-  for id, machine in scenario.machines {
-    if not machine.is_reader { continue }
-    @inform(id, now, (edit reader, outage) => reader.read_battery(now, outage))
-    if is_charge_due and scenario.battery is some(battery) {
-      left = battery.charge(scenario.power, now)
-      @nodes[id].read_charge(Charge { at: now, left, is_full: left == battery.full })
-    }
+  @inform(scenario.reader, now, (edit reader, outage) => reader.read_battery(now, outage))
+  if is_charge_due and scenario.battery is some(battery) {
+    left = battery.charge(scenario.power, now)
+    @nodes[scenario.reader].read_charge(Charge { at: now, left, is_full: left == battery.full })
   }
 }
 

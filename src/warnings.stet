@@ -1,52 +1,26 @@
 // Finds the machines that a setup puts at risk, whatever its cuts and faults are.
-import graph { Graph }
-import ./node { Id }
+import ./node
 import ./scenario { Scenario }
-
-// Each machine's neighbors, which are those that it needs and those that need it.
-fn link_graph(scenario: Scenario) -> Graph {
-  var neighbors = List.filled(scenario.machines.size, List<Int>())
-  for machine in scenario.machines {
-    for need in machine.needs {
-      neighbors[machine.id].push(need)
-      neighbors[need].push(machine.id)
-    }
-  }
-
-  Graph.of_lists(neighbors)
-}
-
-fn reader(scenario: Scenario) -> Id {
-  scenario.machines.find_where(machine => machine.is_reader) else panic("a scenario has a reader")
-}
 
 // The machines that news can reach from the reader when those with `rides out` have stopped early.
 // One that's beneath a machine in `running` waits for that machine, so it still passes news on.
-fn reached_in_long_cut(
-  scenario: Scenario,
-  links: Graph,
-  needs: Graph,
-  running: [Int],
-) -> List<Bool> {
+fn reached_in_long_cut(scenario: Scenario, running: [Int]) -> List<Bool> {
   // allow(slow-guard): a search starts from two machines at most.
-  is_waiting = needs.reached(running)
+  is_waiting = scenario.needs.reached(running)
 
   // allow(slow-guard): this one starts from the reader alone.
-  links.reached_along([reader(scenario)], (relay, _) => {
+  scenario.links.reached_along([scenario.reader], (relay, _) => {
     scenario.machines[relay].ride_out_time is none or is_waiting[relay]
   })
 }
 
-fn may_be_cut_off(scenario: Scenario, links: Graph, is_linked: [Bool]) -> List<Bool> {
-  needs = Graph.of(scenario.machines, (edges, machine) => edges.add_all(machine.needs))
-  reader_id = reader(scenario)
-
+fn may_be_cut_off(scenario: Scenario, is_linked: [Bool]) -> List<Bool> {
   // This one search clears most machines, and only the rest need their own.
-  is_safe = reached_in_long_cut(scenario, links, needs, [reader_id])
+  is_safe = reached_in_long_cut(scenario, [scenario.reader])
   List.filled_by(scenario.machines.size, id => {
     is_linked[id]
       and not is_safe[id]
-      and not reached_in_long_cut(scenario, links, needs, [reader_id, id])[id]
+      and not reached_in_long_cut(scenario, [scenario.reader, id])[id]
   })
 }
 
@@ -78,12 +52,10 @@ fn warning(scenario: Scenario, risk: Str, is_at_risk: [Bool]) -> List<Text> {
 
 // A line for each risk, which names the machines that run it.
 pub fn find(scenario: Scenario) -> List<Text> {
-  links = link_graph(scenario)
-
   // With a battery line, a scenario that leaves any machine unlinked has been refused.
   // allow(slow-guard): the search starts from the reader alone.
-  is_linked = links.reached([reader(scenario)])
-  warning(scenario, "may be cut off by rides out", may_be_cut_off(scenario, links, is_linked))
+  is_linked = scenario.links.reached([scenario.reader])
+  warning(scenario, "may be cut off by rides out", may_be_cut_off(scenario, is_linked))
     + warning(scenario, "no link to the reader", is_linked.map(linked => not linked))
     + warning(scenario, "needs more than a full battery", needs_more_than_full(scenario))
 }
