@@ -14,11 +14,11 @@ fn chains_to_reader(setup: Scenario, chain: [Int]) -> List<List<Int>> {
 
 fn may_be_cut_off(setup: Scenario, id: Int) -> Bool {
   reader = setup.machines.find_where(machine => machine.is_reader) else panic("there's a reader")
-  waiting = truth.beneath(setup, id) + truth.beneath(setup, reader)
+  held_on = truth.beneath(setup, id) + truth.beneath(setup, reader)
   chains = chains_to_reader(setup, [id])
   not chains.is_empty() and chains.all(chain => {
     chain[1..].any(
-      other => setup.machines[other].ride_out_time is not none and not waiting.has(other)
+      other => setup.machines[other].ride_out_time is not none and not held_on.has(other)
     )
   })
 }

@@ -98,7 +98,7 @@ pub data Message {
   timing: Timing,
   wants_answer: Bool,
   charge: Charge? = none,
-  is_relay: Bool = false,  // whether it's sent only to pass on that charge
+  is_charge_only: Bool = false,  // whether it's sent only to pass on that charge
 }
 
 // A neighbor, which is a machine that this one needs or that needs this one.

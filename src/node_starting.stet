@@ -5,14 +5,14 @@ fn Node.may_start(self, now: Int) -> Bool {
   @news.outage is none
     and @plan.outage is none
     and (not @machine.waits_for_charge or @has_charge(now))
-    and @links.all((_, link) => not link.is_dependency or link.is_ready(@news))
+    and @links.all((_, link) => not link.is_dependency or link.allows_start(@news))
 }
 
 // Word from its dependencies.
 
 // Whether a dependency has said that it and everything beneath it are running, and have this news.
 // Word that was long on its way doesn't count, since another shutdown may have begun meanwhile.
-fn Link.is_ready(self, news: News) -> Bool {
+fn Link.allows_start(self, news: News) -> Bool {
   @latest is some(message)
     and message.is_ready
     and message.agreed >= news.at

@@ -37,7 +37,7 @@ pub fn Node.hear(edit self, now: Int, message: Message) {
 
   // Rule 1: the sender becomes a neighbor, and the later of its messages is the one that counts.
   // The exception is slow word that it's ready, if that was sent only to pass on the charge.
-  spec is_passed_over = message.is_relay and message.is_ready and now > message.sent + 30
+  spec is_passed_over = message.is_charge_only and message.is_ready and now > message.sent + 30
   claim if not is_old and old @phase is not :off {
     @links.get(message.from)?.latest is some(kept)
       and kept == match (old @links).get(message.from)?.latest {
@@ -65,8 +65,8 @@ pub fn Node.hear(edit self, now: Int, message: Message) {
   // It has had a link to each dependency from the start, so a new neighbor is a dependent.
   edit link = @links.get_or_insert(message.from, Link { is_dependency: false })
   if message.wants_answer { link.is_owed_message = true }
-  keeps_latest =
-    link.latest is some(latest) and (latest.sent > message.sent or is_slow_relay(message, now))
+  keeps_latest = link.latest is some(latest)
+    and (latest.sent > message.sent or is_slow_charge_only(message, now))
   if not keeps_latest {
     link.latest = message
     link.arrived = now
@@ -76,8 +76,8 @@ pub fn Node.hear(edit self, now: Int, message: Message) {
 }
 
 // Readings mustn't hold up a start, as they would if such a message replaced timely word.
-fn is_slow_relay(message: Message, now: Int) -> Bool {
-  message.is_relay and message.is_ready and now - message.sent > max_travel_time
+fn is_slow_charge_only(message: Message, now: Int) -> Bool {
+  message.is_charge_only and message.is_ready and now - message.sent > max_travel_time
 }
 
 // Returns the messages to send now. A machine's last act is to say that it's off, just once.
@@ -142,7 +142,11 @@ pub fn Node.send(edit self, now: Int) -> List<Message> {
     if @has_changed or link.is_owed_message or is_repeat {
       messages.push(@message_to(id, link, now))
     } else if @has_new_charge and link.latest?.charge != @charge {
-      messages.push(Message { ..@message_to(id, link, now), wants_answer: false, is_relay: true })
+      messages.push(Message {
+        ..@message_to(id, link, now),
+        wants_answer: false,
+        is_charge_only: true,
+      })
     }
   }
 
@@ -186,7 +190,7 @@ fn Node.wants_answer(self, link: Link) -> Bool {
   if not link.is_dependency { return latest.news.at < @news.at }
   if latest.agreed < @news.at { return true }
   if @news.outage is not none { return false }
-  if @phase is :waiting { return not link.is_ready(@news) }
+  if @phase is :waiting { return not link.allows_start(@news) }
 
   // A dependency can become ready long after the news is agreed, and doesn't repeat that unasked.
   // This machine has to learn of it, for the sake of any that are waiting above.

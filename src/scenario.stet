@@ -136,16 +136,16 @@ data Draft {
   margin: Span? = none,
 }
 
-fn Draft.read_line(edit self, edit line: Line) {
+fn Draft.parse_line(edit self, edit line: Line) {
   match line.words.pop_front() else panic("blank lines were dropped") {
-    "machine" => @read_machine(edit line)
+    "machine" => @parse_machine(edit line)
     "reader" => set_once(edit @reader, line.machine(@ids), line, "reader")
     "margin" => set_once(edit @margin, line.span(), line, "margin")
-    "cut" => @read_power(edit line, :cut)
-    "estimate" => @read_power(edit line, :estimate)
-    "restore" => @read_power(edit line, :restore)
-    "lose" => @read_fault(edit line, :lose)
-    "delay" => @read_fault(edit line, :delay(line.span()))
+    "cut" => @parse_power(edit line, :cut)
+    "estimate" => @parse_power(edit line, :estimate)
+    "restore" => @parse_power(edit line, :restore)
+    "lose" => @parse_fault(edit line, :lose)
+    "delay" => @parse_fault(edit line, :delay(line.span()))
     "seed" =>
       set_once(edit @seed, line.value("a whole number", word => word.to_int()), line, "seed")
     other => fail line.mistake("a line can't begin with \"{other}\"")
@@ -159,7 +159,7 @@ fn set_once<T>(edit setting: T?, take value: T, line: Line, name: Str) {
   setting = value
 }
 
-fn Draft.read_machine(edit self, edit line: Line) {
+fn Draft.parse_machine(edit self, edit line: Line) {
   id = line.machine(@ids)
   line.keyword("stops")
   stop_time = line.span_after("in")
@@ -185,7 +185,7 @@ fn Draft.read_machine(edit self, edit line: Line) {
 
 type PowerLine = cut | estimate | restore
 
-fn Draft.read_power(edit self, edit line: Line, kind: PowerLine) {
+fn Draft.parse_power(edit self, edit line: Line, kind: PowerLine) {
   line.keyword("at")
   at = line.moment()
   if @power.last() is some(last) and at <= last.at {
@@ -194,7 +194,7 @@ fn Draft.read_power(edit self, edit line: Line, kind: PowerLine) {
 
   current = @power.last()?.outage
   outage: Outage? = match (kind, current) {
-    (:cut, none) => Outage { began: at, dark: at + @read_charge(edit line, at) }
+    (:cut, none) => Outage { began: at, dark: at + @parse_cut_charge(edit line, at) }
     (:cut, some(_)) => fail line.mistake("the power is already off")
     (:estimate | :restore, none) => fail line.mistake("the power hasn't been cut")
     (:estimate, some(Outage { dark, .. })) if at > dark => {
@@ -211,7 +211,7 @@ fn Draft.read_power(edit self, edit line: Line, kind: PowerLine) {
 }
 
 // The charge that a cut begins with. A battery that recharges lets the line leave it out.
-fn Draft.read_charge(self, edit line: Line, at: Int) -> Int {
+fn Draft.parse_cut_charge(self, edit line: Line, at: Int) -> Int {
   if @battery is some(battery) and line.words.is_empty() { return battery.charge(@power, at) }
   line.span_after("battery")
 }
@@ -220,7 +220,7 @@ fn parse_percent(word: Str) -> Percent? {
   Percent.of(try (try word.strip_suffix("%")).parse_digits(10))
 }
 
-fn Draft.read_fault(edit self, edit line: Line, effect: Effect) {
+fn Draft.parse_fault(edit self, edit line: Line, effect: Effect) {
   var fault = Fault { effect }
   if line.words.first() is some(word) and word.ends_with("%") {
     fault.share = line.value("a share from 0% to 100%", parse_percent)
@@ -327,6 +327,6 @@ fn Draft.finish(take self) -> Scenario {
 pub fn parse(text: Str) -> Scenario {
   var lines = split_lines(text)
   var draft = Draft { ids: number_machines(lines), battery: take_battery(edit lines) }
-  for edit line in lines { draft.read_line(edit line) }
+  for edit line in lines { draft.parse_line(edit line) }
   draft.finish()
 }

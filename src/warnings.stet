@@ -6,11 +6,11 @@ import ./scenario { Scenario }
 // One that's beneath a machine in `running` waits for that machine, so it still passes news on.
 fn reached_in_long_cut(scenario: Scenario, running: [Int]) -> List<Bool> {
   // allow(slow-guard): a search starts from two machines at most.
-  is_waiting = scenario.needs.reached(running)
+  is_held_on = scenario.needs.reached(running)
 
   // allow(slow-guard): this one starts from the reader alone.
   scenario.links.reached_along([scenario.reader], (relay, _) => {
-    scenario.machines[relay].ride_out_time is none or is_waiting[relay]
+    scenario.machines[relay].ride_out_time is none or is_held_on[relay]
   })
 }
 
