@@ -55,7 +55,8 @@ pub fn Judge.note(edit self, id: Id, change: Change) {
 }
 
 // Ends a second, once every machine has had its turn, and returns those to list for a dependency.
-pub fn Judge.end_second(
+// It's inline because a long run has millions of seconds in which nothing moves.
+pub inline fn Judge.end_second(
   edit self,
   scenario: Scenario,
   nodes: [Node],
@@ -68,13 +69,29 @@ pub fn Judge.end_second(
     }
   }
 
-  if not @has_any_moved { return [] }
+  if @has_any_moved { @find_stranded(scenario, nodes, outage) } else { [] }
+}
+
+// Returns the machines to list as the battery runs out. Call it before they lose their power.
+pub fn Judge.black_out(edit self, nodes: [Node], outage: Outage?) -> List<Harm> {
+  for edit stranding in @strandings { stranding = :not_stranded }
+  nodes.filter_map(node => {
+    Harm { id: node.machine.id, loss: :power, activity: try activity_of(node, outage) }
+  })
+}
+
+fn Judge.find_stranded(
+  edit self,
+  scenario: Scenario,
+  nodes: [Node],
+  outage: Outage?,
+) -> List<Harm> {
   var harms = List<Harm>(), lacks = List.filled(nodes.size, Lack {})
   for id in scenario.start_order {
     lacks[id] = @lack(scenario.machines[id].needs, nodes, lacks)
-    doing = activity(nodes[id], outage)
-    if @new_harm(id, lacks[id], doing) is some(harm) {
-      harms.push(harm)
+    doing = activity_of(nodes[id], outage)
+    if @new_harm(id, lacks[id], doing) is some((loss, activity)) {
+      harms.push(Harm { id, loss, activity })
       @strandings[id] = :listed
     }
 
@@ -86,36 +103,21 @@ pub fn Judge.end_second(
   harms
 }
 
-// Returns the machines to list as the battery runs out. Call it before they lose their power.
-pub fn Judge.black_out(edit self, nodes: [Node], outage: Outage?) -> List<Harm> {
-  for edit stranding in @strandings { stranding = :not_stranded }
-  nodes.filter_map(node => {
-    Harm { id: node.machine.id, loss: :power, activity: try activity(node, outage) }
-  })
-}
-
 // What to list a machine for in this second, if anything. It's `doing` nothing if it's down by now,
 // so nothing stops under a machine whose own stop took no time.
-fn Judge.new_harm(self, id: Id, lack: Lack, doing: Activity?) -> Harm? {
+fn Judge.new_harm(self, id: Id, lack: Lack, doing: Activity?) -> (Loss, Activity)? {
   match @strandings[id] {
-    :not_stranded => Harm { id, loss: :dependency(try lack.not_running), activity: try doing }
+    :not_stranded => (:dependency(try lack.not_running), try doing)
     :listed => none
-    :carried_over if lack.began_stopping is some(need) and doing is some(activity) => Harm {
-      id,
-      loss: :dependency(need),
-      activity,
-    }
-    :carried_over if @moves[id].began_stopping => Harm {
-      id,
-      loss: :still_missing(try lack.gone_earlier),
-      activity: :stopping,
-    }
+    :carried_over if lack.began_stopping is some(need) and doing is some(activity) =>
+      (:dependency(need), activity)
+    :carried_over if @moves[id].began_stopping => (:still_missing(try lack.gone_earlier), :stopping)
     :carried_over => none
   }
 }
 
 // What a machine is doing, if it's at work.
-fn activity(node: Node, outage: Outage?) -> Activity? {
+fn activity_of(node: Node, outage: Outage?) -> Activity? {
   match node.phase {
     :starting(_) => :starting
     :running if outage is some(cut) and node.news.outage?.began != cut.began => :unaware
