@@ -1,9 +1,35 @@
 # Shutting Down Before Dark
 
-Home servers share one backup battery, and only one of them can read it. They spread news of a power cut along their dependencies, so that each stops before the storage or switch that it needs. This command simulates them. Give it the machines, the outages and the lost messages, and it prints the shutdown order, the restart order and any unclean stops.
+This command is for someone whose home servers share one backup battery. When the power fails, each machine has to stop before the storage or the switch that it needs, and all of them before the battery runs out. Only one machine can read the battery, so the others have to hear of the cut by messages, which can be lost or late.
 
-    stet release -o out/before-dark
+The command simulates that, and controls no real machine. You describe your machines and some outages in a text file, which is called a *scenario*. It prints the order in which the machines stop and restart, and any *unclean* stop, which is when a machine loses its power, or something that it needs, before it's off.
+
+## A first run
+With Stet installed, run these two commands in this folder. The first builds the program, and the second runs it on a scenario.
+
+    stet build -o out/before-dark
     out/before-dark examples/basement.txt
+
+This is the scenario, examples/basement.txt. It has six machines, of which `pi` reads the battery. The power fails after a minute, the battery turns out to be weaker than it seemed, and some messages go astray.
+
+```
+machine switch stops in 10s
+machine nas    stops in 1m    needs switch
+machine db     stops in 45s   needs nas
+machine web    stops in 15s   needs db switch
+machine media  stops in 30s   needs nas
+machine pi     stops in 20s   needs switch
+reader pi
+
+cut      at 1m  battery 20m
+estimate at 4m  battery 6m   # It's an old battery.
+restore  at 30m
+
+lose from db to nas at 7m until 10m           # The NAS never hears that db is off.
+delay 25m from nas to media at 6m until 7m    # These arrive after the restart.
+```
+
+This is what it prints.
 
 ```
 Outage 1: cut at 0:01:00, battery empty at 0:10:00, power back at 0:30:00
@@ -26,7 +52,45 @@ Outage 1: cut at 0:01:00, battery empty at 0:10:00, power back at 0:30:00
 No unclean stops.
 ```
 
-examples/bad-night.txt has three outages, and the last one ends badly. `--timeline` also prints each event, and `--messages` adds each message to that. With no file, the scenario is read from standard input. The exit code is 0 if every stop was clean, 1 if any wasn't, 2 for a scenario that can't be read, and 3 if output was lost.
+Each row of the shutdown order gives when a machine's stop began and ended, when it had to be off, and why it began then. The web server stops before the database, which stops before the NAS, and the switch is last. The NAS never hears that the database is off, so it waits as long as it safely can. The media server's news is delayed, so it stops early to be safe. No machine is harmed.
+
+To try your own machines, copy that file and edit it. examples/bad-night.txt has three outages, and the last one ends badly.
+
+The option `--timeline` also prints each event, and `--messages` adds each message to that. With no file, the scenario is read from standard input. The exit code is 0 if every stop was clean, 1 if any wasn't, 2 for a scenario that can't be read, and 3 if output was lost.
+
+## Terms
+- A machine's *dependencies* are the machines that it needs, and its *dependents* are those that need it. Its dependencies, and theirs in turn, are *beneath* it.
+- A *link* joins a machine to each of its dependencies. Messages go only along links, in both directions.
+- The *reader* is the one machine that can read the battery. A *reading* is what it saw at one time: whether the power was on, and how long the battery would last.
+- A *relay* is a machine that passes readings on to others, which are further from the reader. It can't do so while it's off.
+- *Word* is what a machine has been told in a message, such as word of a cut, or word that its storage is running.
+- A machine's *room* is the time that it has to leave on the battery, so that everything beneath it can stop after it.
+- Its *deadline* is when it has to be off, which is that long before the battery runs out. Its *last safe moment* is the latest that it can begin to stop and still meet the deadline.
+- A dependent *confirms* by saying that it's down for this outage, so that what it needs can stop.
+- To *ride out* a cut is to keep running on the battery. Machines do so until it holds only what the shutdown needs, plus a *margin*, so a short cut usually stops nothing.
+
+## Scenarios
+Each line of a scenario is one of those in this table, and `#` begins a comment. Times look like `45s` or `1h30m`.
+
+| Line | Meaning |
+|-|-|
+| `machine web stops in 15s needs db switch` | A machine, how long it takes to stop, and what it depends on, if anything |
+| `machine nas stops in 1m starts in 2m needs switch` | The same, with how long it takes to start. The default is 0s |
+| `machine media stops in 30s starts in 1m rides out 2m needs nas` | The same, with how long a cut may last before it stops, however much battery is left. `starts in` may be left out. The reader can't have `rides out` |
+| `reader pi` | The one machine that reads the battery |
+| `margin 1m` | How much earlier than strictly needed a shutdown begins. The default is 30s |
+| `battery 10m recharges in 1h40m` | How long a full battery lasts, and how long an empty one takes to fill. It begins full. This line is optional, and may come anywhere |
+| `cut at 1m battery 20m` | The power fails, and the battery has 20 minutes left, even if that's more than full |
+| `cut at 1m` | With a `battery` line, the power fails, and the battery has the charge that it holds then |
+| `estimate at 4m battery 6m` | It turns out to have 6 minutes left |
+| `restore at 30m` | The power returns |
+| `lose 20% from db to nas at 7m until 10m` | Messages sent in that time are lost. Leave out any part, and it covers them all |
+| `delay 25m 50% from nas to media at 6m until 7m` | The same, but they arrive 25 minutes late |
+| `seed 7` | Chooses which messages a percentage strikes |
+
+The `cut`, `estimate` and `restore` lines go in order of time. `stops in`, `starts in`, `rides out`, `margin`, `battery`, `recharges in` and `delay` may be 100h at most, and `at` and `until` 10000h at most. With a `battery` line, both of its times have to be at least 1s, and every machine has to be within 30 links of the reader.
+
+The charge is the time that the battery would last. Once the power is back, it's what was left, plus full × the time since then ÷ the recharge time, rounded down to a second, and full at most.
 
 ## Unclean stops
 A machine is listed when it loses power, or something that it needs, even indirectly. One line covers its further losses in that outage, until it has all that it needs again, and lost power has its own line.
@@ -89,7 +153,7 @@ No unclean stops.
 **A machine that needs more than a full battery starts at risk.** It starts once the battery is full, and a cut that comes soon after may not leave it time to finish starting and stop cleanly. A warning names it.
 
 ## A long cut
-With `rides out`, a hungry machine runs through a flicker, and then gets off the battery.
+With `rides out`, a machine that uses a lot of power runs through a flicker, but stops early in a longer cut. Here is such a scenario, and what it prints.
 
 ```
 machine switch stops in 10s
@@ -127,34 +191,11 @@ An unsafe setup draws a line on standard error for each of these risks, in this 
 | `no link to the reader` | Those that no chain of links joins to the reader, so that they never hear of a cut. With a `battery` line, that's refused |
 | `needs more than a full battery` | With a `battery` line, those whose start, stop, room for their dependencies and margin together exceed a full battery. Exactly full is fine |
 
-## Scenarios
-Each line is one of these, and `#` begins a comment. Times look like `45s` or `1h30m`.
-
-| Line | Meaning |
-|-|-|
-| `machine web stops in 15s needs db switch` | A machine, how long it takes to stop, and what it depends on, if anything |
-| `machine nas stops in 1m starts in 2m needs switch` | The same, with how long it takes to start. The default is 0s |
-| `machine media stops in 30s starts in 1m rides out 2m needs nas` | The same, with how long a cut may last before it stops, however much battery is left. `starts in` may be left out. The reader can't have `rides out` |
-| `reader pi` | The one machine that reads the battery |
-| `margin 1m` | How much earlier than strictly needed a shutdown begins. The default is 30s |
-| `battery 10m recharges in 1h40m` | How long a full battery lasts, and how long an empty one takes to fill. It begins full. This line is optional, and may come anywhere |
-| `cut at 1m battery 20m` | The power fails, and the battery has 20 minutes left, even if that's more than full |
-| `cut at 1m` | With a `battery` line, the power fails, and the battery has the charge that it holds then |
-| `estimate at 4m battery 6m` | It turns out to have 6 minutes left |
-| `restore at 30m` | The power returns |
-| `lose 20% from db to nas at 7m until 10m` | Messages sent in that time are lost. Leave out any part, and it covers them all |
-| `delay 25m 50% from nas to media at 6m until 7m` | The same, but they arrive 25 minutes late |
-| `seed 7` | Chooses which messages a percentage strikes |
-
-The `cut`, `estimate` and `restore` lines go in order of time. `stops in`, `starts in`, `rides out`, `margin`, `battery`, `recharges in` and `delay` may be 100h at most, and `at` and `until` 10000h at most. With a `battery` line, both of its times have to be at least 1s, and every machine has to be within 30 links of the reader.
-
-The charge is the time that the battery would last. Once the power is back, it's what was left, plus full × the time since then ÷ the recharge time, rounded down to a second, and full at most.
-
 ## What each machine does
-The rules are in src/node.stet. A machine talks only to those that it needs and those that need it, and repeats its news until it's answered.
+A machine talks only to those that it needs and those that need it, and repeats its news until it's answered.
 - **Durations go down.** It tells its dependencies how long it and its dependents take to stop. From that, they work out when a shutdown has to begin, and ride out the cut until then.
 - **Deadlines go up.** It tells its dependents when to begin, and when they must be off to leave time for it and all that it needs.
-- **It stops** when the shutdown has begun and its dependents have confirmed, or else at its last safe moment, which is its deadline less its own stopping time.
+- **It stops** when the shutdown has begun and its dependents have confirmed, or else at its last safe moment.
 - **It gives up riding out a cut** when its newest reading is of an outage, and it has heard none newer for 30 s. It then stops as soon as its dependents have confirmed, and if that's sooner than it would have, its reason ends in `, no fresh reading`. Its deadline doesn't move. Lost messages can cause a needless stop this way.
 - **With `rides out`, it stops early in a long cut.** Once the cut in its newest reading has lasted that long, counted from when the power failed, it stops as soon as its dependents have confirmed. The reason is `cut lasted too long`, unless it would have begun in that second anyway. Each cut counts afresh, a new estimate doesn't restart the count, and a newer reading of mains power ends it. No deadline moves, and it restarts like any other.
 - **Bad news counts at once, and good news waits.** A better estimate or the power's return relaxes a deadline only when everything beneath the machine has heard it too.
@@ -176,10 +217,23 @@ These things can still go wrong. Each unclean stop that they cause is reported.
 - **Only a start waits for charge.** A machine that rides out one cut meets the next with whatever the battery holds.
 - **Every repeat is simulated.** Two machines that go on asking for 10000h take about 6 s, and six take about a minute. Four that wait that long for a fresh reading take about 9 s, and a thousand that wait on a battery with a 100h recharge about 20 s. `--messages` keeps every message in memory, so it suits shorter runs.
 
-## What's proved, and what's tested
-A machine acts only when the simulator gives it a *turn*. Its *room* is how long before the battery runs out it has to be off, so that all that it needs can stop after it. It's *ready* when its dependents can start on it.
+## Where things are in the code
+- src/node.stet and its parts have the rules that each machine follows. It begins with a map of them.
+- src/scenario.stet reads a scenario, and src/warnings.stet finds the risks in it.
+- src/simulation.stet plays the hardware, src/harm.stet judges which stops are unclean, and src/report.stet puts a run into words.
+- The tests are in src too, with a file for each subject, such as restarts.tests. basements.tests makes up scenarios for them. observer.tests, truth.tests and the two `expected_` files work out the right answers, and have to stay apart from the code that they check.
+- NOTES.md has the rules that must always hold, and the fine points that this page leaves out.
 
-**Proved of one machine,** for any messages in any order (src/node.stet).
+`stet prove --thorough` checks the proofs, and `stet test --thorough --scripts` runs all the tests. `stet release -o out/before-dark` builds a copy to ship.
+
+## What's proved, and what's tested
+The main rules that each machine follows are proved, which means that the compiler has checked them for every way that messages can be lost, delayed or repeated. A machine stops only when the dependents that it knows of have said that they're down, or when it can't safely wait any longer. Once deadlines have been passed up to it, its own leaves time for the machines beneath it to stop. An old message from before it restarted never shuts it down. It starts only after its dependencies have said that they're running.
+
+It isn't proved that every stop is clean, since a machine that hears nothing can't act, and a battery can be too short. It's only tested, on thousands of made-up scenarios, that a shutdown begins at the right time, that every machine comes back, and that the report and the warnings are right.
+
+The rest of this section gives the exact statements, for anyone who wants to check them. A machine acts only when the simulator gives it a *turn*, and it's *ready* when its dependents can start on it.
+
+**Proved of one machine,** for any messages in any order (src/node.stet and its parts).
 
 Stopping:
 - Unless it loses power, it stops only when each dependent that it has heard from has said that it's down for this outage, or its own last safe moment has come, and the reason that it gives is true. It never forgets a dependent.

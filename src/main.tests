@@ -9,6 +9,7 @@ const bad_night: [u8] = embed "../examples/bad-night.txt"
 const bad_night_report: [u8] = embed "../examples/bad-night.out"
 const stormy_night: [u8] = embed "../examples/stormy-night.txt"
 const stormy_night_report: [u8] = embed "../examples/stormy-night.out"
+const readme: [u8] = embed "../README.md"
 
 // Runs the command with these arguments, and this on its standard input.
 pub fn result_of(arguments: Str, input: [u8]) -> CommandResult {
@@ -41,6 +42,12 @@ test "the examples print their reports, and an unclean stop exits with 1" with s
   expect_clean_run(basement_example, basement_report.utf8_lossy())
   expect_unclean_run(bad_night, bad_night_report.utf8_lossy())
   expect_clean_run(stormy_night, stormy_night_report.utf8_lossy())
+}
+
+test "README.md shows its two example files and their reports as they are" {
+  for shown in [basement_example, basement_report, stormy_night, stormy_night_report] {
+    expect readme.contains("```\n{shown.utf8_lossy()}```")
+  }
 }
 
 test "a scenario is read from the file that's named" with scenarios {
