@@ -11,7 +11,8 @@ const stormy_night: [u8] = embed "../examples/stormy-night.txt"
 const stormy_night_report: [u8] = embed "../examples/stormy-night.out"
 const readme: [u8] = embed "../README.md"
 
-// Runs the command with these arguments, and this on its standard input.
+// Runs the command with these arguments, and this on its standard input. `--thorough` tries
+// fewer damaged inputs in a test that does so several times, so give each its own case if you can.
 pub fn result_of(arguments: Str, input: [u8]) -> CommandResult {
   var result = CommandResult {}
   scenarios.run(main, autostart: false, () => { result = run_command(arguments, input: input) })
@@ -39,9 +40,12 @@ pub fn expect_refusal(input: [u8], message: Str, arguments: Str = "") {
 // Reading a scenario.
 
 test "the examples print their reports, and an unclean stop exits with 1" with scenarios {
-  expect_clean_run(basement_example, basement_report.utf8_lossy())
-  expect_unclean_run(bad_night, bad_night_report.utf8_lossy())
-  expect_clean_run(stormy_night, stormy_night_report.utf8_lossy())
+  (input, expected, exit_code) = each(
+    (basement_example, basement_report, u8(0)),
+    (bad_night, bad_night_report, u8(1)),
+    (stormy_night, stormy_night_report, u8(0)),
+  )
+  expect_run(exit_code, input, expected.utf8_lossy(), none)
 }
 
 test "README.md shows its two example files and their reports as they are" {
@@ -111,10 +115,19 @@ test "the longest battery runs, from the latest cut" with scenarios {
 
 // Refusing one.
 
-test "a scenario that can't be read exits with 2" with scenarios {
+test "a missing file is refused" with scenarios {
   expect_refusal("", `"x": no such file or folder`, arguments: "x")
+}
+
+test "a scenario that isn't text is refused" with scenarios {
   expect_refusal([0xff], "the scenario isn't UTF-8 text")
+}
+
+test "a mistake is refused with its line's number" with scenarios {
   expect_refusal("{pair}restore at 1m", "line 4: the power hasn't been cut")
+}
+
+test "an empty scenario is refused" with scenarios {
   expect_refusal("", `no machine reads the battery: add a line such as "reader nas"`)
 }
 

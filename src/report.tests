@@ -126,7 +126,14 @@ fn check_report(basement: Basement, flag: Str) {
 }
 
 test "the report and the exit code show just what an observer saw" (seed: u32) with scenarios {
-  for flag in ["", "--timeline"] { check_report(basements.open_ended(seed), flag) }
+  check_report(basements.open_ended(seed), "")
+}
+
+test "the report after a timeline shows what an observer saw" (seed: u32) with scenarios {
+  check_report(basements.open_ended(seed), "--timeline")
+}
+
+test "the report after every message shows what an observer saw" (seed: u32) with scenarios {
   check_report(basements.any_scenario(seed), "--messages")
 }
 

@@ -40,11 +40,9 @@ test "a start takes its time, and the battery can cut it short" with scenarios {
 
 test "the timeline says when a start begins, if it takes time" with scenarios {
   input = pair.replace("in 1m", "in 1m starts in 2m") + "cut at 0s battery 5m\nrestore at 10m"
-  lines = result_of("--timeline", input).stdout
-  expect lines.contains(
-    "0:10:00  nas  begins to start\n0:12:00  nas  is running\n0:12:01  web  is running\n"
-  )
-  expect result_of("--messages", input).stdout.contains("-> web: starting, power on")
+  starts = "0:10:00  nas  begins to start\n0:12:00  nas  is running\n0:12:01  web  is running\n"
+  (flag, lines) = each(("--timeline", starts), ("--messages", "-> web: starting, power on"))
+  expect result_of(flag, input).stdout.contains(lines)
 }
 
 // The NAS begins to start at 601, and is running at 721.
