@@ -227,7 +227,7 @@ These things can still go wrong. Each unclean stop that they cause is reported.
 `stet prove --thorough` checks the proofs, and `stet test --thorough --scripts` runs all the tests. `stet release -o out/before-dark` builds a copy to ship.
 
 ## What's proved, and what's tested
-The main rules that each machine follows are proved, which means that the compiler has checked them for every way that messages can be lost, delayed or repeated. A machine stops only when the dependents that it knows of have said that they're down, or when it can't safely wait any longer. Once deadlines have been passed up to it, its own leaves time for the machines beneath it to stop. An old message from before it restarted never shuts it down. It starts only after its dependencies have said that they're running.
+The main rules that each machine follows are proved, which means that the compiler has checked them for every way that messages can be lost, delayed or repeated. Unless the battery runs out first, a machine stops only when the dependents that it knows of have said that they're down, or when it can't safely wait any longer. Once deadlines have been passed up to it, its own leaves time for the machines beneath it to stop. An old message from before it restarted never shuts it down. It starts only after its dependencies have said that they're running.
 
 It isn't proved that every stop is clean, since a machine that hears nothing can't act, and a battery can be too short. It's only tested, on thousands of made-up scenarios, that a shutdown begins at the right time, that every machine comes back, and that the report and the warnings are right.
 
